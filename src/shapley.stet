@@ -1,0 +1,61 @@
+// The exact Shapley value: each correction's added effect on a price, averaged over every order in
+// which the corrections could be applied.
+//
+// `prices` always has one price for each combination, and is indexed by the combination.
+
+pub const max_corrections = 12
+
+pub type Count = Int where 0 <= it <= max_corrections
+
+// A set of corrections, in which bit i stands for correction i.
+pub type Combination = Int where 0 <= it < 1 << max_corrections
+
+// Shares are counted in parts of a cent. This is the least common multiple of 1 to 12, which makes
+// every weight, and so every share, a whole number.
+pub const parts_per_cent = 27_720
+
+type Weight = Int where 0 <= it <= parts_per_cent
+
+const factorials: [Int; 13] = [
+  1, 1, 2, 6, 24, 120, 720, 5040, 40_320, 362_880, 3_628_800, 39_916_800, 479_001_600,
+]
+
+// The fraction of all orders, out of `parts_per_cent`, in which a correction comes after `ahead`
+// particular others and before the other `behind`.
+fn weight(ahead: Count, behind: Count) -> Int {
+  require ahead + behind < max_corrections
+
+  parts_per_cent * factorials[ahead] * factorials[behind] / factorials[ahead + behind + 1]
+}
+
+// Returns each correction's share, in parts of a cent.
+pub fn shares(prices: [Int], count: Count) -> List<i128> {
+  require prices.size == 1 << count
+
+  List.filled_by(count, correction => effect(prices, correction, count, 0, 0, 0))
+}
+
+// Adds up the weighted effects of adding `correction` to each combination that extends `applied`
+// with corrections below `undecided`. Of those already decided, `ahead` are applied and `behind`
+// aren't.
+fn effect(
+  prices: [Int],
+  correction: Count,
+  undecided: Count,
+  applied: Combination,
+  ahead: Count,
+  behind: Count,
+) -> i128 {
+  if undecided == 0 {
+    added = i128(prices[applied | (1 << correction)]) - prices[applied]
+    return added * weight(ahead, behind)
+  }
+
+  next = undecided - 1
+  if next == correction {
+    return effect(prices, correction, next, applied, ahead, behind)
+  }
+
+  effect(prices, correction, next, applied, ahead, behind + 1)
+    + effect(prices, correction, next, applied | (1 << next), ahead + 1, behind)
+}

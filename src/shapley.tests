@@ -1,0 +1,49 @@
+// The slow model: applies the corrections in every order, and adds up what each one added.
+fn add_every_order(prices: [Int], count: Int, order: [Int], edit totals: List<i128>) {
+  for next in 0..count {
+    if not order.has(next) { add_every_order(prices, count, order + [next], edit totals) }
+  }
+
+  if order.size < count { return }
+  var applied = 0
+  for correction in order {
+    totals[correction] += i128(prices[applied + (1 << correction)]) - prices[applied]
+    applied += 1 << correction
+  }
+}
+
+test "a share is the average added effect over every order" (drawn: [Int; 32]) {
+  count = each(0..=5)
+  prices = drawn[..1 << count]
+  var totals = List.filled(count, i128(0)), orders = 1
+  for n in 1..=count { orders *= n }
+  add_every_order(prices, count, [], edit totals)
+  expect shares(prices, count).map(share => share * orders)
+    == totals.map(total => total * parts_per_cent)
+}
+
+test "two corrections share their interaction equally" {
+  // Alone they add 10 and 20 cents, and together 36.
+  expect shares([100, 110, 120, 136], 2) == [13 * 27_720, 23 * 27_720]
+}
+
+test "an effect that needs several corrections is split evenly among them, at every size" {
+  count = each(1..=12)
+  needed = each(1..=count)
+  all_needed = (1 << needed) - 1
+  prices =
+    List.filled_by(1 << count, applied => if applied & all_needed == all_needed { 1 } else { 0 })
+  for correction, share in shares(prices, count) {
+    expect share * needed == if correction < needed { 27_720 } else { 0 }
+  }
+}
+
+test "the widest swing in prices doesn't overflow" {
+  prices = List.filled_by(4096, applied => if applied % 2 == 0 {
+    Int.min_value()
+  } else {
+    Int.max_value()
+  })
+
+  expect shares(prices, 12)[0] == (i128(Int.max_value()) - Int.min_value()) * 27_720
+}
