@@ -3,9 +3,12 @@
 //
 // `prices` always has one price for each combination, and is indexed by the combination.
 
+part proofs/shapley
+
 pub const max_corrections = 12
 
 pub type Count = Int where 0 <= it <= max_corrections
+type Position = Int where 0 <= it < max_corrections
 
 // A set of corrections, in which bit i stands for correction i.
 pub type Combination = Int where 0 <= it < 1 << max_corrections
@@ -13,8 +16,6 @@ pub type Combination = Int where 0 <= it < 1 << max_corrections
 // Shares are counted in parts of a cent. This is the least common multiple of 1 to 12, which makes
 // every weight, and so every share, a whole number.
 pub const parts_per_cent = 27_720
-
-type Weight = Int where 0 <= it <= parts_per_cent
 
 const factorials: [Int; 13] = [
   1, 1, 2, 6, 24, 120, 720, 5040, 40_320, 362_880, 3_628_800, 39_916_800, 479_001_600,
@@ -24,15 +25,40 @@ const factorials: [Int; 13] = [
 // particular others and before the other `behind`.
 fn weight(ahead: Count, behind: Count) -> Int {
   require ahead + behind < max_corrections
+  claim result == exact_weight(ahead, behind)
 
   parts_per_cent * factorials[ahead] * factorials[behind] / factorials[ahead + behind + 1]
+}
+
+// True if adding the correction to any combination leaves the price as it was.
+pub spec fn changes_nothing(prices: [Int], correction: Int) -> Bool {
+  0 <= correction < max_corrections and every applied in 0..prices.size {
+    prices.get(applied | (1 << correction)) == prices[applied]
+  }
 }
 
 // Returns each correction's share, in parts of a cent.
 pub fn shares(prices: [Int], count: Count) -> List<i128> {
   require prices.size == 1 << count
+  claim result.size == count
+  claim result.sum() == (prices[prices.size - 1] - prices[0]) * parts_per_cent
+  claim every correction, share in result {
+    if changes_nothing(prices, correction) { share == 0 }
+  }
 
-  List.filled_by(count, correction => effect(prices, correction, count, 0, 0, 0))
+  var found = List<i128>()
+  for correction in 0..count {
+    invariant found.size == correction
+    invariant found.sum() == total_effect(prices, correction, count, 0, 0, 0)
+    invariant every earlier, share in found {
+      if changes_nothing(prices, earlier) { share == 0 }
+    }
+
+    found.push(effect(prices, correction, count, 0, 0, 0))
+  }
+
+  proof effects_add_up(prices, count, 0, 0, 0)
+  found
 }
 
 // Adds up the weighted effects of adding `correction` to each combination that extends `applied`
@@ -40,12 +66,15 @@ pub fn shares(prices: [Int], count: Count) -> List<i128> {
 // aren't.
 fn effect(
   prices: [Int],
-  correction: Count,
+  correction: Position,
   undecided: Count,
   applied: Combination,
   ahead: Count,
   behind: Count,
 ) -> i128 {
+  claim result == exact_effect(prices, correction, undecided, applied, ahead, behind)
+  claim if changes_nothing(prices, correction) { result == 0 }
+
   if undecided == 0 {
     added = i128(prices[applied | (1 << correction)]) - prices[applied]
     return added * weight(ahead, behind)

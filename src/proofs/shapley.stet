@@ -1,0 +1,157 @@
+// Why the shares add up: in the sum of all of them, the price of every combination cancels out,
+// apart from those of the empty one and the full one.
+
+part of shapley
+
+spec fn exact_weight(ahead: Int, behind: Int) -> Int {
+  opaque
+  if ahead < 0 or behind < 0 or ahead + behind >= max_corrections { return 0 }
+  parts_per_cent * factorials[ahead] * factorials[behind] / factorials[ahead + behind + 1]
+}
+
+spec fn price_of(prices: [Int], applied: Combination) -> Int { prices.get(applied) else 0 }
+
+// What `effect` returns, with no limit on its size.
+spec fn exact_effect(
+  prices: [Int],
+  correction: Position,
+  undecided: Count,
+  applied: Combination,
+  ahead: Int,
+  behind: Int,
+) -> Int {
+  decreases undecided
+
+  if undecided == 0 {
+    added = price_of(prices, applied | (1 << correction)) - price_of(prices, applied)
+    return added * exact_weight(ahead, behind)
+  }
+
+  next = undecided - 1
+  if next == correction {
+    return exact_effect(prices, correction, next, applied, ahead, behind)
+  }
+
+  exact_effect(prices, correction, next, applied, ahead, behind + 1)
+    + exact_effect(prices, correction, next, applied | (1 << next), ahead + 1, behind)
+}
+
+// The sum of the effects of the first `count` corrections.
+spec fn total_effect(
+  prices: [Int],
+  count: Count,
+  undecided: Count,
+  applied: Combination,
+  ahead: Int,
+  behind: Int,
+) -> Int {
+  decreases count
+
+  if count == 0 { return 0 }
+  total_effect(prices, count - 1, undecided, applied, ahead, behind)
+    + exact_effect(prices, count - 1, undecided, applied, ahead, behind)
+}
+
+// The weighted sum of the prices of the combinations that extend `applied`.
+spec fn weighted(
+  prices: [Int],
+  undecided: Count,
+  applied: Combination,
+  ahead: Int,
+  behind: Int,
+) -> Int {
+  decreases undecided
+
+  if undecided == 0 {
+    return price_of(prices, applied) * exact_weight(ahead, behind)
+  }
+
+  next = undecided - 1
+  weighted(prices, next, applied, ahead, behind + 1)
+    + weighted(prices, next, applied | (1 << next), ahead + 1, behind)
+}
+
+// A price is added once for each correction that's in its combination, and subtracted once for each
+// that's not. The weights make those cancel, unless there are none of one kind.
+proof fn weights_cancel(ahead: Count, behind: Count) {
+  require ahead + behind <= max_corrections
+  claim ahead * exact_weight(ahead - 1, behind) - behind * exact_weight(ahead, behind - 1)
+      == (if behind == 0 { parts_per_cent } else { 0 })
+        - (if ahead == 0 { parts_per_cent } else { 0 }) by {
+    cases ahead
+    cases behind
+  }
+}
+
+proof fn effect_is_a_difference(
+  prices: [Int],
+  correction: Position,
+  undecided: Count,
+  applied: Combination,
+  ahead: Int,
+  behind: Int,
+) {
+  require undecided <= correction < max_corrections
+  claim exact_effect(prices, correction, undecided, applied, ahead, behind)
+    == weighted(prices, undecided, applied | (1 << correction), ahead, behind)
+      - weighted(prices, undecided, applied, ahead, behind)
+  decreases undecided
+
+  if undecided > 0 {
+    next = undecided - 1
+    effect_is_a_difference(prices, correction, next, applied, ahead, behind + 1)
+    effect_is_a_difference(prices, correction, next, applied | (1 << next), ahead + 1, behind)
+    prove (applied | (1 << next)) | (1 << correction)
+      == (applied | (1 << correction)) | (1 << next) by bits
+  }
+}
+
+proof fn total_splits(
+  prices: [Int],
+  count: Count,
+  next: Count,
+  applied: Combination,
+  ahead: Int,
+  behind: Int,
+) {
+  require count <= next < max_corrections
+  claim total_effect(prices, count, next + 1, applied, ahead, behind)
+    == total_effect(prices, count, next, applied, ahead, behind + 1)
+      + total_effect(prices, count, next, applied | (1 << next), ahead + 1, behind)
+  decreases count
+
+  if count > 0 {
+    total_splits(prices, count - 1, next, applied, ahead, behind)
+  }
+}
+
+// The two `weighted` terms stand for the corrections that are already decided, so at the top of the
+// recursion they're zero.
+proof fn effects_add_up(
+  prices: [Int],
+  undecided: Count,
+  applied: Combination,
+  ahead: Count,
+  behind: Count,
+) {
+  require undecided + ahead + behind <= max_corrections
+  claim total_effect(prices, undecided, undecided, applied, ahead, behind)
+      + ahead * weighted(prices, undecided, applied, ahead - 1, behind)
+      - behind * weighted(prices, undecided, applied, ahead, behind - 1)
+    == parts_per_cent * (
+      (if behind == 0 { price_of(prices, applied | ((1 << undecided) - 1)) } else { 0 })
+        - (if ahead == 0 { price_of(prices, applied) } else { 0 })
+    )
+  decreases undecided
+
+  if undecided == 0 {
+    weights_cancel(ahead, behind)
+  } else {
+    next = undecided - 1
+    effects_add_up(prices, next, applied, ahead, behind + 1)
+    effects_add_up(prices, next, applied | (1 << next), ahead + 1, behind)
+    total_splits(prices, next, next, applied, ahead, behind)
+    effect_is_a_difference(prices, next, next, applied, ahead, behind)
+    prove (applied | (1 << next)) | ((1 << next) - 1) == applied | ((1 << undecided) - 1) by bits
+  }
+}
