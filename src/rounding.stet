@@ -1,0 +1,77 @@
+// Rounds exact shares to whole cents, without making or losing a cent.
+
+import ./shapley { parts_per_cent }
+
+// How far a rounded share is above the exact one, in parts of a cent.
+type Excess = Int where -parts_per_cent < it < parts_per_cent
+
+pub spec fn is_within_a_cent(cents: Int, parts: Int) -> Bool {
+  -parts_per_cent < cents * parts_per_cent - parts < parts_per_cent
+}
+
+// True if adding the excesses makes each share a whole number of cents, and keeps their sum.
+spec fn is_rounding(exact: [i128], excesses: [Excess]) -> Bool {
+  excesses.size == exact.size
+    and excesses.sum() == 0
+    and every at in 0..exact.size { (exact[at] + excesses[at]) % parts_per_cent == 0 }
+}
+
+// Rounds each line's shares to cents.
+pub fn to_cents(exact: [List<i128>]) -> List<List<i128>> {
+  proved require every line in exact { line.sum() % parts_per_cent == 0 }
+  claim result.size == exact.size
+  claim every at, line in result { is_rounded(exact[at], line) }
+
+  exact.map(line => add_excesses(line, largest_remainders(line)))
+}
+
+// True if each share has moved by less than a cent, and their sum hasn't moved at all.
+pub spec fn is_rounded(exact: [i128], cents: [i128]) -> Bool {
+  cents.size == exact.size
+    and cents.sum() * parts_per_cent == exact.sum()
+    and every at in 0..exact.size { is_within_a_cent(cents[at], exact[at]) }
+}
+
+// Rounds every share down, and gives the cents that are left to those that lost the most. The
+// earlier share wins a tie.
+fn largest_remainders(exact: [i128]) -> List<Excess> {
+  proved require exact.sum() % parts_per_cent == 0
+  claim is_rounding(exact, result)
+
+  var excesses = List<Excess>()
+  for at, share in exact {
+    invariant excesses.size == at and excesses.sum() <= 0
+    invariant (exact[..at].sum() + excesses.sum()) % parts_per_cent == 0
+    invariant every i in 0..at { (exact[i] + excesses[i]) % parts_per_cent == 0 }
+
+    excesses.push(-Int(share.floor_mod(parts_per_cent)))
+  }
+
+  while excesses.sum() < 0 {
+    invariant excesses.size == exact.size
+    invariant excesses.sum() <= 0 and excesses.sum() % parts_per_cent == 0
+    invariant every i in 0..exact.size { (exact[i] + excesses[i]) % parts_per_cent == 0 }
+
+    lowest = excesses.find_min_by(excess => excess) else panic("an empty list adds up to zero")
+    excesses[lowest] += parts_per_cent
+  }
+
+  excesses
+}
+
+fn add_excesses(exact: [i128], excesses: [Excess]) -> List<i128> {
+  proved require is_rounding(exact, excesses)
+  claim is_rounded(exact, result)
+  claim every at, cents in result { cents * parts_per_cent == exact[at] + excesses[at] }
+
+  var cents = List<i128>()
+  for at, share in exact {
+    invariant cents.size == at
+    invariant cents.sum() * parts_per_cent == exact[..at].sum() + excesses[..at].sum()
+    invariant every i in 0..at { cents[i] * parts_per_cent == exact[i] + excesses[i] }
+
+    cents.push((share + excesses[at]).floor_div(parts_per_cent))
+  }
+
+  cents
+}
