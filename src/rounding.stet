@@ -1,9 +1,7 @@
 // Rounds exact shares to whole cents, without making or losing a cent.
 
-import ./shapley { parts_per_cent }
-
-// How far a rounded share is above the exact one, in parts of a cent.
-type Excess = Int where -parts_per_cent < it < parts_per_cent
+import ./balance { Excess }
+import ./shapley { Count, parts_per_cent }
 
 pub spec fn is_within_a_cent(cents: Int, parts: Int) -> Bool {
   -parts_per_cent < cents * parts_per_cent - parts < parts_per_cent
@@ -16,13 +14,42 @@ spec fn is_rounding(exact: [i128], excesses: [Excess]) -> Bool {
     and every at in 0..exact.size { (exact[at] + excesses[at]) % parts_per_cent == 0 }
 }
 
-// Rounds each line's shares to cents.
-pub fn to_cents(exact: [List<i128>]) -> List<List<i128>> {
-  proved require every line in exact { line.sum() % parts_per_cent == 0 }
+// The sum of one correction's shares of all the lines.
+pub spec fn step_total(lines: [List<i128>], correction: Int) -> Int {
+  lines.sum(line => line.get(correction) else 0)
+}
+
+// Rounds each correction's share of each line to cents.
+pub fn to_cents(exact: [List<i128>], count: Count) -> List<List<i128>> {
+  proved require every line in exact { line.size == count and line.sum() % parts_per_cent == 0 }
   claim result.size == exact.size
   claim every at, line in result { is_rounded(exact[at], line) }
+  claim every correction in 0..count {
+    is_within_a_cent(step_total(result, correction), step_total(exact, correction))
+  }
 
-  exact.map(line => add_excesses(line, largest_remainders(line)))
+  var excesses = List<List<Excess>>()
+  for at, line in exact {
+    invariant excesses.size == at and every i in 0..at { is_rounding(exact[i], excesses[i]) }
+
+    excesses.push(largest_remainders(line))
+  }
+
+  balance.balance(edit excesses, count)
+  prove every at in 0..exact.size { is_rounding(exact[at], excesses[at]) }
+
+  var cents = List<List<i128>>()
+  for at, line in exact {
+    invariant cents.size == at and every i in 0..at { is_rounded(exact[i], cents[i]) }
+    invariant every correction in 0..count {
+      step_total(cents, correction) * parts_per_cent
+        == step_total(exact[..at], correction) + balance.drift(excesses[..at], correction)
+    }
+
+    cents.push(add_excesses(line, excesses[at]))
+  }
+
+  cents
 }
 
 // True if each share has moved by less than a cent, and their sum hasn't moved at all.

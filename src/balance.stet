@@ -1,0 +1,163 @@
+// When each line is rounded by itself, one correction can win the odd cent on line after line, and
+// its step drifts away from its fair share. This module passes such cents on to other corrections.
+//
+// A cent only moves within a line, from a share that was rounded up to one that was rounded down.
+// So the line keeps its sum, and each share stays next to its exact value. If the correction that
+// needs the cent has no line in common with the one that has too many, it's passed along a chain.
+
+part proofs/balance
+
+import ./shapley { Count, parts_per_cent }
+
+// How far a rounded share is above the exact one, in parts of a cent.
+pub type Excess = Int where -parts_per_cent < it < parts_per_cent
+
+// The last link of the chain by which a correction can get a cent.
+data Link { line: Int, giver: Int }
+
+// For each correction, the highest drift of any that can pass it a cent, or else its own drift.
+data Chains { highest: List<Int>, links: List<Link?> }
+
+// How far a correction's step is above its exact share, in parts of a cent.
+pub spec fn drift(lines: [List<Excess>], correction: Int) -> Int {
+  lines.sum(line => line.get(correction) else 0)
+}
+
+pub spec fn all_cancel(lines: [List<Excess>], count: Int) -> Bool {
+  every line in lines { line.size == count and line.sum() == 0 }
+}
+
+pub spec fn differ_by_whole_cents(lines: [List<Excess>], others: [List<Excess>]) -> Bool {
+  lines.size == others.size and every at in 0..lines.size {
+    lines[at].size == others[at].size
+      and every i in 0..lines[at].size { (lines[at][i] - others[at][i]) % parts_per_cent == 0 }
+  }
+}
+
+// Passes cents for as long as that brings two steps closer to their exact shares. Each pass lowers
+// the sum of the squared drifts, so this ends.
+pub fn balance(edit lines: List<List<Excess>>, count: Count) {
+  proved require all_cancel(lines, count)
+  claim all_cancel(lines, count) and differ_by_whole_cents(lines, old lines)
+  claim every correction in 0..count { -parts_per_cent < drift(lines, correction) < parts_per_cent }
+
+  loop {
+    invariant all_cancel(lines, count) and differ_by_whole_cents(lines, old lines)
+
+    drifts = measure_drifts(lines, count)
+    chains = find_chains(lines, drifts)
+    gaps = List.filled_by(count, correction => chains.highest[correction] - drifts[correction])
+    if gaps.all(gap => gap <= parts_per_cent) {
+      prove every i in 0..count { gaps[i] == chains.highest[i] - drifts[i] }
+      proof settled_drifts_are_small(lines, drifts, chains.highest)
+      return
+    }
+
+    var receiver = gaps.find_max_by(gap => gap) else panic("there's a gap of more than a cent")
+    while chains.links[receiver] is some(link) {
+      invariant all_cancel(lines, count) and differ_by_whole_cents(lines, old lines)
+
+      pass_cent(edit lines[link.line], link.giver, receiver)
+      receiver = link.giver
+    }
+  }
+}
+
+fn measure_drifts(lines: [List<Excess>], count: Count) -> List<Int> {
+  proved require all_cancel(lines, count)
+  claim result.size == count
+  claim every correction in 0..count { result[correction] == drift(lines, correction) }
+
+  List.filled_by(count, correction => lines.sum(line => line[correction]))
+}
+
+fn pass_cent(edit line: List<Excess>, giver: Int, receiver: Int) {
+  claim line.size == old line.size and line.sum() == (old line).sum()
+  claim every i in 0..line.size { (line[i] - (old line)[i]) % parts_per_cent == 0 }
+
+  line[giver] -= parts_per_cent
+  line[receiver] += parts_per_cent
+}
+
+// True if this line offers no correction a cent from a higher drift than it has already been
+// offered.
+spec fn is_explored(line: [Excess], highest: [Int]) -> Bool {
+  line.size == highest.size and every giver in 0..line.size {
+    every receiver in 0..line.size {
+      if line[giver] > 0 and line[receiver] < 0 { highest[giver] <= highest[receiver] }
+    }
+  }
+}
+
+fn find_chains(lines: [List<Excess>], drifts: [Int]) -> Chains {
+  proved require all_cancel(lines, drifts.size)
+  claim result.highest.size == drifts.size
+  claim every i in 0..drifts.size { result.highest[i] >= drifts[i] }
+  claim every line in lines { is_explored(line, result.highest) }
+
+  var chains = Chains { highest: copy drifts, links: List.filled(drifts.size, none) }
+  loop {
+    invariant chains.highest.size == drifts.size
+    invariant every i in 0..drifts.size { chains.highest[i] >= drifts[i] }
+
+    var has_grown = false
+    for at, line in lines {
+      invariant chains.highest.size == drifts.size
+      invariant every i in 0..drifts.size { chains.highest[i] >= drifts[i] }
+      invariant has_grown or every i in 0..at { is_explored(lines[i], chains.highest) }
+
+      if chains.extend(at, line) { has_grown = true }
+    }
+
+    if not has_grown { return chains }
+  }
+}
+
+// Adds the links that one line offers. Returns true if it had any to add.
+fn Chains.extend(edit self, at: Int, line: [Excess]) -> Bool {
+  proved require line.size == @highest.size
+  claim @highest.size == line.size
+  claim every i in 0..line.size { @highest[i] >= (old @highest)[i] }
+  claim result or (@highest == old @highest and is_explored(line, @highest))
+
+  giver = best_giver(line, @highest) else return false
+  offer = @highest[giver]
+  var has_grown = false
+  for receiver, excess in line {
+    invariant @highest.size == line.size
+    invariant every i in 0..line.size { @highest[i] >= (old @highest)[i] }
+    invariant has_grown or @highest == old @highest
+    invariant every i in 0..receiver { line[i] >= 0 or @highest[i] >= offer }
+
+    if excess < 0 and @highest[receiver] < offer {
+      @highest[receiver] = offer
+      @links[receiver] = Link { line: at, giver }
+      has_grown = true
+    }
+  }
+
+  has_grown
+}
+
+// Of the shares that were rounded up, finds the one whose chain starts at the highest drift. The
+// later share gives up its cent in a tie, since the earlier one wins ties elsewhere.
+fn best_giver(line: [Excess], highest: [Int]) -> Int? {
+  proved require line.size == highest.size
+  claim if result is some(giver) { 0 <= giver < line.size }
+  claim every i in 0..line.size {
+    if line[i] > 0 { result is some(giver) and highest[i] <= highest[giver] }
+  }
+
+  var best: Int? = none
+  for at, excess in line {
+    invariant if best is some(giver) { 0 <= giver < line.size }
+    invariant every i in 0..at {
+      if line[i] > 0 { best is some(giver) and highest[i] <= highest[giver] }
+    }
+
+    if excess <= 0 or (best is some(giver) and highest[at] < highest[giver]) { continue }
+    best = at
+  }
+
+  best
+}
