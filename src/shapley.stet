@@ -8,7 +8,7 @@ part proofs/shapley
 pub const max_corrections = 12
 
 pub type Count = Int where 0 <= it <= max_corrections
-type Position = Int where 0 <= it < max_corrections
+pub type Position = Int where 0 <= it < max_corrections
 
 // A set of corrections, in which bit i stands for correction i.
 pub type Combination = Int where 0 <= it < 1 << max_corrections
@@ -30,6 +30,35 @@ fn weight(ahead: Count, behind: Count) -> Int {
   parts_per_cent * factorials[ahead] * factorials[behind] / factorials[ahead + behind + 1]
 }
 
+spec fn factorial(n: Int) -> Int {
+  claim result >= 1
+
+  if n <= 0 { 1 } else { n * factorial(n - 1) }
+}
+
+spec fn exact_weight(ahead: Int, behind: Int) -> Int {
+  opaque
+
+  if ahead < 0 or behind < 0 { return 0 }
+  parts_per_cent * factorial(ahead) * factorial(behind) / factorial(ahead + behind + 1)
+}
+
+spec fn price_of(prices: [Int], applied: Int) -> Int { prices.get(applied) else 0 }
+
+spec fn size_of(applied: Combination) -> Int { u16(applied).count_ones() }
+
+spec fn weighted_effect(prices: [Int], count: Count, correction: Position, applied: Int) -> Int {
+  if not (0 <= applied < 1 << count) or applied & (1 << correction) != 0 { return 0 }
+  added = price_of(prices, applied | (1 << correction)) - price_of(prices, applied)
+  added * exact_weight(size_of(applied), count - 1 - size_of(applied))
+}
+
+// The textbook definition, in parts of a cent: the sum, over each combination S that lacks the
+// correction, of |S|! (n - |S| - 1)! / n! times what the correction adds to S.
+pub spec fn shapley_value(prices: [Int], count: Count, correction: Position) -> Int {
+  range_list(0, 1 << count).sum(applied => weighted_effect(prices, count, correction, applied))
+}
+
 // True if adding the correction to any combination leaves the price as it was.
 pub spec fn changes_nothing(prices: [Int], correction: Int) -> Bool {
   0 <= correction < max_corrections and every applied in 0..prices.size {
@@ -37,23 +66,29 @@ pub spec fn changes_nothing(prices: [Int], correction: Int) -> Bool {
   }
 }
 
+pub proof fn idle_correction_gets_zero(prices: [Int], count: Count, correction: Position) {
+  require prices.size == 1 << count, changes_nothing(prices, correction)
+  claim shapley_value(prices, count, correction) == 0
+}
+
 // Returns each correction's share, in parts of a cent.
 pub fn shares(prices: [Int], count: Count) -> List<i128> {
   require prices.size == 1 << count
   claim result.size == count
   claim result.sum() == (prices[prices.size - 1] - prices[0]) * parts_per_cent
-  claim every correction, share in result {
-    if changes_nothing(prices, correction) { share == 0 }
+  claim every correction in 0..count {
+    result[correction] == shapley_value(prices, count, correction)
   }
 
   var found = List<i128>()
   for correction in 0..count {
     invariant found.size == correction
     invariant found.sum() == total_effect(prices, correction, count, 0, 0, 0)
-    invariant every earlier, share in found {
-      if changes_nothing(prices, earlier) { share == 0 }
+    invariant every earlier in 0..correction {
+      found[earlier] == shapley_value(prices, count, earlier)
     }
 
+    proof effect_is_the_textbook_sum(prices, count, correction, count, 0, 0, 0)
     found.push(effect(prices, correction, count, 0, 0, 0))
   }
 
@@ -73,7 +108,6 @@ fn effect(
   behind: Count,
 ) -> i128 {
   claim result == exact_effect(prices, correction, undecided, applied, ahead, behind)
-  claim if changes_nothing(prices, correction) { result == 0 }
 
   if undecided == 0 {
     added = i128(prices[applied | (1 << correction)]) - prices[applied]

@@ -3,14 +3,6 @@
 
 part of shapley
 
-spec fn exact_weight(ahead: Int, behind: Int) -> Int {
-  opaque
-  if ahead < 0 or behind < 0 or ahead + behind >= max_corrections { return 0 }
-  parts_per_cent * factorials[ahead] * factorials[behind] / factorials[ahead + behind + 1]
-}
-
-spec fn price_of(prices: [Int], applied: Combination) -> Int { prices.get(applied) else 0 }
-
 // What `effect` returns, with no limit on its size.
 spec fn exact_effect(
   prices: [Int],
@@ -153,5 +145,51 @@ proof fn effects_add_up(
     total_splits(prices, next, next, applied, ahead, behind)
     effect_is_a_difference(prices, next, next, applied, ahead, behind)
     prove (applied | (1 << next)) | ((1 << next) - 1) == applied | ((1 << undecided) - 1) by bits
+  }
+}
+
+// The combinations that `effect` visits are the range of numbers that begins at `applied`.
+proof fn effect_is_the_textbook_sum(
+  prices: [Int],
+  count: Count,
+  correction: Position,
+  undecided: Count,
+  applied: Combination,
+  ahead: Count,
+  behind: Count,
+) {
+  require correction < count, undecided <= count, applied < 1 << count
+  require applied & ((1 << undecided) - 1) == 0, applied & (1 << correction) == 0
+  require ahead == size_of(applied)
+  require ahead + behind + undecided == if correction < undecided { count } else { count - 1 }
+  claim exact_effect(prices, correction, undecided, applied, ahead, behind)
+    == range_list(applied, applied + (1 << undecided))
+      .sum(other => weighted_effect(prices, count, correction, other))
+  decreases undecided
+
+  if undecided > 0 {
+    next = undecided - 1
+    middle = applied | (1 << next)
+    prove middle == applied + (1 << next) and middle < 1 << count by bits
+    prove size_of(middle) == ahead + 1 by bits
+    if next == correction {
+      effect_is_the_textbook_sum(prices, count, correction, next, applied, ahead, behind)
+      prove every other in middle..middle + (1 << next) {
+        weighted_effect(prices, count, correction, other) == 0
+      }
+    } else {
+      effect_is_the_textbook_sum(prices, count, correction, next, applied, ahead, behind + 1)
+      effect_is_the_textbook_sum(prices, count, correction, next, middle, ahead + 1, behind)
+    }
+  }
+}
+
+// No weight is rounded.
+proof fn weights_are_whole(ahead: Count, behind: Count) {
+  require ahead + behind < max_corrections
+  claim exact_weight(ahead, behind) * factorial(ahead + behind + 1)
+      == parts_per_cent * factorial(ahead) * factorial(behind) by {
+    cases ahead
+    cases behind
   }
 }
