@@ -71,6 +71,20 @@ pub proof fn idle_correction_gets_zero(prices: [Int], count: Count, correction: 
   claim shapley_value(prices, count, correction) == 0
 }
 
+pub proof fn values_add(a: [Int], b: [Int], both: [Int], count: Count, correction: Position) {
+  require a.size == both.size,
+    b.size == both.size,
+    every at, price in both { price == a[at] + b[at] }
+  claim shapley_value(both, count, correction)
+    == shapley_value(a, count, correction) + shapley_value(b, count, correction)
+
+  prove every applied in 0..1 << count {
+    weighted_effect(both, count, correction, applied)
+      == weighted_effect(a, count, correction, applied)
+        + weighted_effect(b, count, correction, applied)
+  }
+}
+
 // Returns each correction's share, in parts of a cent.
 pub fn shares(prices: [Int], count: Count) -> List<i128> {
   require prices.size == 1 << count

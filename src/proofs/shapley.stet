@@ -185,7 +185,7 @@ proof fn effect_is_the_textbook_sum(
 }
 
 // No weight is rounded.
-proof fn weights_are_whole(ahead: Count, behind: Count) {
+pub proof fn weights_are_whole(ahead: Count, behind: Count) {
   require ahead + behind < max_corrections
   claim exact_weight(ahead, behind) * factorial(ahead + behind + 1)
       == parts_per_cent * factorial(ahead) * factorial(behind) by {

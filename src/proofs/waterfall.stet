@@ -1,0 +1,92 @@
+// Why a table that adds up line by line also adds up step by step.
+
+part of waterfall
+
+spec fn are_shares(shares: [i128], invoices: [Invoice], line: Int, count: Count) -> Bool {
+  prices = line_prices(invoices, line)
+  shares.size == count
+    and prices.size > 0
+    and shares.sum() == (prices[prices.size - 1] - prices[0]) * shapley.parts_per_cent
+    and every correction in 0..count {
+      shares[correction] == shapley_value(prices, count, correction)
+    }
+}
+
+spec fn Step.has_shares(self, cents: [List<i128>], correction: Int) -> Bool {
+  @cents == step_total(cents, correction)
+    and @cents == @lines.sum(share => share.cents)
+    and @lines.size == cents.size
+    and every line, share in @lines { share.cents == (cents[line].get(correction) else 0) }
+}
+
+// A correction's share of the total is the sum of its shares of the lines.
+proof fn line_shares_add_up(
+  exact: [List<i128>],
+  invoices: [Invoice],
+  count: Count,
+  correction: shapley.Position,
+) {
+  require correction < count, invoices.size == 1 << count
+  require every invoice in invoices { invoice.size == exact.size }
+  require every line, shares in exact { are_shares(shares, invoices, line, count) }
+  claim step_total(exact, correction) == shapley_value(total_prices(invoices), count, correction)
+
+  first_lines_add_up(exact, invoices, count, correction, exact.size)
+  prove subtotals(invoices, exact.size) == total_prices(invoices)
+}
+
+spec fn subtotals(invoices: [Invoice], lines: Int) -> [Int] {
+  invoices.map(invoice => invoice[..min(max(lines, 0), invoice.size)].sum())
+}
+
+proof fn first_lines_add_up(
+  exact: [List<i128>],
+  invoices: [Invoice],
+  count: Count,
+  correction: shapley.Position,
+  lines: Int,
+) {
+  require correction < count, invoices.size == 1 << count, 0 <= lines <= exact.size
+  require every invoice in invoices { invoice.size == exact.size }
+  require every line, shares in exact { are_shares(shares, invoices, line, count) }
+  claim step_total(exact[..lines], correction)
+    == shapley_value(subtotals(invoices, lines), count, correction)
+  decreases lines
+
+  if lines == 0 {
+    shapley.idle_correction_gets_zero(subtotals(invoices, 0), count, correction)
+  } else {
+    first_lines_add_up(exact, invoices, count, correction, lines - 1)
+    shapley.values_add(
+      subtotals(invoices, lines - 1),
+      line_prices(invoices, lines - 1),
+      subtotals(invoices, lines),
+      count,
+      correction,
+    )
+  }
+}
+
+proof fn steps_add_up(steps: [Step], cents: [List<i128>], original: [Int], restated: [Int]) {
+  require original.size == cents.size, restated.size == cents.size
+  require every at, step in steps { step.has_shares(cents, at) }
+  require every line, shares in cents {
+    shares.size == steps.size and shares.sum() == restated[line] - original[line]
+  }
+
+  claim every line in 0..cents.size {
+    steps.sum(step => step.cents_of(line)) == restated[line] - original[line]
+  }
+
+  claim steps.sum(step => step.cents) == restated.sum() - original.sum()
+
+  prove every line in 0..cents.size { steps.sum(step => step.cents_of(line)) == cents[line].sum() }
+
+  sum_by_rows_or_columns(
+    steps,
+    range_list(0, cents.size),
+    (step, line) => step.cents_of(line),
+    step => step.cents,
+    line => (restated.get(line) else 0) - (original.get(line) else 0),
+  )
+}

@@ -1,0 +1,252 @@
+// Turns the invoices of all the combinations of corrections into the steps of a waterfall chart.
+
+part proofs/waterfall
+
+import json { Json }
+import ./rounding { is_within_a_cent, step_total }
+import ./shapley { Count, shapley_value }
+
+// What each line of an invoice charges, in cents.
+pub type Invoice = List<Int>
+
+pub data Waterfall {
+  original_cents: Int,
+  restated_cents: Int,
+  difference_cents: Int,
+  steps: List<Step>,  // These run from the largest increase to the largest decrease.
+  lines: List<LineChange>,
+}
+
+// One bar of the chart. It has a share of each of the waterfall's lines, in the same order.
+pub data Step {
+  correction: Text,
+  cents: Int,
+  from_cents: Int,
+  to_cents: Int,
+  lines: List<LineShare>,
+}
+
+pub data LineShare { line: Text, cents: Int }
+pub data LineChange { line: Text, original_cents: Int, restated_cents: Int }
+
+pub Waterfall is Json
+
+// A figure of the waterfall doesn't fit in 64 bits.
+pub data TooLarge {}
+
+// True if the bars lead from the original total to the restated one, and the breakdown adds up both
+// by step and by line.
+pub spec fn Waterfall.adds_up(self) -> Bool {
+  @difference_cents == @restated_cents - @original_cents
+    and @steps.sum(step => step.cents) == @difference_cents
+    and @lines.sum(line => line.original_cents) == @original_cents
+    and @lines.sum(line => line.restated_cents) == @restated_cents
+    and (every at, step in @steps {
+      step.from_cents == @original_cents + @steps[..at].sum(earlier => earlier.cents)
+        and step.to_cents == step.from_cents + step.cents
+        and step.lines.size == @lines.size
+        and step.lines.sum(share => share.cents) == step.cents
+    })
+    and every at, line in @lines {
+      @steps.sum(step => step.cents_of(at)) == line.restated_cents - line.original_cents
+    }
+}
+
+pub spec fn Step.cents_of(self, line: Int) -> Int { @lines.get(line)?.cents else 0 }
+
+pub spec fn line_prices(invoices: [Invoice], line: Int) -> [Int] {
+  invoices.map(invoice => invoice.get(line) else 0)
+}
+
+pub spec fn total_prices(invoices: [Invoice]) -> [Int] { invoices.map(invoice => invoice.sum()) }
+
+// True if the step, and each of its lines, is less than a cent from the correction's Shapley value.
+pub spec fn Step.is_fair(self, invoices: [Invoice], count: Count, correction: Int) -> Bool {
+  0 <= correction < count
+    and is_within_a_cent(@cents, shapley_value(total_prices(invoices), count, correction))
+    and every line, share in @lines {
+      is_within_a_cent(share.cents, shapley_value(line_prices(invoices, line), count, correction))
+    }
+}
+
+// `invoices` is indexed by combination. An earlier correction wins a tie for a cent.
+pub fn build(corrections: [Text], lines: [Text], invoices: [Invoice]) -> Waterfall {
+  require corrections.size <= shapley.max_corrections, invoices.size == 1 << corrections.size
+  proved require every invoice in invoices { invoice.size == lines.size }
+  claim if succeeds { result.adds_up() }
+  claim if succeeds {
+    result.original_cents == invoices[0].sum()
+      and result.restated_cents == invoices[invoices.size - 1].sum()
+      and result.lines.size == lines.size
+      and every at, line in result.lines {
+        line.line == lines[at]
+          and line.original_cents == invoices[0][at]
+          and line.restated_cents == invoices[invoices.size - 1][at]
+      }
+  }
+
+  claim if succeeds {
+    is_permutation(result.steps.map(step => step.correction), corrections)
+  }
+
+  claim if succeeds {
+    every step in result.steps {
+      any at, name in corrections {
+        step.correction == name and step.is_fair(invoices, corrections.size, at)
+      }
+    }
+  }
+
+  original = invoices[0]
+  restated = invoices[invoices.size - 1]
+  original_cents = fit(total(original))
+  restated_cents = fit(total(restated))
+
+  var steps = unplaced_steps(corrections, lines, invoices)
+  spec unsorted = steps
+  steps.sort_by(step => -i128(step.cents))
+  spec sorted = steps
+  place(edit steps, original_cents)
+  prove unsorted.map(step => step.correction) == corrections
+  prove sorted.map(step => step.correction) == steps.map(step => step.correction)
+  proof permutation_map(sorted, unsorted, step => step.correction)
+
+  Waterfall {
+    original_cents,
+    restated_cents,
+    difference_cents: fit(i128(restated_cents) - original_cents),
+    steps,
+    lines: List.filled_by(lines.size, at => LineChange {
+      line: lines[at],
+      original_cents: original[at],
+      restated_cents: restated[at],
+    }),
+  }
+}
+
+// Returns a step for each correction, with no position on the chart yet.
+fn unplaced_steps(corrections: [Text], lines: [Text], invoices: [Invoice]) -> List<Step> {
+  require corrections.size <= shapley.max_corrections, invoices.size == 1 << corrections.size
+  proved require every invoice in invoices { invoice.size == lines.size }
+  spec original = invoices[0]
+  spec restated = invoices[invoices.size - 1]
+  claim if succeeds {
+    result.size == corrections.size
+      and result.sum(step => step.cents) == restated.sum() - original.sum()
+      and (every at, step in result {
+        step.correction == corrections[at]
+          and step.lines.size == lines.size
+          and step.lines.sum(share => share.cents) == step.cents
+          and step.is_fair(invoices, corrections.size, at)
+      })
+      and every line in 0..lines.size {
+        result.sum(step => step.cents_of(line)) == restated[line] - original[line]
+      }
+  }
+
+  cents = split(invoices, lines.size, corrections.size)
+  var steps = List<Step>()
+  for at, correction in corrections {
+    invariant steps.size == at and every i in 0..at {
+      steps[i].correction == corrections[i] and steps[i].has_shares(cents, i)
+    }
+
+    steps.push(new_step(correction, lines, cents, at))
+  }
+
+  proof steps_add_up(steps, cents, original, restated)
+  steps
+}
+
+// Returns each correction's share of each line, in cents.
+fn split(invoices: [Invoice], line_count: Size, count: Count) -> List<List<i128>> {
+  require invoices.size == 1 << count
+  proved require every invoice in invoices { invoice.size == line_count }
+  claim result.size == line_count
+  claim every line, cents in result {
+    cents.size == count and cents.sum() == invoices[invoices.size - 1][line] - invoices[0][line]
+  }
+
+  claim every line in 0..line_count {
+    every correction in 0..count {
+      is_within_a_cent(
+        result[line][correction],
+        shapley_value(line_prices(invoices, line), count, correction),
+      )
+    }
+  }
+
+  claim every correction in 0..count {
+    is_within_a_cent(
+      step_total(result, correction),
+      shapley_value(total_prices(invoices), count, correction),
+    )
+  }
+
+  var exact = List<List<i128>>()
+  for line in 0..line_count {
+    invariant exact.size == line and every i in 0..line { are_shares(exact[i], invoices, i, count) }
+
+    prices = invoices.map(invoice => invoice[line])
+    prove prices == line_prices(invoices, line)
+    exact.push(shapley.shares(prices, count))
+  }
+
+  prove every correction in 0..count {
+    step_total(exact, correction) == shapley_value(total_prices(invoices), count, correction)
+  } by {
+    line_shares_add_up(exact, invoices, count, correction)
+  }
+
+  rounding.to_cents(exact, count)
+}
+
+fn new_step(correction: Str, lines: [Text], cents: [List<i128>], at: Int) -> Step {
+  require lines.size == cents.size
+  claim if succeeds {
+    result.correction == correction and result.has_shares(cents, at)
+  }
+
+  var shares = List<LineShare>(), sum = i128(0)
+  for line, name in lines {
+    invariant shares.size == line
+      and every i in 0..line { shares[i].cents == (cents[i].get(at) else 0) }
+    invariant sum == shares.sum(share => share.cents) and sum == step_total(cents[..line], at)
+
+    shares.push(LineShare { line: name, cents: fit(cents[line][at]) })
+    sum += cents[line][at]
+  }
+
+  Step { correction, cents: fit(sum), from_cents: 0, to_cents: 0, lines: shares }
+}
+
+// Starts each bar where the one before it ended.
+fn place(edit steps: List<Step>, original_cents: Int) {
+  claim steps.size == old steps.size
+  claim if succeeds {
+    every at, step in steps {
+      step == Step { ..(old steps)[at], from_cents: step.from_cents, to_cents: step.to_cents }
+        and step.from_cents == original_cents + (old steps)[..at].sum(earlier => earlier.cents)
+        and step.to_cents == step.from_cents + step.cents
+    }
+  }
+
+  var level = original_cents
+  for edit step in steps {
+    step.from_cents = level
+    level = fit(i128(level) + step.cents)
+    step.to_cents = level
+  }
+}
+
+fn total(invoice: [Int]) -> i128 {
+  claim result == invoice.sum()
+
+  invoice.sum(cents => i128(cents))
+}
+
+fn fit(cents: i128) -> Int {
+  claim if succeeds { result == cents }
+
+  Int.of(cents) else fail TooLarge {}
+}
