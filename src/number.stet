@@ -2,6 +2,7 @@
 // hold both a count of bytes and a price per byte.
 
 import decimal
+import json
 
 const places = 12
 const units_per_one: i128 = 1_000_000_000_000
@@ -11,22 +12,27 @@ pub type Number { pub readonly units: i128 }
 
 pub Number is Ordered
 
-pub Number is Shown, FromText {
-  is_number = true
-  misfit = "must be a number with at most 26 digits before the point and 12 after it"
-
+pub Number is Shown {
   fn text(self) -> Text { decimal.text(@units, places).without_trailing_zeros() }
+}
 
-  // A number with too many places is refused, since rounding a rate would change the bill.
-  fn read(text: Str) -> Number? {
-    written = try decimal.split(text)
-    (digits, exponent) = written.significant()
-    if digits.is_empty() { return Number.whole(0) }
-    zeros = exponent + places
-    if zeros < 0 or digits.size + zeros > 38 { return none }
-    units = i128.parse(digits + "0".repeat(zeros)) catch _ { panic("38 digits fit in an i128") }
-    Number { units: if written.is_negative { -units } else { units } }
-  }
+// This is read from the digits in the JSON, and never passes through a float.
+pub Number is StandIn {
+  rejection = "must have at most 26 digits before the point and 12 after it"
+
+  fn stand_in(self) -> json.Number { json.Number.of("{self}") else panic("that's a JSON number") }
+  fn from_stand_in(take written: json.Number) -> Number? { Number.read(written.source) }
+}
+
+// A number with too many places is refused, since rounding a rate would change the bill.
+pub fn Number.read(text: Str) -> Number? {
+  written = try decimal.split(text)
+  (digits, exponent) = written.significant()
+  if digits.is_empty() { return Number.whole(0) }
+  zeros = exponent + places
+  if zeros < 0 or digits.size + zeros > 38 { return none }
+  units = i128.parse(digits + "0".repeat(zeros)) catch _ { panic("38 digits fit in an i128") }
+  Number { units: if written.is_negative { -units } else { units } }
 }
 
 // A result is too large to hold exactly.
