@@ -1,0 +1,42 @@
+import ./number { Number }
+
+fn values(name: Str, value: Int?) -> Inputs {
+  if value is some(whole) { Map.of_pairs([(copy name, Number.whole(whole))]) } else { Map() }
+}
+
+fn applied(order: [Correction]) -> Inputs {
+  var inputs = values("n", 100)
+  for correction in order { correction.apply(edit inputs) }
+  inputs
+}
+
+test "a correction sets an input before it adds to it" {
+  expect applied([Correction { name: "a", set: values("n", 5), add: values("n", -1) }])
+    == values("n", 4)
+}
+
+test "two corrections are accepted just when their order doesn't matter" {
+  a = Correction { name: "a", set: values("n", each(none, 1, 2)), add: values("n", each(none, 10)) }
+  b = Correction { name: "b", set: values("n", each(none, 1, 2)), add: values("n", each(none, 20)) }
+  if applied([a, b]) == applied([b, a]) {
+    check([a, b], values("n", 100))
+  } else {
+    expect check([a, b], values("n", 100)) fails :clash("a", "b", "n")
+  }
+}
+
+test "a repeated name or an unknown input is refused" {
+  inputs = values("n", 100)
+  expect check(
+    [Correction { name: "a" }, Correction { name: "b" }, Correction { name: "a" }],
+    inputs,
+  ) fails :repeated_name("a")
+  expect check([Correction { name: "a", set: values("m", 1) }], inputs) fails :unknown_input(
+    "a",
+    "m",
+  )
+  expect check([Correction { name: "a", add: values("m", 1) }], inputs) fails :unknown_input(
+    "a",
+    "m",
+  )
+}
