@@ -57,9 +57,9 @@ fn clash(a: Correction, b: Correction, input: Str) -> Bool {
 }
 
 // The correction has to have passed `check`.
-pub fn Correction.apply(self, edit inputs: Inputs) {
-  for input, value in @set { inputs[input] = value }
-  for input, change in @add {
+pub fn apply(correction: Correction, edit inputs: Inputs) {
+  for input, value in correction.set { inputs[input] = value }
+  for input, change in correction.add {
     edit value = inputs.get(input) else panic("the correction's inputs were checked")
     value = value.plus(change)
   }

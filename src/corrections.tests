@@ -6,7 +6,7 @@ fn values(name: Str, value: Int?) -> Inputs {
 
 fn applied(order: [Correction]) -> Inputs {
   var inputs = values("n", 100)
-  for correction in order { correction.apply(edit inputs) }
+  for correction in order { apply(correction, edit inputs) }
   inputs
 }
 

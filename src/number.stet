@@ -40,19 +40,19 @@ pub data Overflow {}
 
 pub fn Number.whole(value: Int) -> Number { Number { units: units_per_one * value } }
 
-pub fn Number.plus(self, other: Number) -> Number {
+internal fn Number.plus(self, other: Number) -> Number {
   Number { units: @units.checked_add(other.units) else fail Overflow {} }
 }
 
-pub fn Number.minus(self, other: Number) -> Number {
+internal fn Number.minus(self, other: Number) -> Number {
   Number { units: @units.checked_sub(other.units) else fail Overflow {} }
 }
 
 // Reads this as an amount of dollars, and rounds it to cents.
-pub fn Number.cents(self) -> Int { round(@units, units_per_one / 100) }
+internal fn Number.cents(self) -> Int { round(@units, units_per_one / 100) }
 
 // Returns this percentage of an amount, rounded to cents.
-pub fn Number.percent_of(self, cents: Int) -> Int {
+internal fn Number.percent_of(self, cents: Int) -> Int {
   round(@units.checked_mul(cents) else fail Overflow {}, units_per_one * 100)
 }
 

@@ -61,10 +61,10 @@ pub spec fn line_prices(invoices: [Invoice], line: Int) -> [Int] {
 pub spec fn total_prices(invoices: [Invoice]) -> [Int] { invoices.map(invoice => invoice.sum()) }
 
 // True if the step, and each of its lines, is less than a cent from the correction's Shapley value.
-pub spec fn Step.is_fair(self, invoices: [Invoice], count: Count, correction: Int) -> Bool {
+pub spec fn is_fair(step: Step, invoices: [Invoice], count: Count, correction: Int) -> Bool {
   0 <= correction < count
-    and is_within_a_cent(@cents, shapley_value(total_prices(invoices), count, correction))
-    and every line, share in @lines {
+    and is_within_a_cent(step.cents, shapley_value(total_prices(invoices), count, correction))
+    and every line, share in step.lines {
       is_within_a_cent(share.cents, shapley_value(line_prices(invoices, line), count, correction))
     }
 }
@@ -92,7 +92,7 @@ pub fn build(corrections: [Text], lines: [Text], invoices: [Invoice]) -> Waterfa
   claim if succeeds {
     every step in result.steps {
       any at, name in corrections {
-        step.correction == name and step.is_fair(invoices, corrections.size, at)
+        step.correction == name and is_fair(step, invoices, corrections.size, at)
       }
     }
   }
@@ -137,7 +137,7 @@ fn unplaced_steps(corrections: [Text], lines: [Text], invoices: [Invoice]) -> Li
         step.correction == corrections[at]
           and step.lines.size == lines.size
           and step.lines.sum(share => share.cents) == step.cents
-          and step.is_fair(invoices, corrections.size, at)
+          and is_fair(step, invoices, corrections.size, at)
       })
       and every line in 0..lines.size {
         result.sum(step => step.cents_of(line)) == restated[line] - original[line]
