@@ -3,12 +3,14 @@
 
 pub module
 
+part src/proofs/bill_change
+
 import json { Json }
 import ./src/corrections as changes
 import ./src/formula as pricing
 import ./src/number
-import ./src/shapley
-import ./src/waterfall { Invoice }
+import ./src/shapley { changes_nothing }
+import ./src/waterfall { Invoice, line_prices, total_prices }
 
 pub type Number = number.Number
 pub type Inputs = pricing.Inputs
@@ -63,6 +65,23 @@ pub Refusal is Shown {
 // Splits the difference between the original and the restated bill among the corrections. Each gets
 // its average added effect over every order in which they could be applied.
 pub fn explain(restatement: Restatement) -> Waterfall fails Refusal {
+  claim (fails :too_many_corrections(_)) == (restatement.corrections.size > 12)
+  claim if succeeds { result.adds_up() }
+  claim if succeeds {
+    is_permutation(
+      result.steps.map(step => step.correction),
+      restatement.corrections.map(correction => correction.name),
+    )
+  }
+
+  claim if succeeds {
+    corrections = by_name(restatement.corrections)
+    invoices = price_combinations(restatement.formula, restatement.inputs, corrections)
+    spans(result, invoices)
+      and shares_fairly(result, corrections, invoices)
+      and spares_the_idle(result, corrections, invoices)
+  }
+
   count = restatement.corrections.size
   if count > max_corrections { fail :too_many_corrections(count) }
 
@@ -71,7 +90,54 @@ pub fn explain(restatement: Restatement) -> Waterfall fails Refusal {
   invoices = price_combinations(restatement.formula, restatement.inputs, corrections)
   names = corrections.map(correction => correction.name)
   lines = restatement.formula.map(line => line.name)
-  waterfall.build(names, lines, invoices) catch waterfall.TooLarge(_) { fail :too_large }
+  chart = waterfall.build(names, lines, invoices) catch waterfall.TooLarge(_) { fail :too_large }
+  proof permutation_map(corrections, restatement.corrections, correction => correction.name)
+  prove shares_fairly(chart, corrections, invoices)
+  proof fair_shares_spare_the_idle(chart, corrections, invoices)
+  chart
+}
+
+// The chart starts at the invoice with no corrections, and ends at the one with all of them.
+spec fn spans(chart: Waterfall, invoices: [Invoice]) -> Bool {
+  invoices.size > 0
+    and chart.original_cents == invoices[0].sum()
+    and chart.restated_cents == invoices[invoices.size - 1].sum()
+    and chart.lines.map(line => line.original_cents) == invoices[0]
+    and chart.lines.map(line => line.restated_cents) == invoices[invoices.size - 1]
+}
+
+spec fn shares_fairly(chart: Waterfall, corrections: [Correction], invoices: [Invoice]) -> Bool {
+  corrections.size <= max_corrections and every at, correction in corrections {
+    every step in chart.steps {
+      if step.correction == correction.name {
+        waterfall.is_fair(step, invoices, corrections.size, at)
+      }
+    }
+  }
+}
+
+// A correction that never changes the total has a step of zero, and one that never changes a line
+// has no share of that line.
+spec fn spares_the_idle(chart: Waterfall, corrections: [Correction], invoices: [Invoice]) -> Bool {
+  every at, correction in corrections {
+    every step in chart.steps {
+      step.correction != correction.name
+        or ((if changes_nothing(total_prices(invoices), at) { step.cents == 0 })
+          and every line, share in step.lines {
+            if changes_nothing(line_prices(invoices, line), at) { share.cents == 0 }
+          })
+    }
+  }
+}
+
+pub proof fn order_is_ignored(a: Restatement, b: Restatement) {
+  require identical(a.formula, b.formula), identical(a.inputs, b.inputs)
+  require is_permutation(a.corrections, b.corrections)
+  claim if explain(a) returns chart { explain(b) == chart }
+
+  if explain(a) succeeds {
+    prove identical(by_name(a.corrections), by_name(b.corrections))
+  }
 }
 
 // Nothing after this sees the order that the corrections were listed in, so it can't break a tie.
@@ -82,6 +148,13 @@ fn by_name(corrections: [Correction]) -> List<Correction> {
 fn price_combinations(formula: [Line], inputs: Inputs, corrections: [Correction]) -> List<Invoice>
     fails Refusal {
   require corrections.size <= max_corrections
+  claim never fails :too_many_corrections(_)
+  claim if succeeds {
+    result.size == 1 << corrections.size and every applied, invoice in result {
+      invoice.size == formula.size
+        and invoice == price_combination(formula, inputs, corrections, applied)
+    }
+  }
 
   // The two real bills go first, since grouping corrections can't mend a mistake in one of those.
   all = (1 << corrections.size) - 1
@@ -102,6 +175,9 @@ fn price_combination(
   corrections: [Correction],
   applied: shapley.Combination,
 ) -> Invoice fails Refusal {
+  claim never fails :too_many_corrections(_)
+  claim if succeeds { result.size == formula.size }
+
   var corrected = copy inputs, names = List<Text>()
   for at, correction in corrections {
     if applied & (1 << at) == 0 { continue }

@@ -122,6 +122,8 @@ fn effect(
   behind: Count,
 ) -> i128 {
   claim result == exact_effect(prices, correction, undecided, applied, ahead, behind)
+  claim terminates
+  decreases undecided
 
   if undecided == 0 {
     added = i128(prices[applied | (1 << correction)]) - prices[applied]
