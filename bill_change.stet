@@ -3,7 +3,7 @@
 
 pub module
 
-part src/proofs/bill_change
+part proofs/bill_change
 
 import json { Json }
 import ./src/corrections as changes

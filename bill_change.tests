@@ -12,7 +12,7 @@ fn extra_seats(count: Int) -> List<Correction> {
 
 test "a correction that the minimum hides in every combination gets zero" {
   chart = explain(march())
-  expect (chart.original_cents, chart.restated_cents) == (124_488, 108_875)
+  expect (chart.original_cents, chart.restated_cents) == (124_488, 92_544)
   step = chart.steps.first_where(step => step.correction == "Seat recount") else panic("no step")
   expect step.cents == 0 and step.lines.all(share => share.cents == 0)
 }

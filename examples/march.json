@@ -11,7 +11,7 @@
       "charge": { "per_unit": { "quantity": "seats", "price": 15 } },
       "minimum": 150 },
     { "name": "Commitment",
-      "charge": { "minimum_spend": { "of": ["API calls", "Seats"], "amount": 1000 } } },
+      "charge": { "minimum_spend": { "of": ["API calls", "Seats"], "amount": 850 } } },
     { "name": "Tax",
       "charge": { "percent": { "of": ["API calls", "Seats", "Commitment"], "rate": "tax_rate" } } }
   ],
