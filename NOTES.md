@@ -15,3 +15,22 @@
 5. Each correction gets its fair share, which is its average added effect. Rounding moves a step, or
    a line of one, by less than a cent.
 6. Too many corrections are refused with a request to group them. Nothing is ever estimated.
+
+## Other rules
+- Each line is rounded to cents once, with half a cent going away from zero. A line that refers to
+  others uses their rounded amounts. Minimums, caps and spending limits are rounded the same way.
+- An odd cent on a line goes to the largest remainder, and in a tie to the name that sorts first. It
+  then moves to another correction if that brings the steps closer to their exact shares.
+- Steps of the same size are shown in the order of their names.
+- A tier includes its `up_to`. Bounds may be equal but may not fall, and only the last tier may have
+  none. A quantity that's negative or beyond the last tier is refused. `per_unit` takes any quantity.
+- A minimum above its line's cap is refused.
+- A correction applies its `set` before its `add`. Several may add to one input, or set it to the same
+  value. Any other two changes to one input are refused with a request to group them.
+- If the formula can't be priced with only some of the corrections, the refusal names those, and asks
+  for them to be grouped.
+- Lines need different names, and so do corrections. A name that refers to no input or earlier line
+  is refused, and so is an unknown field in the JSON.
+- A number with more than 12 places is refused, and never rounded. So is a charge of more than about
+  170 trillion dollars for a quantity, before its cap, and any figure that needs over 64 bits of cents.
+- The table leaves out the lines that a step has no share of. The JSON has them all.
