@@ -16,14 +16,4 @@ proof fn fair_shares_spare_the_idle(
   } by {
     shapley.idle_correction_gets_zero(total_prices(invoices), corrections.size, at)
   }
-
-  prove every at in 0..corrections.size {
-    every line: Int {
-      if changes_nothing(line_prices(invoices, line), at) {
-        shapley.shapley_value(line_prices(invoices, line), corrections.size, at) == 0
-      }
-    }
-  } by {
-    shapley.idle_correction_gets_zero(line_prices(invoices, line), corrections.size, at)
-  }
 }

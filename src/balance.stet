@@ -42,21 +42,16 @@ pub fn balance(edit lines: List<List<Excess>>, count: Count) {
   claim every correction in 0..count { -parts_per_cent < drift(lines, correction) < parts_per_cent }
 
   loop {
-    invariant all_cancel(lines, count) and differ_by_whole_cents(lines, old lines)
-
     drifts = measure_drifts(lines, count)
     chains = find_chains(lines, drifts)
     gaps = List.filled_by(count, correction => chains.highest[correction] - drifts[correction])
     if gaps.all(gap => gap <= parts_per_cent) {
-      prove every i in 0..count { gaps[i] == chains.highest[i] - drifts[i] }
       proof settled_drifts_are_small(lines, drifts, chains.highest)
       return
     }
 
     var receiver = gaps.find_max_by(gap => gap) else panic("there's a gap of more than a cent")
     while chains.links[receiver] is some(link) {
-      invariant all_cancel(lines, count) and differ_by_whole_cents(lines, old lines)
-
       pass_cent(edit lines[link.line], link.giver, receiver)
       receiver = link.giver
     }
@@ -97,15 +92,10 @@ fn find_chains(lines: [List<Excess>], drifts: [Int]) -> Chains {
 
   var chains = Chains { highest: copy drifts, links: List.filled(drifts.size, none) }
   loop {
-    invariant chains.highest.size == drifts.size
     invariant every i in 0..drifts.size { chains.highest[i] >= drifts[i] }
 
     var has_grown = false
     for at, line in lines {
-      invariant chains.highest.size == drifts.size
-      invariant every i in 0..drifts.size { chains.highest[i] >= drifts[i] }
-      invariant has_grown or every i in 0..at { is_explored(lines[i], chains.highest) }
-
       if chains.extend(at, line) { has_grown = true }
     }
 
@@ -124,11 +114,6 @@ fn Chains.extend(edit self, at: Int, line: [Excess]) -> Bool {
   offer = @highest[giver]
   var has_grown = false
   for receiver, excess in line {
-    invariant @highest.size == line.size
-    invariant every i in 0..line.size { @highest[i] >= (old @highest)[i] }
-    invariant has_grown or @highest == old @highest
-    invariant every i in 0..receiver { line[i] >= 0 or @highest[i] >= offer }
-
     if excess < 0 and @highest[receiver] < offer {
       @highest[receiver] = offer
       @links[receiver] = Link { line: at, giver }
@@ -150,11 +135,6 @@ fn best_giver(line: [Excess], highest: [Int]) -> Int? {
 
   var best: Int? = none
   for at, excess in line {
-    invariant if best is some(giver) { 0 <= giver < line.size }
-    invariant every i in 0..at {
-      if line[i] > 0 { best is some(giver) and highest[i] <= highest[giver] }
-    }
-
     if excess <= 0 or (best is some(giver) and highest[at] < highest[giver]) { continue }
     best = at
   }

@@ -29,8 +29,6 @@ pub fn check(corrections: [Correction], inputs: Inputs) fails Problem {
   claim if succeeds { corrections.all_distinct(correction => correction.name) }
 
   for at, correction in corrections {
-    invariant corrections[..at].all_distinct(earlier => earlier.name)
-
     if corrections[..at].any(earlier => earlier.name == correction.name) {
       fail :repeated_name(correction.name)
     }

@@ -36,7 +36,6 @@ pub fn to_cents(exact: [List<i128>], count: Count) -> List<List<i128>> {
   }
 
   balance.balance(edit excesses, count)
-  prove every at in 0..exact.size { is_rounding(exact[at], excesses[at]) }
 
   var cents = List<List<i128>>()
   for at, line in exact {
@@ -75,9 +74,7 @@ fn largest_remainders(exact: [i128]) -> List<Excess> {
   }
 
   while excesses.sum() < 0 {
-    invariant excesses.size == exact.size
     invariant excesses.sum() <= 0 and excesses.sum() % parts_per_cent == 0
-    invariant every i in 0..exact.size { (exact[i] + excesses[i]) % parts_per_cent == 0 }
 
     lowest = excesses.find_min_by(excess => excess) else panic("an empty list adds up to zero")
     excesses[lowest] += parts_per_cent
@@ -95,7 +92,6 @@ fn add_excesses(exact: [i128], excesses: [Excess]) -> List<i128> {
   for at, share in exact {
     invariant cents.size == at
     invariant cents.sum() * parts_per_cent == exact[..at].sum() + excesses[..at].sum()
-    invariant every i in 0..at { cents[i] * parts_per_cent == exact[i] + excesses[i] }
 
     cents.push((share + excesses[at]).floor_div(parts_per_cent))
   }

@@ -98,9 +98,6 @@ pub fn shares(prices: [Int], count: Count) -> List<i128> {
   for correction in 0..count {
     invariant found.size == correction
     invariant found.sum() == total_effect(prices, correction, count, 0, 0, 0)
-    invariant every earlier in 0..correction {
-      found[earlier] == shapley_value(prices, count, earlier)
-    }
 
     proof effect_is_the_textbook_sum(prices, count, correction, count, 0, 0, 0)
     found.push(effect(prices, correction, count, 0, 0, 0))

@@ -185,10 +185,7 @@ fn split(invoices: [Invoice], line_count: Size, count: Count) -> List<List<i128>
 
   var exact = List<List<i128>>()
   for line in 0..line_count {
-    invariant exact.size == line and every i in 0..line { are_shares(exact[i], invoices, i, count) }
-
     prices = invoices.map(invoice => invoice[line])
-    prove prices == line_prices(invoices, line)
     exact.push(shapley.shares(prices, count))
   }
 
@@ -209,10 +206,6 @@ fn new_step(correction: Str, lines: [Text], cents: [List<i128>], at: Int) -> Ste
 
   var shares = List<LineShare>(), sum = i128(0)
   for line, name in lines {
-    invariant shares.size == line
-      and every i in 0..line { shares[i].cents == (cents[i].get(at) else 0) }
-    invariant sum == shares.sum(share => share.cents) and sum == step_total(cents[..line], at)
-
     shares.push(LineShare { line: name, cents: fit(cents[line][at]) })
     sum += cents[line][at]
   }

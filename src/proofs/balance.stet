@@ -25,9 +25,11 @@ proof fn line_favors_no_group(line: [Excess], highest: [Int], level: Int) {
 
   all = range_list(0, highest.size)
   if any i in 0..line.size { line[i] > 0 and highest[i] >= level } {
+    // What's outside the group can't be negative, so the group has at most the line's sum.
     sum_le(all, i => in_group(line.get(i) else 0, highest, i, level), i => line.get(i) else 0)
     prove all.sum(i => line.get(i) else 0) == line.sum()
   } else {
+    // Nothing in the group is positive.
     sum_le(all, i => in_group(line.get(i) else 0, highest, i, level), i => 0)
   }
 }

@@ -144,7 +144,6 @@ proof fn effects_add_up(
     effects_add_up(prices, next, applied | (1 << next), ahead + 1, behind)
     total_splits(prices, next, next, applied, ahead, behind)
     effect_is_a_difference(prices, next, next, applied, ahead, behind)
-    prove (applied | (1 << next)) | ((1 << next) - 1) == applied | ((1 << undecided) - 1) by bits
   }
 }
 

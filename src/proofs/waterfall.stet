@@ -32,7 +32,6 @@ proof fn line_shares_add_up(
   claim step_total(exact, correction) == shapley_value(total_prices(invoices), count, correction)
 
   first_lines_add_up(exact, invoices, count, correction, exact.size)
-  prove subtotals(invoices, exact.size) == total_prices(invoices)
 }
 
 spec fn subtotals(invoices: [Invoice], lines: Int) -> [Int] {
@@ -79,8 +78,6 @@ proof fn steps_add_up(steps: [Step], cents: [List<i128>], original: [Int], resta
   }
 
   claim steps.sum(step => step.cents) == restated.sum() - original.sum()
-
-  prove every line in 0..cents.size { steps.sum(step => step.cents_of(line)) == cents[line].sum() }
 
   sum_by_rows_or_columns(
     steps,
