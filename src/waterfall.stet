@@ -45,6 +45,7 @@ pub spec fn Waterfall.adds_up(self) -> Bool {
       step.from_cents == @original_cents + @steps[..at].sum(earlier => earlier.cents)
         and step.to_cents == step.from_cents + step.cents
         and step.lines.size == @lines.size
+        and (every line, share in step.lines { share.line == @lines[line].line })
         and step.lines.sum(share => share.cents) == step.cents
     })
     and every at, line in @lines {
@@ -53,6 +54,10 @@ pub spec fn Waterfall.adds_up(self) -> Bool {
 }
 
 pub spec fn Step.cents_of(self, line: Int) -> Int { @lines.get(line)?.cents else 0 }
+
+spec fn Step.is_labeled(self, names: [Text]) -> Bool {
+  @lines.size == names.size and every line, share in @lines { share.line == names[line] }
+}
 
 pub spec fn line_prices(invoices: [Invoice], line: Int) -> [Int] {
   invoices.map(invoice => invoice.get(line) else 0)
@@ -135,7 +140,7 @@ fn unplaced_steps(corrections: [Text], lines: [Text], invoices: [Invoice]) -> Li
       and result.sum(step => step.cents) == restated.sum() - original.sum()
       and (every at, step in result {
         step.correction == corrections[at]
-          and step.lines.size == lines.size
+          and step.is_labeled(lines)
           and step.lines.sum(share => share.cents) == step.cents
           and is_fair(step, invoices, corrections.size, at)
       })
@@ -148,7 +153,9 @@ fn unplaced_steps(corrections: [Text], lines: [Text], invoices: [Invoice]) -> Li
   var steps = List<Step>()
   for at, correction in corrections {
     invariant steps.size == at and every i in 0..at {
-      steps[i].correction == corrections[i] and steps[i].has_shares(cents, i)
+      steps[i].correction == corrections[i]
+        and steps[i].has_shares(cents, i)
+        and steps[i].is_labeled(lines)
     }
 
     steps.push(new_step(correction, lines, cents, at))
@@ -201,7 +208,7 @@ fn split(invoices: [Invoice], line_count: Size, count: Count) -> List<List<i128>
 fn new_step(correction: Str, lines: [Text], cents: [List<i128>], at: Int) -> Step {
   require lines.size == cents.size
   claim if succeeds {
-    result.correction == correction and result.has_shares(cents, at)
+    result.correction == correction and result.has_shares(cents, at) and result.is_labeled(lines)
   }
 
   var shares = List<LineShare>(), sum = i128(0)
