@@ -10,7 +10,7 @@
 1. The steps add up to the exact difference between the two bills, in cents.
 2. The breakdown adds up both ways: a step's lines to the step, and a line's steps to that line's
    change.
-3. The order in which the corrections are listed makes no difference.
+3. The order in which the corrections are listed makes no difference, even to a refusal.
 4. A correction that changes nothing in any combination gets zero, and never a stray cent.
 5. Each correction gets its fair share, which is its average added effect. Rounding moves a step, or
    a line of one, by less than a cent.

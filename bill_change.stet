@@ -134,8 +134,12 @@ pub proof fn order_is_ignored(a: Restatement, b: Restatement) {
   require identical(a.formula, b.formula), identical(a.inputs, b.inputs)
   require is_permutation(a.corrections, b.corrections)
   claim if explain(a) returns chart { explain(b) == chart }
+  claim if explain(a) fails refusal and explain(b) fails other { refusal == other }
 
-  if explain(a) succeeds {
+  sorting_forgets_the_order(a.corrections, b.corrections)
+  if repeated_name(a) is some(name) {
+    prove repeated_name(b) == name
+  } else {
     prove identical(by_name(a.corrections), by_name(b.corrections))
   }
 }

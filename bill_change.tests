@@ -32,6 +32,13 @@ test "the order of the corrections doesn't even decide a tie" (seed: u64) {
   expect explain(shuffled) == explain(listed)
 }
 
+test "a repeated name is refused in either order, whatever else is wrong" {
+  plain = Correction { name: "a" }
+  misspelled = Correction { name: "a", set: one("seets", 9) }
+  corrections: List<Correction> = each([plain, misspelled], [misspelled, plain])
+  expect explain(Restatement { ..march(), corrections }) fails :bad_correction(:repeated_name("a"))
+}
+
 test "twelve corrections are explained, and thirteen are refused" {
   expect explain(Restatement { ..march(), corrections: extra_seats(12) }).steps.size == 12
   count = each(13, 64)

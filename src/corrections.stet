@@ -25,14 +25,30 @@ Problem is Shown {
   }
 }
 
+// Returns the first name that's the same as an earlier one.
+pub fn first_repeat(names: [Text]) -> Text? {
+  claim (result is none) == names.all_distinct(name => name)
+
+  for at, name in names {
+    if names[..at].has(name) { return name }
+  }
+
+  none
+}
+
 pub fn check(corrections: [Correction], inputs: Inputs) fails Problem {
   claim if succeeds { corrections.all_distinct(correction => correction.name) }
+  claim if first_repeat(corrections.map(correction => correction.name)) is some(name) {
+    fails :repeated_name(name)
+  }
+
+  // Names go first. Sorting leaves two of one name as they were listed, so any other mistake that
+  // was found before this one would depend on the list's order.
+  if first_repeat(corrections.map(correction => correction.name)) is some(name) {
+    fail :repeated_name(name)
+  }
 
   for at, correction in corrections {
-    if corrections[..at].any(earlier => earlier.name == correction.name) {
-      fail :repeated_name(correction.name)
-    }
-
     for input in correction.set.keys() + correction.add.keys() {
       // A misspelled input would otherwise show up as a correction that changed nothing.
       if not inputs.has(input) { fail :unknown_input(correction.name, input) }
