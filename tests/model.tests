@@ -1,0 +1,328 @@
+// Compares the library with a slow model, on random formulas and corrections. The model shares no
+// code with the library. It prices tiers a quarter of a unit at a time, applies the corrections one
+// by one in every order, and gives the library its bill as JSON.
+
+import json
+import random { Rng }
+import /bill_change { Refusal, Restatement }
+
+// Every number is in thousandths. Quantities and the bounds of tiers are whole quarters.
+const quarter = 250
+
+// There are inputs of each role, and the position of one is its name. No line reads the last.
+type Role = quantity | bound | price | dollars | rate
+
+const roles: List<Role> = [
+  :quantity,
+  :quantity,
+  :bound,
+  :price,
+  :price,
+  :dollars,
+  :dollars,
+  :rate,
+  :rate,
+  :price,
+]
+
+type Term = fixed(Int) | input(Int)
+type Kind = flat | per_unit | graduated | volume | percent | minimum_spend | spend_cap
+data Band { up_to: Term?, price: Term }
+
+// Each kind of line reads only some of these. `of` has the positions of earlier lines.
+data Row {
+  kind: Kind,
+  quantity: Term,
+  price: Term,
+  amount: Term,
+  rate: Term,
+  bands: List<Band>,
+  of: List<Int>,
+  minimum: Term?,
+  cap: Term?,
+}
+
+data Fix { set: Map<Int, Int>, add: Map<Int, Int> }
+data Case { rows: List<Row>, values: List<Int>, fixes: List<Fix> }
+
+// The model
+
+data Unpriceable {}
+
+fn Term.read(self, values: [Int]) -> Int {
+  match self {
+    :fixed(number) => number
+    :input(at) => values[at]
+  }
+}
+
+fn nearest(amount: Int, per_cent: Int) -> Int {
+  amount.sign() * ((amount.abs() + per_cent / 2) / per_cent)
+}
+
+fn Term.cents(self, values: [Int]) -> Int { nearest(@read(values), 10) }
+
+fn Row.price_at(self, quantity: Int, values: [Int]) -> Int {
+  bounds = @bands.map(band => band.up_to?.read(values) else Int.max_value())
+  if quantity < 0 or not ([0] + bounds).is_sorted() { fail Unpriceable {} }
+  band = bounds.find_where(bound => quantity <= bound) else fail Unpriceable {}
+  @bands[band].price.read(values)
+}
+
+fn Row.cents(self, values: [Int], above: [Int]) -> Int {
+  quantity = @quantity.read(values)
+  spent = @of.sum(line => above[line])
+  limit = @amount.cents(values)
+  cents = match @kind {
+    :flat => limit
+    :per_unit => nearest(quantity * @price.read(values), 10_000)
+    :volume => nearest(quantity * @price_at(quantity, values), 10_000)
+    :graduated => {
+      _ = @price_at(quantity, values)
+      var cost = 0
+      for used in 1..=quantity / quarter { cost += quarter * @price_at(used * quarter, values) }
+      nearest(cost, 10_000)
+    }
+    :percent => nearest(spent * @rate.read(values), 100_000)
+    :minimum_spend => if spent < limit { limit - spent } else { 0 }
+    :spend_cap => if spent > limit { limit - spent } else { 0 }
+  }
+
+  least = @minimum?.cents(values) else Int.min_value()
+  most = @cap?.cents(values) else Int.max_value()
+  if least > most { fail Unpriceable {} }
+  cents.clamp(least, most)
+}
+
+fn Case.invoice(self, order: [Int]) -> List<Int> {
+  var values = copy @values, invoice = List<Int>()
+  for at in order {
+    for input, value in @fixes[at].set { values[input] = value }
+    for input, change in @fixes[at].add { values[input] += change }
+  }
+
+  for row in @rows { invoice.push(row.cents(values, invoice)) }
+  invoice
+}
+
+fn orders(count: Int) -> List<List<Int>> {
+  if count == 0 { return [[]] }
+  orders(count - 1)
+    .flat_map(order => List.filled_by(count, at => order[..at] + [count - 1] + order[at..]))
+}
+
+// For each correction and line, the sum over all orders of what the correction added.
+fn Case.effects(self) -> List<List<Int>> {
+  var sums = List.filled(@fixes.size, List.filled(@rows.size, 0))
+  for order in orders(@fixes.size) {
+    var before = @invoice([])
+    for done, at in order {
+      after = @invoice(order[..=done])
+      for line in 0..@rows.size { sums[at][line] += after[line] - before[line] }
+      before = after
+    }
+  }
+
+  _ = @invoice([])
+  sums
+}
+
+// The corrections that change one input have to all just add to it, or all just set it alike.
+fn Case.has_clash(self) -> Bool {
+  for input in 0..roles.size {
+    changers = @fixes.filter(fix => fix.set.has(input) or fix.add.has(input))
+    only_add = changers.all(fix => not fix.set.has(input))
+    set_alike = changers.all(
+      fix => not fix.add.has(input) and fix.set.get(input) == changers[0].set.get(input)
+    )
+    if changers.size > 1 and not only_add and not set_alike { return true }
+  }
+
+  false
+}
+
+// A case as JSON
+
+fn object(fields: [(Str, Text?)]) -> Text {
+  "\{" + fields.filter_map(((key, value)) => "\"{key}\":{try value}").join(",") + "}"
+}
+
+fn array(items: [Text]) -> Text { "[" + items.join(",") + "]" }
+
+fn Term.json(self) -> Text {
+  match self {
+    :fixed(number) => "{number}e-3"
+    :input(at) => "\"{at}\""
+  }
+}
+
+fn numbers(values: Map<Int, Int>) -> Text {
+  "\{" + values.map((input, value) => "\"{input}\":{value}e-3").join(",") + "}"
+}
+
+fn Row.json(self, at: Int) -> Text {
+  of = array(@of.map(line => "\"{line}\""))
+  tiers = @bands.map(band => object([("up_to", band.up_to?.json()), ("price", band.price.json())]))
+  charge = match @kind {
+    :flat => @amount.json()
+    :per_unit => object([("quantity", @quantity.json()), ("price", @price.json())])
+    :graduated | :volume => object([("quantity", @quantity.json()), ("tiers", array(tiers))])
+    :percent => object([("of", of), ("rate", @rate.json())])
+    :minimum_spend | :spend_cap => object([("of", of), ("amount", @amount.json())])
+  }
+
+  object([
+    ("name", "\"{at}\""),
+    ("charge", object([(@kind.name, charge)])),
+    ("minimum", @minimum?.json()),
+    ("cap", @cap?.json()),
+  ])
+}
+
+fn Case.restatement(self) -> Restatement {
+  corrections = List.filled_by(@fixes.size, at => object([
+    ("name", "\"{at}\""),
+    ("set", numbers(@fixes[at].set)),
+    ("add", numbers(@fixes[at].add)),
+  ]))
+  json.decode_strict<Restatement>(object([
+    ("formula", array(List.filled_by(@rows.size, at => @rows[at].json(at)))),
+    ("inputs", numbers(Map.of_pairs(List.filled_by(roles.size, at => (at, @values[at]))))),
+    ("corrections", array(corrections)),
+  ]))
+}
+
+// Random cases. Values that are drawn by type would nearly all be refused, so these are mostly
+// sound, and close enough together to land on bounds and half cents.
+
+fn draw_number(edit rng: Rng, role: Role) -> Int {
+  match role {
+    :quantity => rng.below(32) * quarter
+    :bound => (rng.below(9) + 8) * quarter
+    :price => rng.below(3000) - 300
+    :dollars => rng.below(2400) * 5 - 1000
+    :rate => (rng.below(480) - 240) * 125
+  }
+}
+
+fn draw_term(edit rng: Rng, role: Role) -> Term {
+  if rng.below(4) == 0 { return :fixed(draw_number(edit rng, role)) }
+  loop {
+    at = rng.below(roles.size - 1)
+    if roles[at] == role { return :input(at) }
+  }
+}
+
+fn draw_row(edit rng: Rng, above: Int) -> Row {
+  var bands = List<Band>(), of = List<Int>()
+  for up_to in [Term.fixed(rng.below(9) * quarter), draw_term(edit rng, :bound), :fixed(5000)] {
+    if rng.below(3) > 0 {
+      bands.push(Band { up_to, price: draw_term(edit rng, :price) })
+    }
+  }
+
+  if rng.below(10) > 0 {
+    bands.push(Band { up_to: none, price: draw_term(edit rng, :price) })
+  }
+
+  for line in 0..above {
+    if rng.below(3) > 0 { of.push(line) }
+  }
+
+  Row {
+    kind: Kind.all[rng.below(Kind.all.size)],
+    quantity: draw_term(edit rng, :quantity),
+    price: draw_term(edit rng, :price),
+    amount: draw_term(edit rng, :dollars),
+    rate: draw_term(edit rng, :rate),
+    bands,
+    of,
+    minimum: if rng.below(6) == 0 { draw_term(edit rng, :dollars) } else { none },
+    cap: if rng.below(6) == 0 { draw_term(edit rng, :dollars) } else { none },
+  }
+}
+
+// Most corrections that set an input agree on its `target`, and leave the others to be added to.
+fn draw_fix(edit rng: Rng, targets: [Int?]) -> Fix {
+  var fix = Fix { set: Map(), add: Map() }
+  for _ in 0..rng.below(4) {
+    input = rng.below(roles.size)
+    is_stray = rng.below(8) == 0
+    number = draw_number(edit rng, roles[input])
+    if is_stray or targets[input] is not none { fix.set[input] = number }
+    if not is_stray and targets[input] is some(target) {
+      fix.set[input] = target
+    } else if not is_stray or rng.below(2) == 0 {
+      fix.add[input] = (draw_number(edit rng, roles[input]) - number) / (4 * quarter) * quarter
+    }
+  }
+
+  fix
+}
+
+fn draw_case(edit rng: Rng) -> Case {
+  targets: List<Int?> =
+    roles.map(role => if rng.below(2) == 0 { draw_number(edit rng, role) } else { none })
+  Case {
+    rows: List.filled_by(rng.below(7), at => draw_row(edit rng, at)),
+    values: roles.map(role => draw_number(edit rng, role)),
+    fixes: List.filled_by(rng.below(6), _ => draw_fix(edit rng, targets)),
+  }
+}
+
+// The tests
+
+type Outcome = explained | clash | unpriceable
+
+fn compare(case: Case) -> Outcome {
+  restatement = case.restatement()
+  if case.has_clash() {
+    expect bill_change.explain(restatement) fails :bad_correction(:clash(_, _, _))
+    return :clash
+  }
+
+  effects = case.effects() catch _ {
+    expect bill_change.explain(restatement) fails :bad_line(_, _, _)
+    return :unpriceable
+  }
+
+  chart = bill_change.explain(restatement)
+  all = orders(case.fixes.size)
+  expect chart.lines.map(line => line.original_cents) == case.invoice([])
+  for order in all {
+    expect chart.lines.map(line => line.restated_cents) == case.invoice(order)
+  }
+
+  expect chart.steps.size == case.fixes.size
+  expect chart.steps.map(step => (-step.cents, step.correction)).is_sorted()
+  for step in chart.steps {
+    expected = effects[step.correction.to_int() else panic("the names are numbers")]
+    expect (step.cents * all.size - expected.sum()).abs() < all.size
+    for line, share in step.lines {
+      expect share.line == "{line}" and (share.cents * all.size - expected[line]).abs() < all.size
+    }
+  }
+
+  :explained
+}
+
+test "any bill is explained or refused as the model says" (seed: u64) {
+  var rng = random.new(seed)
+  _ = compare(draw_case(edit rng))
+}
+
+test "the random bills reach each refusal, and corrections that move each kind of line" {
+  var rng = random.new(1), outcomes = Map<Outcome, Int>(), moved = Map<Kind, Int>()
+  for _ in 0..600 {
+    case = draw_case(edit rng)
+    outcome = compare(case)
+    outcomes.increment(outcome)
+    if outcome != :explained { continue }
+    for at, line in bill_change.explain(case.restatement()).lines {
+      if line.original_cents != line.restated_cents { moved.increment(case.rows[at].kind) }
+    }
+  }
+
+  expect Outcome.all.all(outcome => (outcomes.get(outcome) else 0) >= 20)
+  expect Kind.all.all(kind => (moved.get(kind) else 0) >= 20)
+}
