@@ -5,7 +5,7 @@
 // So the line keeps its sum, and each share stays next to its exact value. If the correction that
 // needs the cent has no line in common with the one that has too many, it's passed along a chain.
 
-part proofs/balance
+part proofs/balance, proofs/chains
 
 import ./shapley { Count, parts_per_cent }
 
@@ -16,7 +16,10 @@ pub type Excess = Int where -parts_per_cent < it < parts_per_cent
 data Link { line: Int, giver: Int }
 
 // For each correction, the highest drift of any that can pass it a cent, or else its own drift.
-data Chains { highest: List<Int>, links: List<Link?> }
+// `lengths` is how many links each chain had when it was found, which shows that none is a circle.
+data Chains { highest: List<Int>, links: List<Link?>, lengths: ProofOnly<List<Length>> }
+
+spec data Length { links: Int }
 
 // How far a correction's step is above its exact share, in parts of a cent.
 pub spec fn drift(lines: [List<Excess>], correction: Int) -> Int {
@@ -40,22 +43,54 @@ pub fn balance(edit lines: List<List<Excess>>, count: Count) {
   proved require all_cancel(lines, count)
   claim all_cancel(lines, count) and differ_by_whole_cents(lines, old lines)
   claim every correction in 0..count { -parts_per_cent < drift(lines, correction) < parts_per_cent }
+  claim never panics
+  claim terminates
 
   loop {
+    decreases squared_drifts(lines, count)
+
     drifts = measure_drifts(lines, count)
     chains = find_chains(lines, drifts)
-    gaps = List.filled_by(count, correction => chains.highest[correction] - drifts[correction])
+    gaps =
+      List.filled_by(count, correction => i128(chains.highest[correction]) - drifts[correction])
     if gaps.all(gap => gap <= parts_per_cent) {
       proof settled_drifts_are_small(lines, drifts, chains.highest)
       return
     }
 
-    var receiver = gaps.find_max_by(gap => gap) else panic("there's a gap of more than a cent")
-    while chains.links[receiver] is some(link) {
-      pass_cent(edit lines[link.line], link.giver, receiver)
-      receiver = link.giver
-    }
+    receiver = gaps.find_max_by(gap => gap) else panic("there's a gap of more than a cent")
+    spec before = lines
+    _giver = pass_along(edit lines, chains, receiver)
+    proof passing_lowers_the_squares(before, lines, count, _giver, receiver)
   }
+}
+
+// Passes a cent down the chain that ends at `last`. Returns the correction at its start.
+fn pass_along(edit lines: List<List<Excess>>, chains: Chains, last: Int) -> Int {
+  spec count = chains.highest.size
+  proved require all_cancel(lines, count), 0 <= last < count, chains.has_size(count)
+  proved require every i in 0..count { chains.is_open(lines, i) and chains.gets_shorter(i) }
+  claim all_cancel(lines, count) and differ_by_whole_cents(lines, old lines)
+  claim 0 <= result < count and chains.links[result] is none
+  claim chains.highest[result] == chains.highest[last]
+  claim has_passed_a_cent(old lines, lines, count, result, last)
+
+  var receiver = last
+  while chains.links[receiver] is some(link) {
+    invariant 0 <= receiver < count and chains.highest[receiver] == chains.highest[last]
+    invariant all_cancel(lines, count) and differ_by_whole_cents(lines, old lines)
+    invariant has_passed_a_cent(old lines, lines, count, receiver, last)
+    invariant every i in 0..count {
+      if chains.lengths[i].links <= chains.lengths[receiver].links { chains.is_open(lines, i) }
+    }
+
+    decreases chains.lengths[receiver].links
+
+    pass_cent(edit lines[link.line], link.giver, receiver)
+    receiver = link.giver
+  }
+
+  receiver
 }
 
 fn measure_drifts(lines: [List<Excess>], count: Count) -> List<Int> {
@@ -67,8 +102,9 @@ fn measure_drifts(lines: [List<Excess>], count: Count) -> List<Int> {
 }
 
 fn pass_cent(edit line: List<Excess>, giver: Int, receiver: Int) {
+  proved require can_pass(line, giver, receiver)
   claim line.size == old line.size and line.sum() == (old line).sum()
-  claim every i in 0..line.size { (line[i] - (old line)[i]) % parts_per_cent == 0 }
+  claim every i in 0..line.size { line[i] == (old line)[i] + gain(i, giver, receiver) }
 
   line[giver] -= parts_per_cent
   line[receiver] += parts_per_cent
@@ -89,14 +125,32 @@ fn find_chains(lines: [List<Excess>], drifts: [Int]) -> Chains {
   claim result.highest.size == drifts.size
   claim every i in 0..drifts.size { result.highest[i] >= drifts[i] }
   claim every line in lines { is_explored(line, result.highest) }
+  claim result.is_sound(lines, drifts)
 
-  var chains = Chains { highest: copy drifts, links: List.filled(drifts.size, none) }
+  var chains = Chains {
+    highest: copy drifts,
+    links: List.filled(drifts.size, none),
+    lengths: proof_only(drifts.map(_ => Length { links: 0 })),
+  }
+
   loop {
+    invariant chains.is_sound(lines, drifts)
     invariant every i in 0..drifts.size { chains.highest[i] >= drifts[i] }
+    decreases headroom(chains.highest)
 
+    spec room = headroom(chains.highest)
     var has_grown = false
     for at, line in lines {
+      invariant chains.is_sound(lines, drifts)
+      invariant if has_grown {
+        headroom(chains.highest) < room
+      } else {
+        headroom(chains.highest) == room
+      }
+
+      spec before = chains
       if chains.extend(at, line) { has_grown = true }
+      proof extending_is_sound(before, chains, lines, drifts, at)
     }
 
     if not has_grown { return chains }
@@ -105,8 +159,10 @@ fn find_chains(lines: [List<Excess>], drifts: [Int]) -> Chains {
 
 // Adds the links that one line offers. Returns true if it had any to add.
 fn Chains.extend(edit self, at: Int, line: [Excess]) -> Bool {
-  proved require line.size == @highest.size
-  claim @highest.size == line.size
+  proved require @has_size(line.size)
+  claim @has_size(line.size)
+  claim every i in 0..line.size { @keeps(old self, i) or @relinks(old self, at, line, i) }
+  claim if result { headroom(@highest) < headroom(old @highest) }
   claim every i in 0..line.size { @highest[i] >= (old @highest)[i] }
   claim result or (@highest == old @highest and is_explored(line, @highest))
 
@@ -114,9 +170,19 @@ fn Chains.extend(edit self, at: Int, line: [Excess]) -> Bool {
   offer = @highest[giver]
   var has_grown = false
   for receiver, excess in line {
+    invariant @has_size(line.size) and @keeps(old self, giver)
+    invariant every i in 0..line.size { @keeps(old self, i) or @relinks(old self, at, line, i) }
+    invariant if has_grown {
+      headroom(@highest) < headroom(old @highest)
+    } else {
+      @highest == old @highest
+    }
+
     if excess < 0 and @highest[receiver] < offer {
       @highest[receiver] = offer
       @links[receiver] = Link { line: at, giver }
+      @lengths =
+        proof_only(@lengths.with_item_at(receiver, Length { links: @lengths[giver].links + 1 }))
       has_grown = true
     }
   }
@@ -128,7 +194,7 @@ fn Chains.extend(edit self, at: Int, line: [Excess]) -> Bool {
 // later share gives up its cent in a tie, since the earlier one wins ties elsewhere.
 fn best_giver(line: [Excess], highest: [Int]) -> Int? {
   proved require line.size == highest.size
-  claim if result is some(giver) { 0 <= giver < line.size }
+  claim if result is some(giver) { 0 <= giver < line.size and line[giver] > 0 }
   claim every i in 0..line.size {
     if line[i] > 0 { result is some(giver) and highest[i] <= highest[giver] }
   }
