@@ -66,7 +66,7 @@ pub Refusal is Shown {
 // its average added effect over every order in which they could be applied.
 pub fn explain(restatement: Restatement) -> Waterfall fails Refusal {
   claim (fails :too_many_corrections(_)) == (restatement.corrections.size > 12)
-  claim if succeeds { result.adds_up() }
+  claim if succeeds { result.adds_up() and result.is_in_order() }
   claim if succeeds {
     is_permutation(
       result.steps.map(step => step.correction),

@@ -7,6 +7,9 @@ import json
 const places = 12
 const units_per_one: i128 = 1_000_000_000_000
 
+// 100 trillion dollars. Amounts up to this are proved never to be refused as too large.
+pub const modest_cents = 10_000_000_000_000_000
+
 // A number with up to 12 decimal places.
 pub type Number { pub readonly units: i128 }
 

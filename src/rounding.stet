@@ -1,7 +1,7 @@
 // Rounds exact shares to whole cents, without making or losing a cent.
 
 import ./balance { Excess }
-import ./shapley { Count, parts_per_cent }
+import ./shapley { Count, is_share, parts_per_cent }
 
 pub spec fn is_within_a_cent(cents: Int, parts: Int) -> Bool {
   -parts_per_cent < cents * parts_per_cent - parts < parts_per_cent
@@ -22,6 +22,11 @@ pub spec fn step_total(lines: [List<i128>], correction: Int) -> Int {
 // Rounds each correction's share of each line to cents.
 pub fn to_cents(exact: [List<i128>], count: Count) -> List<List<i128>> {
   proved require every line in exact { line.size == count and line.sum() % parts_per_cent == 0 }
+  proved require every line in exact {
+    every share in line { is_share(share) }
+  }
+
+  claim never panics
   claim result.size == exact.size
   claim every at, line in result { is_rounded(exact[at], line) }
   claim every correction in 0..count {
@@ -75,6 +80,7 @@ fn largest_remainders(exact: [i128]) -> List<Excess> {
 
   while excesses.sum() < 0 {
     invariant excesses.sum() <= 0 and excesses.sum() % parts_per_cent == 0
+    decreases -excesses.sum()
 
     lowest = excesses.find_min_by(excess => excess) else panic("an empty list adds up to zero")
     excesses[lowest] += parts_per_cent
@@ -84,7 +90,8 @@ fn largest_remainders(exact: [i128]) -> List<Excess> {
 }
 
 fn add_excesses(exact: [i128], excesses: [Excess]) -> List<i128> {
-  proved require is_rounding(exact, excesses)
+  proved require is_rounding(exact, excesses), every share in exact { is_share(share) }
+  claim never panics
   claim is_rounded(exact, result)
   claim every at, cents in result { cents * parts_per_cent == exact[at] + excesses[at] }
 

@@ -26,6 +26,8 @@ const factorials: [Int; 13] = [
 fn weight(ahead: Count, behind: Count) -> Int {
   require ahead + behind < max_corrections
   claim result == exact_weight(ahead, behind)
+  claim 1 <= result <= parts_per_cent
+  claim never panics
 
   parts_per_cent * factorials[ahead] * factorials[behind] / factorials[ahead + behind + 1]
 }
@@ -85,10 +87,30 @@ pub proof fn values_add(a: [Int], b: [Int], both: [Int], count: Count, correctio
   }
 }
 
+// A share is an average of differences between prices, so it's no larger than those can be.
+pub proof fn value_is_within_the_swing(
+  prices: [Int],
+  count: Count,
+  correction: Position,
+  most: Int,
+) {
+  require correction < count, most >= 0, every price in prices { -most <= price <= most }
+  claim -2 * most * parts_per_cent
+    <= shapley_value(prices, count, correction)
+    <= 2 * most * parts_per_cent
+
+  effect_is_the_textbook_sum(prices, count, correction, count, 0, 0, 0)
+  effect_is_within_the_swing(prices, correction, count, 0, 0, 0, most)
+  prove exact_weight(0, 0) == parts_per_cent
+}
+
+// A share of 64-bit prices leaves plenty of room in an i128.
+pub spec fn is_share(parts: Int) -> Bool { -(1 << 92) <= parts <= 1 << 92 }
+
 // Returns each correction's share, in parts of a cent.
 pub fn shares(prices: [Int], count: Count) -> List<i128> {
   require prices.size == 1 << count
-  claim result.size == count
+  claim result.size == count and every share in result { is_share(share) }
   claim result.sum() == (prices[prices.size - 1] - prices[0]) * parts_per_cent
   claim every correction in 0..count {
     result[correction] == shapley_value(prices, count, correction)
@@ -118,7 +140,11 @@ fn effect(
   ahead: Count,
   behind: Count,
 ) -> i128 {
+  proved require applied | (1 << correction) | ((1 << undecided) - 1) < prices.size
+  proved require has_weights(correction, undecided, ahead, behind)
   claim result == exact_effect(prices, correction, undecided, applied, ahead, behind)
+  claim -(1 << (80 + undecided)) <= result <= 1 << (80 + undecided)
+  claim never panics except ["deep recursion"]
   claim terminates
   decreases undecided
 

@@ -3,6 +3,7 @@
 part proofs/waterfall
 
 import json { Json }
+import ./number { modest_cents }
 import ./rounding { is_within_a_cent, step_total }
 import ./shapley { Count, shapley_value }
 
@@ -53,6 +54,10 @@ pub spec fn Waterfall.adds_up(self) -> Bool {
     }
 }
 
+pub spec fn Waterfall.is_in_order(self) -> Bool {
+  every at in 1..@steps.size { @steps[at - 1].cents >= @steps[at].cents }
+}
+
 pub spec fn Step.cents_of(self, line: Int) -> Int { @lines.get(line)?.cents else 0 }
 
 spec fn Step.is_labeled(self, names: [Text]) -> Bool {
@@ -74,11 +79,19 @@ pub spec fn is_fair(step: Step, invoices: [Invoice], count: Count, correction: I
     }
 }
 
+// True if the charges and credits are so small that no figure of a waterfall can be too large.
+pub spec fn is_modest(invoice: [Int]) -> Bool {
+  invoice.sum(cents => max(cents, -cents)) <= modest_cents
+}
+
 // `invoices` is indexed by combination. An earlier correction wins a tie for a cent.
 pub fn build(corrections: [Text], lines: [Text], invoices: [Invoice]) -> Waterfall {
   require corrections.size <= shapley.max_corrections, invoices.size == 1 << corrections.size
   proved require every invoice in invoices { invoice.size == lines.size }
-  claim if succeeds { result.adds_up() }
+  claim never panics except ["deep recursion"]
+  claim terminates
+  claim if every invoice in invoices { is_modest(invoice) } { succeeds }
+  claim if succeeds { result.adds_up() and result.is_in_order() }
   claim if succeeds {
     result.original_cents == invoices[0].sum()
       and result.restated_cents == invoices[invoices.size - 1].sum()
@@ -104,6 +117,8 @@ pub fn build(corrections: [Text], lines: [Text], invoices: [Invoice]) -> Waterfa
 
   original = invoices[0]
   restated = invoices[invoices.size - 1]
+  proof modest_invoice_is_small(original)
+  proof modest_invoice_is_small(restated)
   original_cents = fit(total(original))
   restated_cents = fit(total(restated))
 
@@ -135,6 +150,10 @@ fn unplaced_steps(corrections: [Text], lines: [Text], invoices: [Invoice]) -> Li
   proved require every invoice in invoices { invoice.size == lines.size }
   spec original = invoices[0]
   spec restated = invoices[invoices.size - 1]
+  claim if every invoice in invoices { is_modest(invoice) } {
+    succeeds and every step in result { is_modest_change(step.cents) }
+  }
+
   claim if succeeds {
     result.size == corrections.size
       and result.sum(step => step.cents) == restated.sum() - original.sum()
@@ -150,6 +169,12 @@ fn unplaced_steps(corrections: [Text], lines: [Text], invoices: [Invoice]) -> Li
   }
 
   cents = split(invoices, lines.size, corrections.size)
+  prove if every invoice in invoices { is_modest(invoice) } {
+    every at in 0..corrections.size { are_modest_shares(cents, at) }
+  } by {
+    modest_invoices_have_modest_shares(invoices, cents, corrections.size)
+  }
+
   var steps = List<Step>()
   for at, correction in corrections {
     invariant steps.size == at and every i in 0..at {
@@ -207,12 +232,17 @@ fn split(invoices: [Invoice], line_count: Size, count: Count) -> List<List<i128>
 
 fn new_step(correction: Str, lines: [Text], cents: [List<i128>], at: Int) -> Step {
   require lines.size == cents.size
+  proved require every line in cents { 0 <= at < line.size }
+  claim never panics
+  claim if are_modest_shares(cents, at) { succeeds }
   claim if succeeds {
     result.correction == correction and result.has_shares(cents, at) and result.is_labeled(lines)
   }
 
   var shares = List<LineShare>(), sum = i128(0)
   for line, name in lines {
+    invariant line * Int.min_value() <= sum <= line * Int.max_value()
+
     shares.push(LineShare { line: name, cents: fit(cents[line][at]) })
     sum += cents[line][at]
   }
@@ -223,6 +253,12 @@ fn new_step(correction: Str, lines: [Text], cents: [List<i128>], at: Int) -> Ste
 // Starts each bar where the one before it ended.
 fn place(edit steps: List<Step>, original_cents: Int) {
   claim steps.size == old steps.size
+  claim if steps.size <= shapley.max_corrections
+      and is_modest_change(original_cents)
+      and every step in old steps { is_modest_change(step.cents) } {
+    succeeds
+  }
+
   claim if succeeds {
     every at, step in steps {
       step == Step { ..(old steps)[at], from_cents: step.from_cents, to_cents: step.to_cents }
@@ -232,7 +268,12 @@ fn place(edit steps: List<Step>, original_cents: Int) {
   }
 
   var level = original_cents
-  for edit step in steps {
+  for at, edit step in steps {
+    invariant if is_modest_change(original_cents)
+        and every step in old steps { is_modest_change(step.cents) } {
+      -2 * modest_cents * (at + 1) <= level <= 2 * modest_cents * (at + 1)
+    }
+
     step.from_cents = level
     level = fit(i128(level) + step.cents)
     step.to_cents = level
@@ -246,6 +287,7 @@ fn total(invoice: [Int]) -> i128 {
 }
 
 fn fit(cents: i128) -> Int {
+  claim succeeds == (Int.min_value() <= cents <= Int.max_value())
   claim if succeeds { result == cents }
 
   Int.of(cents) else fail TooLarge {}

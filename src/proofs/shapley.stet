@@ -192,3 +192,57 @@ pub proof fn weights_are_whole(ahead: Count, behind: Count) {
     cases behind
   }
 }
+
+// True if, once the rest are decided, there are few enough other corrections to have a weight.
+spec fn has_weights(correction: Int, undecided: Int, ahead: Int, behind: Int) -> Bool {
+  ahead + behind + undecided - (if correction < undecided { 1 } else { 0 }) < max_corrections
+}
+
+// One more correction comes either ahead or behind.
+proof fn weight_splits(ahead: Count, behind: Count) {
+  require ahead + behind + 1 < max_corrections
+  claim exact_weight(ahead, behind)
+      == exact_weight(ahead + 1, behind) + exact_weight(ahead, behind + 1) by {
+    cases ahead
+    cases behind
+  }
+}
+
+proof fn effect_is_within_the_swing(
+  prices: [Int],
+  correction: Position,
+  undecided: Count,
+  applied: Combination,
+  ahead: Count,
+  behind: Count,
+  most: Int,
+) {
+  require has_weights(correction, undecided, ahead, behind)
+  require most >= 0, every price in prices { -most <= price <= most }
+
+  spec limit = 2 * most * exact_weight(ahead, behind)
+  claim -limit <= exact_effect(prices, correction, undecided, applied, ahead, behind) <= limit
+
+  decreases undecided
+
+  if undecided == 0 {
+    prove exact_weight(ahead, behind) >= 0
+  } else {
+    next = undecided - 1
+    if next == correction {
+      effect_is_within_the_swing(prices, correction, next, applied, ahead, behind, most)
+    } else {
+      effect_is_within_the_swing(prices, correction, next, applied, ahead, behind + 1, most)
+      effect_is_within_the_swing(
+        prices,
+        correction,
+        next,
+        applied | (1 << next),
+        ahead + 1,
+        behind,
+        most,
+      )
+      weight_splits(ahead, behind)
+    }
+  }
+}

@@ -87,3 +87,56 @@ proof fn steps_add_up(steps: [Step], cents: [List<i128>], original: [Int], resta
     line => (restated.get(line) else 0) - (original.get(line) else 0),
   )
 }
+
+spec fn is_modest_change(cents: Int) -> Bool { -2 * modest_cents <= cents <= 2 * modest_cents }
+
+spec fn are_modest_shares(cents: [List<i128>], correction: Int) -> Bool {
+  is_modest_change(step_total(cents, correction))
+    and every line in cents { is_modest_change(line.get(correction) else 0) }
+}
+
+proof fn modest_invoice_is_small(invoice: [Int]) {
+  claim if is_modest(invoice) { -modest_cents <= invoice.sum() <= modest_cents }
+  claim if is_modest(invoice) {
+    every cents in invoice { -modest_cents <= cents <= modest_cents }
+  }
+
+  sum_le(invoice, cents => cents, cents => max(cents, -cents))
+  sum_le(invoice, cents => -cents, cents => max(cents, -cents))
+}
+
+proof fn modest_invoices_have_modest_shares(
+  invoices: [Invoice],
+  cents: [List<i128>],
+  count: Count,
+) {
+  require invoices.size == 1 << count, every invoice in invoices { is_modest(invoice) }
+  require every line, shares in cents {
+    shares.size == count and every at in 0..count {
+      is_within_a_cent(shares[at], shapley_value(line_prices(invoices, line), count, at))
+    }
+  }
+
+  require every at in 0..count {
+    is_within_a_cent(step_total(cents, at), shapley_value(total_prices(invoices), count, at))
+  }
+
+  claim every at in 0..count { are_modest_shares(cents, at) }
+
+  prove every invoice in invoices {
+    -modest_cents <= invoice.sum() <= modest_cents
+      and every amount in invoice { -modest_cents <= amount <= modest_cents }
+  } by {
+    modest_invoice_is_small(invoice)
+  }
+
+  prove every at in 0..count { is_modest_change(step_total(cents, at)) } by {
+    shapley.value_is_within_the_swing(total_prices(invoices), count, at, modest_cents)
+  }
+
+  prove every at in 0..count {
+    every line in 0..cents.size { is_modest_change(cents[line][at]) }
+  } by {
+    shapley.value_is_within_the_swing(line_prices(invoices, line), count, at, modest_cents)
+  }
+}
