@@ -43,28 +43,81 @@ pub data Overflow {}
 
 pub fn Number.whole(value: Int) -> Number { Number { units: units_per_one * value } }
 
+// The amount in whole cents that's nearest, with half a cent going away from zero.
+pub spec fn nearest_cent(amount: Int, per_cent: Int) -> Int {
+  require per_cent >= 1
+
+  cents = (2 * magnitude(amount) + per_cent) / (2 * per_cent)
+  if amount < 0 { -cents } else { cents }
+}
+
+pub spec fn magnitude(amount: Int) -> Int { max(amount, -amount) }
+pub spec fn is_modest(cents: Int) -> Bool { magnitude(cents) <= modest_cents }
+
+// Claims count every number in units of its twelfth decimal place.
+pub spec fn dollars_to_cents(dollars: Int) -> Int { nearest_cent(dollars, 10_000_000_000) }
+
+pub spec fn cost_to_cents(cost: Int) -> Int { nearest_cent(cost, 10_000_000_000_000_000_000_000) }
+
+pub spec fn percent_to_cents(rate: Int, cents: Int) -> Int {
+  nearest_cent(rate * cents, 100_000_000_000_000)
+}
+
+pub spec fn has_26_digits(units: Int) -> Bool {
+  magnitude(units) < 100_000_000_000_000_000_000_000_000_000_000_000_000
+}
+
+pub spec fn cost(purchases: [(Number, Number)]) -> Int {
+  purchases.sum(((quantity, price)) => quantity.units * price.units)
+}
+
+// What the purchases would cost if no credit offset a charge.
+pub spec fn gross_cost(purchases: [(Number, Number)]) -> Int {
+  purchases.sum(((quantity, price)) => magnitude(quantity.units * price.units))
+}
+
 internal fn Number.plus(self, other: Number) -> Number {
+  claim if succeeds { result.units == @units + other.units }
+  claim if has_26_digits(@units + other.units) { succeeds }
+
   Number { units: @units.checked_add(other.units) else fail Overflow {} }
 }
 
 internal fn Number.minus(self, other: Number) -> Number {
+  claim if succeeds { result.units == @units - other.units }
+  claim if 0 <= other.units <= @units { succeeds }
+
   Number { units: @units.checked_sub(other.units) else fail Overflow {} }
 }
 
 // Reads this as an amount of dollars, and rounds it to cents.
-internal fn Number.cents(self) -> Int { round(@units, units_per_one / 100) }
+internal fn Number.cents(self) -> Int {
+  claim if succeeds { result == dollars_to_cents(@units) }
+  claim if is_modest(dollars_to_cents(@units)) { succeeds }
+
+  round(@units, units_per_one / 100)
+}
 
 // Returns this percentage of an amount, rounded to cents.
 internal fn Number.percent_of(self, cents: Int) -> Int {
+  claim if succeeds { result == percent_to_cents(@units, cents) }
+  claim if is_modest(percent_to_cents(@units, cents)) { succeeds }
+
   round(@units.checked_mul(cents) else fail Overflow {}, units_per_one * 100)
 }
 
 // Adds up each quantity times its price in dollars, and rounds to cents only at the end.
 pub fn cost_in_cents(purchases: [(Number, Number)]) -> Int {
+  claim if succeeds { result == cost_to_cents(cost(purchases)) }
+  claim if is_modest(cost_to_cents(gross_cost(purchases))) { succeeds }
+
   var sum = i128(0)
-  for (quantity, price) in purchases {
-    cost = quantity.units.checked_mul(price.units) else fail Overflow {}
-    sum = sum.checked_add(cost) else fail Overflow {}
+  for at, (quantity, price) in purchases {
+    invariant sum == cost(purchases[..at]) and magnitude(sum) <= gross_cost(purchases[..at])
+
+    prove gross_cost(purchases[..at + 1]) <= gross_cost(purchases)
+    product = quantity.units.checked_mul(price.units) else fail Overflow {}
+    sum = sum.checked_add(product) else fail Overflow {}
   }
 
   round(sum, units_per_one * units_per_one / 100)
@@ -73,6 +126,15 @@ pub fn cost_in_cents(purchases: [(Number, Number)]) -> Int {
 // Half a cent goes away from zero, so that a credit undoes the same charge exactly.
 fn round(amount: i128, per_cent: i128) -> Int {
   require per_cent >= 1
+  claim if succeeds { result == nearest_cent(amount, per_cent) }
+  claim succeeds == (Int.min_value() <= nearest_cent(amount, per_cent) <= Int.max_value())
 
   Int.of(amount.div_round(per_cent, :half_up) else never) else fail Overflow {}
+}
+
+// Rounding moves an amount by half a cent at most, and treats a credit as it does a charge.
+pub proof fn rounding_is_even_handed(amount: Int, per_cent: Int) {
+  require per_cent >= 1
+  claim 2 * magnitude(nearest_cent(amount, per_cent) * per_cent - amount) <= per_cent
+  claim nearest_cent(-amount, per_cent) == -nearest_cent(amount, per_cent)
 }
