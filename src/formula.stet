@@ -1,7 +1,9 @@
 // A pricing formula, and how it turns inputs into an invoice.
 
+part formula_rules, proofs/formula
+
 import json { Json }
-import ./number { Number }
+import ./number { Number, cost_to_cents, dollars_to_cents, is_modest, magnitude, percent_to_cents }
 
 pub type Inputs = Map<Text, Number>
 
@@ -63,10 +65,26 @@ type Above = Map<Str, Int>
 
 // Returns what each line charges, in cents.
 pub fn price(formula: [Line], inputs: Inputs) -> List<Int> fails BadLine {
-  claim if succeeds { result.size == formula.size }
+  spec values = Values.of(inputs)
+  claim if succeeds {
+    is_priceable(formula, values) and result == exact_invoice(formula, values)
+  }
+
+  claim if is_priceable(formula, values) { succeeds or fails BadLine { problem: :too_large, .. } }
+  claim if is_priceable(formula, values) and has_modest_amounts(formula, values) { succeeds }
+  claim never panics
+  claim terminates
 
   var invoice = List<Int>(), above = Above()
-  for line in formula {
+  for at, line in formula {
+    invariant invoice == exact_invoice(formula[..at], values)
+    invariant every i in 0..at {
+      formula[i].can_follow(formula[..i]) and formula[i].is_priceable(values)
+    }
+
+    invariant every name: Text { above.get(name) == cents_of(name, formula[..at], invoice) }
+
+    prove total_of(line.charge.sources(), above) == line.spent(formula[..at], invoice)
     if above.has(line.name) { fail BadLine { line: line.name, problem: :repeated_name } }
     cents = line.price(inputs, above) catch e {
       problem: Problem = match e {
@@ -85,6 +103,16 @@ pub fn price(formula: [Line], inputs: Inputs) -> List<Int> fails BadLine {
 }
 
 fn Line.price(self, inputs: Inputs, above: Above) -> Int {
+  spec values = Values.of(inputs)
+  spec spent = total_of(@charge.sources(), above)
+  spec is_sound = @is_priceable(values) and has_all(@charge.sources(), above)
+  claim if succeeds { is_sound and result == @exact_cents(values, spent) }
+  claim if is_sound {
+    succeeds or fails number.Overflow(_) or fails Problem(:too_large)
+  }
+
+  claim if is_sound and @has_modest_amounts(values, spent) { succeeds }
+
   minimum = @minimum.map(value => value.get(inputs).cents())
   cap = @cap.map(value => value.get(inputs).cents())
   apply_limits(@charge.price(inputs, above), minimum, cap)
@@ -104,6 +132,26 @@ fn apply_limits(cents: Int, minimum: Int?, cap: Int?) -> Int {
 }
 
 fn Charge.price(self, inputs: Inputs, above: Above) -> Int {
+  spec values = Values.of(inputs)
+  spec spent = total_of(@sources(), above)
+  spec is_sound = @is_priceable(values) and has_all(@sources(), above)
+  claim if succeeds { is_sound and result == @exact_cents(values, spent) }
+  claim if is_sound {
+    succeeds or fails number.Overflow(_) or fails Problem(:too_large)
+  }
+
+  claim if is_sound and @has_modest_amounts(values, spent) { succeeds }
+
+  // A minimum spend never lowers a bill or leaves it short, and a cap never raises it or
+  // leaves it over.
+  claim if succeeds and self is :minimum_spend(limit) {
+    result >= 0 and spent + result >= limit.amount.exact_cents(values)
+  }
+
+  claim if succeeds and self is :spend_cap(limit) {
+    result <= 0 and spent + result <= limit.amount.exact_cents(values)
+  }
+
   match self {
     :flat(amount) => amount.get(inputs).cents()
     :per_unit(usage) =>
@@ -122,11 +170,59 @@ fn Charge.price(self, inputs: Inputs, above: Above) -> Int {
 // Returns the number of units and the price of each tier, up to the one that the quantity falls in.
 // The tiers beyond that are checked too, so that a mistake in them doesn't wait for a large bill.
 fn Tiered.fill(self, inputs: Inputs) -> List<(Number, Number)> {
+  spec values = Values.of(inputs)
+  claim succeeds == @is_priceable(values)
+  claim if succeeds {
+    result.size > 0
+      and result[result.size - 1].1.units * @quantity.units(values) == @volume_cost(values)
+  }
+
+  claim if succeeds {
+    number.cost(result) == @indexes().sum(at => @tier_cost(values, at))
+  }
+
+  claim if succeeds {
+    number.gross_cost(result) == @indexes().sum(at => magnitude(@tier_cost(values, at)))
+  }
+
+  // No unit is charged twice, or left out.
+  claim if succeeds {
+    result.sum(tier => tier.0.units) == @quantity.units(values)
+      and result.all(tier => tier.0.units >= 0)
+  }
+
   quantity = @quantity.get(inputs)
   if quantity.units < 0 { fail Problem.outside_tiers(quantity) }
 
   var filled = List<(Number, Number)>(), start: Number? = Number.whole(0), is_covered = false
-  for tier in @tiers {
+  for at, tier in @tiers {
+    invariant every i in 0..at { @is_sound_tier(values, i) }
+    invariant if start is some(next) {
+      next.units == @start(values, at)
+        and next.units >= 0
+        and (at == 0 or @bound(values, at - 1) is not none)
+    } else {
+      at > 0 and @bound(values, at - 1) is none
+    }
+
+    invariant is_covered == (at > 0 and @covers(values, at - 1))
+    invariant if is_covered {
+      0 < filled.size <= at
+        and @covers(values, filled.size - 1)
+        and filled[filled.size - 1].1.units == @unit_price(values, filled.size - 1)
+    } else {
+      filled.size == at
+    }
+
+    invariant every i in 0..filled.size { i == filled.size - 1 or not @covers(values, i) }
+    invariant number.cost(filled) == range_list(0, at).sum(i => @tier_cost(values, i))
+    invariant number.gross_cost(filled)
+      == range_list(0, at).sum(i => magnitude(@tier_cost(values, i)))
+
+    invariant filled.all(tier => tier.0.units >= 0)
+    invariant filled.sum(tier => tier.0.units)
+      == if is_covered { quantity.units } else { @start(values, at) }
+
     from = start else fail Problem.tiers_out_of_order
     end = tier.up_to.map(value => value.get(inputs))
     if end is some(up_to) and up_to < from { fail Problem.tiers_out_of_order }
@@ -141,6 +237,7 @@ fn Tiered.fill(self, inputs: Inputs) -> List<(Number, Number)> {
   }
 
   if not is_covered { fail Problem.outside_tiers(quantity) }
+  prove @indexes().find_where(at => @covers(values, at)) == filled.size - 1
   filled
 }
 
@@ -150,12 +247,22 @@ fn Limit.room(self, inputs: Inputs, above: Above) -> i128 {
 }
 
 fn subtotal(names: Set<Text>, above: Above) -> Int {
+  claim if succeeds {
+    has_all(names.keys(), above) and result == total_of(names.keys(), above)
+  }
+
+  claim if has_all(names.keys(), above) { succeeds or fails Problem(:too_large) }
+  claim if has_all(names.keys(), above) and is_modest(total_of(names.keys(), above)) { succeeds }
+
   var sum = i128(0)
   for name in names { sum += above.get(name) else fail Problem.unknown_line(name) }
   fit(sum)
 }
 
 fn Value.get(self, inputs: Inputs) -> Number {
+  claim succeeds == is_known(self, Values.of(inputs))
+  claim if succeeds { result.units == @units(Values.of(inputs)) }
+
   match self {
     :number(fixed) => fixed
     :input(name) => inputs.get(name) else fail Problem.unknown_input(name)
