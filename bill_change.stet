@@ -6,11 +6,13 @@ pub module
 part proofs/bill_change
 
 import json { Json }
-import ./src/corrections as changes
-import ./src/formula as pricing
+import ./src/corrections as changes { chosen, corrected }
+import ./src/formula as pricing { exact_invoice }
 import ./src/number
 import ./src/shapley { changes_nothing }
 import ./src/waterfall { Invoice, line_prices, total_prices }
+
+pub type Values = pricing.Values
 
 pub type Number = number.Number
 pub type Inputs = pricing.Inputs
@@ -75,11 +77,10 @@ pub fn explain(restatement: Restatement) -> Waterfall fails Refusal {
   }
 
   claim if succeeds {
-    corrections = by_name(restatement.corrections)
-    invoices = price_combinations(restatement.formula, restatement.inputs, corrections)
+    invoices = exact_invoices(restatement)
     spans(result, invoices)
-      and shares_fairly(result, corrections, invoices)
-      and spares_the_idle(result, corrections, invoices)
+      and shares_fairly(result, by_name(restatement.corrections), invoices)
+      and spares_the_idle(result, by_name(restatement.corrections), invoices)
   }
 
   count = restatement.corrections.size
@@ -88,6 +89,7 @@ pub fn explain(restatement: Restatement) -> Waterfall fails Refusal {
   corrections = by_name(restatement.corrections)
   changes.check(corrections, restatement.inputs) catch problem { fail :bad_correction(problem) }
   invoices = price_combinations(restatement.formula, restatement.inputs, corrections)
+  prove identical(invoices, exact_invoices(restatement))
   names = corrections.map(correction => correction.name)
   lines = restatement.formula.map(line => line.name)
   chart = waterfall.build(names, lines, invoices) catch waterfall.TooLarge(_) { fail :too_large }
@@ -95,6 +97,22 @@ pub fn explain(restatement: Restatement) -> Waterfall fails Refusal {
   prove shares_fairly(chart, corrections, invoices)
   proof fair_shares_spare_the_idle(chart, corrections, invoices)
   chart
+}
+
+// The inputs with one combination of the corrections applied.
+spec fn values_with(inputs: Inputs, corrections: [Correction], applied: Int) -> pricing.Values {
+  corrected(inputs, chosen(corrections, shapley.Combination.of(applied) else 0))
+}
+
+// The invoice of each combination, by the rules in src/formula_rules and src/correction_rules.
+spec fn exact_invoices(restatement: Restatement) -> [[Int]] {
+  corrections = by_name(restatement.corrections)
+  range_list(0, 1 << corrections.size).map(
+    applied => exact_invoice(
+      restatement.formula,
+      values_with(restatement.inputs, corrections, applied),
+    )
+  )
 }
 
 // The chart starts at the invoice with no corrections, and ends at the one with all of them.
@@ -152,11 +170,11 @@ fn by_name(corrections: [Correction]) -> List<Correction> {
 fn price_combinations(formula: [Line], inputs: Inputs, corrections: [Correction]) -> List<Invoice>
     fails Refusal {
   require corrections.size <= max_corrections
+  proved require changes.are_sound(corrections, inputs)
   claim never fails :too_many_corrections(_)
   claim if succeeds {
     result.size == 1 << corrections.size and every applied, invoice in result {
-      invoice.size == formula.size
-        and invoice == price_combination(formula, inputs, corrections, applied)
+      invoice == exact_invoice(formula, values_with(inputs, corrections, applied))
     }
   }
 
@@ -179,25 +197,34 @@ fn price_combination(
   corrections: [Correction],
   applied: shapley.Combination,
 ) -> Invoice fails Refusal {
+  proved require corrections.size <= max_corrections, changes.are_sound(corrections, inputs)
+  spec exact = values_with(inputs, corrections, applied)
   claim never fails :too_many_corrections(_)
-  claim if succeeds { result.size == formula.size }
+  claim if succeeds { result == exact_invoice(formula, exact) }
 
-  var corrected = copy inputs, names = List<Text>()
-  for at, correction in corrections {
-    if applied & (1 << at) == 0 { continue }
-    changes.apply(correction, edit corrected) catch number.Overflow(_) { fail :too_large }
-    names.push(correction.name)
+  values = changes.apply_combination(corrections, applied, inputs) catch number.Overflow(_) {
+    fail :too_large
   }
 
-  pricing.price(formula, corrected) catch bad {
-    bill: Bill = if names.is_empty() {
-      :original
-    } else if names.size == corrections.size {
-      :restated
-    } else {
-      :partial(names)
-    }
+  proof pricing.unread_inputs_are_ignored(formula, pricing.Values.of(values), exact)
+  pricing.price(formula, values) catch bad {
+    fail :bad_line(name_bill(corrections, applied), bad.line, bad.problem)
+  }
+}
 
-    fail :bad_line(bill, bad.line, bad.problem)
+fn name_bill(corrections: [Correction], applied: shapley.Combination) -> Bill {
+  require corrections.size <= max_corrections
+
+  var names = List<Text>()
+  for at, correction in corrections {
+    if applied & (1 << at) != 0 { names.push(correction.name) }
+  }
+
+  if names.is_empty() {
+    :original
+  } else if names.size == corrections.size {
+    :restated
+  } else {
+    :partial(names)
   }
 }

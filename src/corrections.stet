@@ -1,7 +1,11 @@
 // Corrections to a formula's inputs, and which of them can be combined.
 
+part correction_rules, proofs/corrections
+
 import json { Json }
-import ./formula { Inputs }
+import ./formula { Inputs, Values }
+import ./number
+import ./shapley { Combination, Count, max_corrections }
 
 // One step of the waterfall. To group corrections, put all their changes in one. `set` replaces
 // inputs, and then `add` adjusts them.
@@ -37,7 +41,9 @@ pub fn first_repeat(names: [Text]) -> Text? {
 }
 
 pub fn check(corrections: [Correction], inputs: Inputs) fails Problem {
-  claim if succeeds { corrections.all_distinct(correction => correction.name) }
+  claim succeeds == are_sound(corrections, inputs)
+  claim never panics
+  claim terminates
   claim if first_repeat(corrections.map(correction => correction.name)) is some(name) {
     fails :repeated_name(name)
   }
@@ -49,6 +55,9 @@ pub fn check(corrections: [Correction], inputs: Inputs) fails Problem {
   }
 
   for at, correction in corrections {
+    invariant every i in 0..at { corrections[i].changes_only(inputs) }
+    invariant can_combine(corrections[..at])
+
     for input in correction.set.keys() + correction.add.keys() {
       // A misspelled input would otherwise show up as a correction that changed nothing.
       if not inputs.has(input) { fail :unknown_input(correction.name, input) }
@@ -70,10 +79,102 @@ fn clash(a: Correction, b: Correction, input: Str) -> Bool {
   }
 }
 
-// The correction has to have passed `check`.
-pub fn apply(correction: Correction, edit inputs: Inputs) {
-  for input, value in correction.set { inputs[input] = value }
+// Returns the inputs with the corrections of one combination applied.
+pub fn apply_combination(
+  corrections: [Correction],
+  applied: Combination,
+  inputs: Inputs,
+) -> Inputs {
+  proved require corrections.size <= max_corrections, are_sound(corrections, inputs)
+  spec fits = every other in 0..1 << corrections.size {
+    have_26_digits(inputs, chosen(corrections, other))
+  }
+
+  claim if succeeds {
+    every name: Text {
+      result.get(name)?.units == corrected(inputs, chosen(corrections, applied)).get(name)
+    }
+  }
+
+  claim if fits { succeeds }
+  claim never panics
+  claim terminates
+
+  var values = copy inputs
+  for at, correction in corrections {
+    invariant every name: Text { values.has(name) == inputs.has(name) }
+    invariant every name: Text {
+      if values.get(name) is some(value) {
+        value.units == corrected_units(inputs, chosen(corrections[..at], applied), name)
+      }
+    }
+
+    prove every name: Text {
+      corrected_units(inputs, chosen(corrections[..at + 1], applied), name)
+        == if includes(applied, at) {
+          correction.applied_to(
+            name,
+            corrected_units(inputs, chosen(corrections[..at], applied), name),
+          )
+        } else {
+          corrected_units(inputs, chosen(corrections[..at], applied), name)
+        }
+    } by {
+      next_in_combination(inputs, corrections, applied, at, name)
+    }
+
+    proof if fits { start_has_26_digits(inputs, corrections, applied, at + 1) }
+    if applied & (1 << at) != 0 { apply(correction, edit values) }
+  }
+
+  values
+}
+
+fn apply(correction: Correction, edit inputs: Inputs) {
+  proved require correction.changes_only(inputs)
+  claim every name: Text { inputs.has(name) == (old inputs).has(name) }
+  claim if succeeds {
+    every name: Text {
+      if (old inputs).get(name) is some(value) {
+        inputs.get(name)?.units == correction.applied_to(name, value.units)
+      }
+    }
+  }
+
+  claim if every name: Text {
+    if (old inputs).get(name) is some(value) {
+      number.has_26_digits(correction.applied_to(name, value.units))
+    }
+  } {
+    succeeds
+  }
+
+  claim never panics
+
+  for input, value in correction.set {
+    invariant every name: Text {
+      inputs.get(name)
+        == if correction.set.has(name) and not _rest.has(name) {
+          correction.set.get(name)
+        } else {
+          (old inputs).get(name)
+        }
+    }
+
+    inputs[input] = value
+  }
+
+  spec once_set = inputs
   for input, change in correction.add {
+    invariant every name: Text {
+      inputs.has(name) == once_set.has(name)
+        and if once_set.get(name) is some(value) {
+          inputs.get(name)?.units
+            == value.units
+              + if _rest.has(name) { 0 } else { correction.add.get(name)?.units else 0 }
+        }
+    }
+
     edit value = inputs.get(input) else panic("the correction's inputs were checked")
     value = value.plus(change)
   }

@@ -36,6 +36,12 @@ pub spec fn has_modest_amounts(formula: [Line], values: Values) -> Bool {
   }
 }
 
+pub spec fn Line.reads_alike(self, a: Values, b: Values) -> Bool {
+  every name: Text {
+    if @reads(name) { a.get(name) == b.get(name) }
+  }
+}
+
 // True if the line names the input anywhere.
 pub spec fn Line.reads(self, name: Text) -> Bool {
   is_input(@minimum, name) or is_input(@cap, name) or match @charge {

@@ -1,0 +1,74 @@
+// What corrections mean, in exact arithmetic. These definitions never run. `check` and
+// `apply_combination` are proved to agree with them, so they must not share code with those.
+
+part of corrections
+
+// The inputs once all these corrections are applied.
+pub spec fn corrected(inputs: Inputs, corrections: [Correction]) -> Values {
+  claim every name: Text {
+    result.get(name)
+      == if inputs.has(name) { corrected_units(inputs, corrections, name) } else { none }
+  }
+
+  Values {
+    names: inputs.keys(),
+    units: inputs.keys().map(name => corrected_units(inputs, corrections, name)),
+  }
+}
+
+// The value that any of them sets the input to, or else its original one, plus all that they add.
+pub spec fn corrected_units(inputs: Inputs, corrections: [Correction], input: Text) -> Int {
+  added = corrections.sum(correction => correction.add.get(input)?.units else 0)
+  setter = corrections.find_where(correction => correction.set.has(input))
+  start = if setter is some(at) { corrections[at].set.get(input) } else { inputs.get(input) }
+  (start?.units else 0) + added
+}
+
+// The corrections that are in a combination.
+pub spec fn chosen(corrections: [Correction], applied: Combination) -> [Correction] {
+  last = corrections.last() else return []
+  earlier = chosen(corrections[..corrections.size - 1], applied)
+  if includes(applied, corrections.size - 1) { earlier + [last] } else { earlier }
+}
+
+spec fn includes(applied: Combination, at: Int) -> Bool {
+  0 <= at < max_corrections and (applied >> at) & 1 == 1
+}
+
+pub spec fn are_sound(corrections: [Correction], inputs: Inputs) -> Bool {
+  corrections.all_distinct(correction => correction.name)
+    and (every correction in corrections { correction.changes_only(inputs) })
+    and can_combine(corrections)
+}
+
+spec fn Correction.changes(self, input: Text) -> Bool { @set.has(input) or @add.has(input) }
+
+spec fn Correction.changes_only(self, inputs: Inputs) -> Bool {
+  every input: Text {
+    if @changes(input) { inputs.has(input) }
+  }
+}
+
+spec fn can_combine(corrections: [Correction]) -> Bool {
+  every at, correction in corrections {
+    every earlier in 0..at { correction.agrees_with(corrections[earlier]) }
+  }
+}
+
+// Two corrections that change one input have to both just add to it, or both just set it alike.
+spec fn Correction.agrees_with(self, other: Correction) -> Bool {
+  every input: Text {
+    if @changes(input) and other.changes(input) {
+      (not @set.has(input) and not other.set.has(input))
+        or (not @add.has(input)
+          and not other.add.has(input)
+          and @set.get(input) == other.set.get(input))
+    }
+  }
+}
+
+pub spec fn have_26_digits(inputs: Inputs, corrections: [Correction]) -> Bool {
+  every input: Text {
+    number.has_26_digits(corrected_units(inputs, corrections, input))
+  }
+}
