@@ -12,8 +12,6 @@ import ./src/number
 import ./src/shapley { changes_nothing }
 import ./src/waterfall { Invoice, line_prices, total_prices }
 
-pub type Values = pricing.Values
-
 pub type Number = number.Number
 pub type Inputs = pricing.Inputs
 pub type Value = pricing.Value
@@ -76,6 +74,13 @@ pub fn explain(restatement: Restatement) -> Waterfall fails Refusal {
     )
   }
 
+  claim if succeeds { prices_both_bills(result, restatement) }
+  claim if succeeds {
+    every correction in restatement.corrections {
+      if is_harmless(correction, restatement) { gets_nothing(result, correction.name) }
+    }
+  }
+
   claim if succeeds {
     invoices = exact_invoices(restatement)
     spans(result, invoices)
@@ -96,7 +101,36 @@ pub fn explain(restatement: Restatement) -> Waterfall fails Refusal {
   proof permutation_map(corrections, restatement.corrections, correction => correction.name)
   prove shares_fairly(chart, corrections, invoices)
   proof fair_shares_spare_the_idle(chart, corrections, invoices)
+  proof ends_are_the_two_bills(restatement)
+  proof harmless_corrections_get_nothing(chart, restatement)
   chart
+}
+
+// The original bill is the formula's price with no correction, and the restated one with them all.
+spec fn prices_both_bills(chart: Waterfall, restatement: Restatement) -> Bool {
+  Restatement { formula, inputs, corrections } = restatement
+  chart.lines.map(line => line.line) == formula.map(line => line.name)
+    and chart.lines.map(line => line.original_cents)
+      == exact_invoice(formula, pricing.Values.of(inputs))
+    and chart.lines.map(line => line.restated_cents)
+      == exact_invoice(formula, corrected(inputs, corrections))
+}
+
+// True if the correction gives no new value to any input that a line reads.
+spec fn is_harmless(correction: Correction, restatement: Restatement) -> Bool {
+  every input: Text {
+    if any line in restatement.formula { line.reads(input) } {
+      correction.leaves_alone(restatement.inputs, input)
+    }
+  }
+}
+
+spec fn gets_nothing(chart: Waterfall, correction: Text) -> Bool {
+  every step in chart.steps {
+    if step.correction == correction {
+      step.cents == 0 and every share in step.lines { share.cents == 0 }
+    }
+  }
 }
 
 // The inputs with one combination of the corrections applied.
@@ -164,6 +198,8 @@ pub proof fn order_is_ignored(a: Restatement, b: Restatement) {
 
 // Nothing after this sees the order that the corrections were listed in, so it can't break a tie.
 fn by_name(corrections: [Correction]) -> List<Correction> {
+  claim is_permutation(result, corrections)
+
   corrections.sorted_by(correction => correction.name)
 }
 

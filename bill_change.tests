@@ -17,6 +17,23 @@ test "a correction that the minimum hides in every combination gets zero" {
   expect step.cents == 0 and step.lines.all(share => share.cents == 0)
 }
 
+test "a correction that gives no input of the formula a new value gets zero, and moves no cent" {
+  var restatement = march()
+  restatement.inputs["unread"] = Number.whole(1)
+  before = explain(restatement)
+  restatement.corrections.push(
+    each(
+      Correction { name: "A" },
+      Correction { name: "A", set: one("unread", 2), add: one("unread", 3) },
+      Correction { name: "A", add: one("calls", 0) },
+    )
+  )
+  steps = explain(restatement).steps
+  step = steps.first_where(step => step.correction == "A") else panic("no step")
+  expect step.cents == 0 and step.lines.all(share => share.cents == 0)
+  expect steps.filter(other => other.correction != "A") == before.steps
+}
+
 test "a correction that only moves money between lines gets zero, and shows the move" {
   var restatement = march()
   restatement.inputs["calls"] = Number.whole(500_000)

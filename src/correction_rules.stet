@@ -72,3 +72,9 @@ pub spec fn have_26_digits(inputs: Inputs, corrections: [Correction]) -> Bool {
     number.has_26_digits(corrected_units(inputs, corrections, input))
   }
 }
+
+// True if the correction, by itself, leaves the input as it was.
+pub spec fn Correction.leaves_alone(self, inputs: Inputs, input: Text) -> Bool {
+  original = inputs.get(input) else return true
+  (@set.get(input) else original).units + (@add.get(input)?.units else 0) == original.units
+}

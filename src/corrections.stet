@@ -5,7 +5,7 @@ part correction_rules, proofs/corrections
 import json { Json }
 import ./formula { Inputs, Values }
 import ./number
-import ./shapley { Combination, Count, max_corrections }
+import ./shapley { Combination, Count, Position, max_corrections }
 
 // One step of the waterfall. To group corrections, put all their changes in one. `set` replaces
 // inputs, and then `add` adjusts them.

@@ -36,7 +36,7 @@ pub spec fn has_modest_amounts(formula: [Line], values: Values) -> Bool {
   }
 }
 
-pub spec fn Line.reads_alike(self, a: Values, b: Values) -> Bool {
+spec fn Line.reads_alike(self, a: Values, b: Values) -> Bool {
   every name: Text {
     if @reads(name) { a.get(name) == b.get(name) }
   }

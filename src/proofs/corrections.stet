@@ -87,3 +87,88 @@ proof fn start_has_26_digits(
 
   start_is_a_combination(corrections, applied, start, count)
 }
+
+proof fn first_and_last_combinations(corrections: [Correction], all: Combination) {
+  require corrections.size <= max_corrections, every at in 0..corrections.size { includes(all, at) }
+  claim chosen(corrections, 0).size == 0
+  claim identical(chosen(corrections, all), corrections)
+
+  if corrections.size > 0 {
+    first_and_last_combinations(corrections[..corrections.size - 1], all)
+  }
+}
+
+pub proof fn full_combination_has_all(corrections: [Correction]) {
+  require corrections.size <= max_corrections
+  claim chosen(corrections, 0).size == 0
+  claim identical(chosen(corrections, (1 << corrections.size) - 1), corrections)
+
+  first_and_last_combinations(corrections, (1 << corrections.size) - 1)
+}
+
+pub proof fn soundness_ignores_order(a: [Correction], b: [Correction], inputs: Inputs) {
+  require is_permutation(a, b)
+  claim are_sound(a, inputs) == are_sound(b, inputs)
+
+  permutation_distinct(a, b, correction => correction.name)
+  permutation_all_pairs(a, b, (x, y) => x.agrees_with(y))
+  permutation_all_pairs(b, a, (x, y) => x.agrees_with(y))
+}
+
+// Sound corrections that set one input all set it alike, so it doesn't matter which is first.
+pub proof fn values_ignore_order(a: [Correction], b: [Correction], inputs: Inputs, input: Text) {
+  require is_permutation(a, b), can_combine(a)
+  claim corrected_units(inputs, a, input) == corrected_units(inputs, b, input)
+
+  permutation_sum(a, b, correction => correction.add.get(input)?.units else 0)
+  permutation_has_same_items(a, b)
+}
+
+// If a correction leaves an input alone by itself, it does in any company.
+pub proof fn idle_in_every_combination(
+  inputs: Inputs,
+  corrections: [Correction],
+  idle: Position,
+  applied: Combination,
+  input: Text,
+) {
+  require idle < corrections.size <= max_corrections, can_combine(corrections)
+  require inputs.has(input), corrections[idle].leaves_alone(inputs, input)
+  claim corrected_units(inputs, chosen(corrections, applied | (1 << idle)), input)
+    == corrected_units(inputs, chosen(corrections, applied), input)
+
+  prove every at in 0..12 {
+    includes(applied | (1 << idle), at) == (at == idle or includes(applied, at))
+  } by bits
+
+  idle_so_far(inputs, corrections, idle, applied, applied | (1 << idle), input, corrections.size)
+}
+
+proof fn idle_so_far(
+  inputs: Inputs,
+  corrections: [Correction],
+  idle: Position,
+  without: Combination,
+  with_idle: Combination,
+  input: Text,
+  count: Int,
+) {
+  require 0 <= count <= corrections.size, idle < corrections.size, can_combine(corrections)
+  require inputs.has(input), corrections[idle].leaves_alone(inputs, input)
+  require every at in 0..corrections.size {
+    at == idle or includes(with_idle, at) == includes(without, at)
+  }
+
+  spec units = corrected_units(inputs, chosen(corrections[..count], without), input)
+  claim corrected_units(inputs, chosen(corrections[..count], with_idle), input) == units
+  claim if corrections[idle].set.has(input) { units == inputs.get(input)?.units }
+
+  decreases count
+
+  if count > 0 {
+    idle_so_far(inputs, corrections, idle, without, with_idle, input, count - 1)
+    next_in_combination(inputs, corrections, without, count - 1, input)
+    next_in_combination(inputs, corrections, with_idle, count - 1, input)
+    prove count - 1 == idle or corrections[idle].agrees_with(corrections[count - 1])
+  }
+}
