@@ -66,6 +66,14 @@ pub Refusal is Shown {
 // its average added effect over every order in which they could be applied.
 pub fn explain(restatement: Restatement) -> Waterfall fails Refusal {
   claim (fails :too_many_corrections(_)) == (restatement.corrections.size > 12)
+  claim if succeeds { is_sound(restatement) }
+  claim if is_sound(restatement) {
+    succeeds or fails :too_large or fails :bad_line(_, _, :too_large)
+  }
+
+  claim if is_sound(restatement) and is_modest(restatement) { succeeds }
+  claim never panics except ["deep recursion"]
+  claim terminates
   claim if succeeds { result.adds_up() and result.is_in_order() }
   claim if succeeds {
     is_permutation(
@@ -92,6 +100,7 @@ pub fn explain(restatement: Restatement) -> Waterfall fails Refusal {
   if count > max_corrections { fail :too_many_corrections(count) }
 
   corrections = by_name(restatement.corrections)
+  proof changes.soundness_ignores_order(corrections, restatement.corrections, restatement.inputs)
   changes.check(corrections, restatement.inputs) catch problem { fail :bad_correction(problem) }
   invoices = price_combinations(restatement.formula, restatement.inputs, corrections)
   prove identical(invoices, exact_invoices(restatement))
@@ -104,6 +113,32 @@ pub fn explain(restatement: Restatement) -> Waterfall fails Refusal {
   proof ends_are_the_two_bills(restatement)
   proof harmless_corrections_get_nothing(chart, restatement)
   chart
+}
+
+// True if there are few enough corrections, none has a mistake, and each combination has a price.
+spec fn is_sound(restatement: Restatement) -> Bool {
+  Restatement { formula, inputs, corrections } = restatement
+  corrections.size <= 12
+    and changes.are_sound(corrections, inputs)
+    and all_are_priceable(formula, inputs, by_name(corrections))
+}
+
+spec fn all_are_priceable(formula: [Line], inputs: Inputs, corrections: [Correction]) -> Bool {
+  every applied in 0..1 << corrections.size {
+    pricing.is_priceable(formula, values_with(inputs, corrections, applied))
+  }
+}
+
+// True if no combination has an input of over 26 digits, or an amount of over 100 trillion dollars.
+spec fn is_modest(restatement: Restatement) -> Bool {
+  all_are_modest(restatement.formula, restatement.inputs, by_name(restatement.corrections))
+    and every invoice in exact_invoices(restatement) { waterfall.is_modest(invoice) }
+}
+
+spec fn all_are_modest(formula: [Line], inputs: Inputs, corrections: [Correction]) -> Bool {
+  changes.always_fit(corrections, inputs) and every applied in 0..1 << corrections.size {
+    pricing.has_modest_amounts(formula, values_with(inputs, corrections, applied))
+  }
 }
 
 // The original bill is the formula's price with no correction, and the restated one with them all.
@@ -186,7 +221,7 @@ pub proof fn order_is_ignored(a: Restatement, b: Restatement) {
   require identical(a.formula, b.formula), identical(a.inputs, b.inputs)
   require is_permutation(a.corrections, b.corrections)
   claim if explain(a) returns chart { explain(b) == chart }
-  claim if explain(a) fails refusal and explain(b) fails other { refusal == other }
+  claim if explain(a) fails refusal { explain(b) fails refusal }
 
   sorting_forgets_the_order(a.corrections, b.corrections)
   if repeated_name(a) is some(name) {
@@ -207,6 +242,13 @@ fn price_combinations(formula: [Line], inputs: Inputs, corrections: [Correction]
     fails Refusal {
   require corrections.size <= max_corrections
   proved require changes.are_sound(corrections, inputs)
+  spec is_priceable = all_are_priceable(formula, inputs, corrections)
+  claim if succeeds { is_priceable }
+  claim if is_priceable {
+    succeeds or fails :too_large or fails :bad_line(_, _, :too_large)
+  }
+
+  claim if is_priceable and all_are_modest(formula, inputs, corrections) { succeeds }
   claim never fails :too_many_corrections(_)
   claim if succeeds {
     result.size == 1 << corrections.size and every applied, invoice in result {
@@ -235,8 +277,18 @@ fn price_combination(
 ) -> Invoice fails Refusal {
   proved require corrections.size <= max_corrections, changes.are_sound(corrections, inputs)
   spec exact = values_with(inputs, corrections, applied)
+  spec is_priceable = pricing.is_priceable(formula, exact)
   claim never fails :too_many_corrections(_)
-  claim if succeeds { result == exact_invoice(formula, exact) }
+  claim if succeeds { is_priceable and result == exact_invoice(formula, exact) }
+  claim if is_priceable {
+    succeeds or fails :too_large or fails :bad_line(_, _, :too_large)
+  }
+
+  claim if is_priceable
+      and changes.always_fit(corrections, inputs)
+      and pricing.has_modest_amounts(formula, exact) {
+    succeeds
+  }
 
   values = changes.apply_combination(corrections, applied, inputs) catch number.Overflow(_) {
     fail :too_large

@@ -65,6 +65,26 @@ test "twelve corrections are explained, and thirteen are refused" {
   }) fails :too_many_corrections(count)
 }
 
+test "twelve corrections that swing a bill by 100 trillion dollars each way are explained" {
+  most = 100_000_000_000_000
+  formula = json.decode_strict<List<Line>>(`[{"name":"Fee","charge":{"flat":"fee"}}]`)
+  corrections = List.filled_by(12, at => Correction { name: "{at}", set: one("fee", most) })
+  chart = explain(Restatement { formula, inputs: one("fee", -most), corrections })
+  expect chart.difference_cents == 2 * most * 100
+  expect chart.steps.map(step => step.cents)
+    == List.filled(8, 1_666_666_666_666_667) + List.filled(4, 1_666_666_666_666_666)
+}
+
+test "an input or a total that can't be held is refused" {
+  formula = json.decode_strict<List<Line>>(
+    `[{"name":"a","charge":{"flat":"fee"}},{"name":"b","charge":{"flat":"fee"}}]`
+  )
+  inputs = json.decode_strict<Inputs>(`{"fee":1,"unread":9e25}`)
+  add = json.decode_strict<Inputs>(each(`{"unread":9e25}`, `{"fee":9e16}`))
+  corrections: List<Correction> = [Correction { name: "more", add }]
+  expect explain(Restatement { formula, inputs, corrections }) fails :too_large
+}
+
 test "a refusal names the bill that can't be priced" {
   fewer = Correction { name: "fewer", add: one("calls", -2_000_000) }
   more = Correction { name: "more", add: one("calls", 2_000_000) }

@@ -67,7 +67,14 @@ spec fn Correction.agrees_with(self, other: Correction) -> Bool {
   }
 }
 
-pub spec fn have_26_digits(inputs: Inputs, corrections: [Correction]) -> Bool {
+// True if no combination takes an input past 26 digits.
+pub spec fn always_fit(corrections: [Correction], inputs: Inputs) -> Bool {
+  corrections.size <= max_corrections and every applied in 0..1 << corrections.size {
+    have_26_digits(inputs, chosen(corrections, applied))
+  }
+}
+
+spec fn have_26_digits(inputs: Inputs, corrections: [Correction]) -> Bool {
   every input: Text {
     number.has_26_digits(corrected_units(inputs, corrections, input))
   }

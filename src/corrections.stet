@@ -86,10 +86,7 @@ pub fn apply_combination(
   inputs: Inputs,
 ) -> Inputs {
   proved require corrections.size <= max_corrections, are_sound(corrections, inputs)
-  spec fits = every other in 0..1 << corrections.size {
-    have_26_digits(inputs, chosen(corrections, other))
-  }
-
+  spec fits = always_fit(corrections, inputs)
   claim if succeeds {
     every name: Text {
       result.get(name)?.units == corrected(inputs, chosen(corrections, applied)).get(name)

@@ -72,11 +72,7 @@ proof fn start_has_26_digits(
   applied: Combination,
   count: Count,
 ) {
-  require count <= corrections.size <= max_corrections
-  require every other in 0..1 << corrections.size {
-    have_26_digits(inputs, chosen(corrections, other))
-  }
-
+  require count <= corrections.size, always_fit(corrections, inputs)
   claim have_26_digits(inputs, chosen(corrections[..count], applied))
 
   start = applied & ((1 << count) - 1)
