@@ -4,7 +4,7 @@
 
 import json
 import random { Rng }
-import /bill_change { Refusal, Restatement }
+import /bill_change { Bill, Refusal, Restatement }
 
 // Every number is in thousandths. Quantities and the bounds of tiers are whole quarters.
 const quarter = 250
@@ -128,17 +128,12 @@ fn Case.effects(self) -> List<List<Int>> {
 }
 
 // The corrections that change one input have to all just add to it, or all just set it alike.
-fn Case.has_clash(self) -> Bool {
-  for input in 0..roles.size {
-    changers = @fixes.filter(fix => fix.set.has(input) or fix.add.has(input))
-    only_add = changers.all(fix => not fix.set.has(input))
-    set_alike = changers.all(
-      fix => not fix.add.has(input) and fix.set.get(input) == changers[0].set.get(input)
-    )
-    if changers.size > 1 and not only_add and not set_alike { return true }
-  }
-
-  false
+fn Case.clashes_on(self, input: Int) -> Bool {
+  changers = @fixes.filter(fix => fix.set.has(input) or fix.add.has(input))
+  only_add = changers.all(fix => not fix.set.has(input))
+  set_alike =
+    changers.all(fix => not fix.add.has(input) and fix.set.get(input) == changers[0].set.get(input))
+  changers.size > 1 and not only_add and not set_alike
 }
 
 // A case as JSON
@@ -272,17 +267,50 @@ fn draw_case(edit rng: Rng) -> Case {
 
 // The tests
 
+fn position(name: Str) -> Int { name.to_int() else panic("the names are numbers") }
+
+fn refusal_of(restatement: Restatement) -> Refusal {
+  _ = bill_change.explain(restatement) catch refusal { return refusal }
+  panic("the library explained a bill that the model refuses")
+}
+
+// True if the model can price the first lines of a bill.
+fn Case.can_price(self, lines: Int, order: [Int]) -> Bool {
+  _ = Case { ..self, rows: @rows[..lines] }.invoice(order) catch _ { return false }
+  true
+}
+
+// The named line has to be the first of the named bill that can't be priced. A request to group
+// corrections is no help if one of the two real bills is at fault.
+fn Case.check_blame(self, bill: Bill, line: Int) {
+  all = List.filled_by(@fixes.size, at => at)
+  order: List<Int> = match bill {
+    :original => []
+    :restated => all
+    :partial(names) => names.map(name => position(name))
+  }
+
+  expect @can_price(line, order) and not @can_price(line + 1, order)
+  expect bill is :original or @can_price(@rows.size, [])
+  expect bill is not :partial(_) or @can_price(@rows.size, all)
+}
+
 type Outcome = explained | clash | unpriceable
 
 fn compare(case: Case) -> Outcome {
   restatement = case.restatement()
-  if case.has_clash() {
-    expect bill_change.explain(restatement) fails :bad_correction(:clash(_, _, _))
+  every_input = List.filled_by(roles.size, at => at)
+  if every_input.any(input => case.clashes_on(input)) {
+    :bad_correction(:clash(first, second, input)) =
+      refusal_of(restatement) else panic("no clash was reported")
+    pair = Case { ..case, fixes: [case.fixes[position(first)], case.fixes[position(second)]] }
+    expect first != second and pair.clashes_on(position(input))
     return :clash
   }
 
   effects = case.effects() catch _ {
-    expect bill_change.explain(restatement) fails :bad_line(_, _, _)
+    :bad_line(bill, line, _) = refusal_of(restatement) else panic("no bad line was reported")
+    case.check_blame(bill, position(line))
     return :unpriceable
   }
 
@@ -296,7 +324,7 @@ fn compare(case: Case) -> Outcome {
   expect chart.steps.size == case.fixes.size
   expect chart.steps.map(step => (-step.cents, step.correction)).is_sorted()
   for step in chart.steps {
-    expected = effects[step.correction.to_int() else panic("the names are numbers")]
+    expected = effects[position(step.correction)]
     expect (step.cents * all.size - expected.sum()).abs() < all.size
     for line, share in step.lines {
       expect share.line == "{line}" and (share.cents * all.size - expected[line]).abs() < all.size
