@@ -41,7 +41,11 @@ pub fn Number.read(text: Str) -> Number? {
 // A result is too large to hold exactly.
 pub data Overflow {}
 
-pub fn Number.whole(value: Int) -> Number { Number { units: units_per_one * value } }
+pub fn Number.whole(value: Int) -> Number {
+  claim result.units == value * 1_000_000_000_000
+
+  Number { units: units_per_one * value }
+}
 
 // The amount in whole cents that's nearest, with half a cent going away from zero.
 pub spec fn nearest_cent(amount: Int, per_cent: Int) -> Int {

@@ -8,6 +8,35 @@ test "a number is read exactly, however it's written" {
   expect "{parse("1200.50")} {parse("100")} {parse("-0")}" == "1200.5 100 0"
 }
 
+type Fraction = Int where 0 <= it < 1_000_000_000_000
+
+test "any digits are read exactly, wherever the point is put" (whole: u64, fraction: Fraction) {
+  (sign, factor) = each(("", 1), ("-", -1))
+  units = (i128(whole) * 1_000_000_000_000 + fraction) * factor
+  digits = fraction.zero_pad(12)
+  for text in [
+    "{sign}{whole}.{digits}",
+    "{sign}{whole}.{digits}000",
+    "{units}e-12",
+    "{sign}0.{whole}{digits}E+{"{whole}".size}",
+  ] {
+    expect json.decode<Number>(text).units == units
+  }
+
+  expect Number.read("{sign}{whole}.{digits}1") is none
+}
+
+type Units = i128 where -units_limit < it < units_limit
+const units_limit: i128 = 100_000_000_000_000_000_000_000_000_000_000_000_000
+
+test "a number that's written as JSON reads back the same" (units: Units) {
+  expect json.decode<Number>(json.encode(Number { units })).units == units
+}
+
+test "an exponent at the edge of 64 bits is refused" {
+  expect Number.read("1e{each(Int.max_value(), Int.min_value())}") is none
+}
+
 test "a number that can't be held exactly is refused" {
   expect Number.read(each("", "1,000", "nan", "0.0000000000001", "1e26", "1e99999999999999999999"))
     is none
