@@ -15,6 +15,8 @@
 5. Each correction gets its fair share, which is its average added effect. Rounding moves a step, or
    a line of one, by less than a cent.
 6. Too many corrections are refused with a request to group them. Nothing is ever estimated.
+7. The original bill has none of the corrections in it, and the restated bill has them all.
+8. A restatement is only refused for too many corrections, a mistake, or a figure that's too large.
 
 ## Other rules
 - Each line is rounded to cents once, with half a cent going away from zero. A line that refers to
@@ -30,7 +32,8 @@
 - If the formula can't be priced with only some of the corrections, the refusal names those, and asks
   for them to be grouped.
 - Lines need different names, and so do corrections. A name that refers to no input or earlier line
-  is refused, and so is an unknown field in the JSON.
+  is refused, and so is an unknown field in the JSON. A repeated name is reported before any other
+  mistake in the corrections.
 - A number with more than 12 places is refused, and never rounded. So is a charge of more than about
   170 trillion dollars for a quantity, before its cap, and any figure that needs over 64 bits of cents.
 - The table leaves out the lines that a step has no share of. The JSON has them all.

@@ -89,20 +89,41 @@ fn main() {
 ```
 
 ## What's proved, and what's tested
-Whatever each combination's invoice comes to, these are proved of every waterfall that `explain`
-returns:
-- Each correction has one step. The steps add up to the exact difference in cents, and each bar
-  starts where the one before it ended.
+The proofs are about `explain`. They judge it by rules that are written apart from the code, in exact
+arithmetic: [src/formula_rules.stet](src/formula_rules.stet) for what a formula charges, and
+[src/correction_rules.stet](src/correction_rules.stet) for what corrections do.
+
+These are proved of every waterfall that it returns:
+- The original bill is the formula's price for the original inputs, line by line. The restated bill is
+  its price with every correction applied.
+- Each correction has one step. The steps add up to the exact difference in cents, and run from the
+  largest increase to the largest decrease. Each bar starts where the one before it ended.
 - A step's lines add up to the step, and a line's shares add up to that line's change.
 - Each step, and each of its lines, is less than a cent from the exact Shapley value.
 - A correction that changes the total in no combination has a step of zero. One that changes a line
   in no combination has no share of that line.
-- Listing the corrections in another order gives the same waterfall.
+- A correction gets zero on every line if it has no changes, only changes inputs that no line reads,
+  or leaves the inputs as they were.
 
-It's also proved that a restatement is refused as having too many corrections just when it has more
-than 12.
+These are proved of every call:
+- Listing the corrections in another order gives the same waterfall, or the same refusal.
+- A restatement is refused as having too many corrections just when it has more than 12.
+- It's refused if its corrections repeat a name, change an unknown input or clash, or if some
+  combination of them can't be priced.
+- Any other is explained, or refused as too large. That can only happen if, in some combination, an
+  input has over 26 digits before the point, or an amount is over 100 trillion dollars. The amounts
+  are the charges before their caps, the limits, the subtotals and the bill, and in a bill or a
+  graduated charge, credits count as charges.
+- The call ends, and doesn't panic. That leaves out running out of memory, or of stack in one
+  recursion that's 13 calls deep.
 
-The invoices themselves are only tested: applying a combination's corrections to the inputs, and
-pricing the formula. So are the other refusals, that a sound restatement is accepted and the work
-ends, the order of the bars, and the command's reading and printing. The tests compare the library
-with a slow model that applies the corrections in every order. Overflow is checked at run time.
+It's also proved that graduated tiers count each unit once, that a `minimum_spend` charge is never a
+credit, and that a `spend_cap` is never a charge, before any minimum or cap of their own line.
+
+These are only tested:
+- That the written rules are the ones described above. [tests/model.tests](tests/model.tests) compares
+  the library with a separate slow model, which applies up to five corrections in every order, on
+  random formulas with every kind of charge.
+- Which mistake, bill, line and corrections a refusal names, and its wording.
+- Which correction gets an odd cent, and the order of steps of the same size.
+- Reading and writing numbers and JSON, and all of the command.
