@@ -225,6 +225,7 @@ pub proof fn order_is_ignored(a: Restatement, b: Restatement) {
 
   sorting_forgets_the_order(a.corrections, b.corrections)
   if repeated_name(a) is some(name) {
+    // Both are refused for that name, before anything else is looked at.
     prove repeated_name(b) == name
   } else {
     prove identical(by_name(a.corrections), by_name(b.corrections))

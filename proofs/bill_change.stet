@@ -26,7 +26,6 @@ proof fn sorting_forgets_the_order(a: [Correction], b: [Correction]) {
   claim identical(names, by_name(b).map(correction => correction.name))
   claim if names.all_distinct(name => name) { identical(by_name(a), by_name(b)) }
 
-  prove is_permutation(by_name(a), by_name(b))
   permutation_map(by_name(a), by_name(b), correction => correction.name)
   permutation_sorted(names, by_name(b).map(correction => correction.name), (x, y) => x < y)
   if names.all_distinct(name => name) {
@@ -90,12 +89,6 @@ proof fn harmless_corrections_get_nothing(chart: Waterfall, restatement: Restate
     harmless_changes_no_invoice(restatement, at)
     idle_invoices_have_idle_prices(invoices, at)
   }
-
-  permutation_all(
-    restatement.corrections,
-    sorted,
-    correction => not is_harmless(correction, restatement) or gets_nothing(chart, correction.name),
-  )
 }
 
 spec fn changes_no_invoice(invoices: [[Int]], at: shapley.Position) -> Bool {

@@ -77,8 +77,7 @@ fn pass_along(edit lines: List<List<Excess>>, chains: Chains, last: Int) -> Int 
 
   var receiver = last
   while chains.links[receiver] is some(link) {
-    invariant 0 <= receiver < count and chains.highest[receiver] == chains.highest[last]
-    invariant all_cancel(lines, count) and differ_by_whole_cents(lines, old lines)
+    // So far, one cent has gone from `receiver` to `last`, and the rest of the chain is untouched.
     invariant has_passed_a_cent(old lines, lines, count, receiver, last)
     invariant every i in 0..count {
       if chains.lengths[i].links <= chains.lengths[receiver].links { chains.is_open(lines, i) }
@@ -135,7 +134,6 @@ fn find_chains(lines: [List<Excess>], drifts: [Int]) -> Chains {
 
   loop {
     invariant chains.is_sound(lines, drifts)
-    invariant every i in 0..drifts.size { chains.highest[i] >= drifts[i] }
     decreases headroom(chains.highest)
 
     spec room = headroom(chains.highest)
@@ -148,9 +146,7 @@ fn find_chains(lines: [List<Excess>], drifts: [Int]) -> Chains {
         headroom(chains.highest) == room
       }
 
-      spec before = chains
       if chains.extend(at, line) { has_grown = true }
-      proof extending_is_sound(before, chains, lines, drifts, at)
     }
 
     if not has_grown { return chains }
@@ -171,7 +167,6 @@ fn Chains.extend(edit self, at: Int, line: [Excess]) -> Bool {
   var has_grown = false
   for receiver, excess in line {
     invariant @has_size(line.size) and @keeps(old self, giver)
-    invariant every i in 0..line.size { @keeps(old self, i) or @relinks(old self, at, line, i) }
     invariant if has_grown {
       headroom(@highest) < headroom(old @highest)
     } else {

@@ -99,7 +99,6 @@ pub fn apply_combination(
 
   var values = copy inputs
   for at, correction in corrections {
-    invariant every name: Text { values.has(name) == inputs.has(name) }
     invariant every name: Text {
       if values.get(name) is some(value) {
         value.units == corrected_units(inputs, chosen(corrections[..at], applied), name)

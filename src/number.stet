@@ -119,7 +119,6 @@ pub fn cost_in_cents(purchases: [(Number, Number)]) -> Int {
   for at, (quantity, price) in purchases {
     invariant sum == cost(purchases[..at]) and magnitude(sum) <= gross_cost(purchases[..at])
 
-    prove gross_cost(purchases[..at + 1]) <= gross_cost(purchases)
     product = quantity.units.checked_mul(price.units) else fail Overflow {}
     sum = sum.checked_add(product) else fail Overflow {}
   }

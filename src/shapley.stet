@@ -101,7 +101,6 @@ pub proof fn value_is_within_the_swing(
 
   effect_is_the_textbook_sum(prices, count, correction, count, 0, 0, 0)
   effect_is_within_the_swing(prices, correction, count, 0, 0, 0, most)
-  prove exact_weight(0, 0) == parts_per_cent
 }
 
 // A share of 64-bit prices leaves plenty of room in an i128.

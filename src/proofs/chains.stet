@@ -75,22 +75,6 @@ spec fn Chains.relinks(self, before: Chains, at: Int, line: [Excess], i: Int) ->
     and @length_of(i) == before.length_of(link.giver) + 1
 }
 
-proof fn extending_is_sound(
-  before: Chains,
-  after: Chains,
-  lines: [List<Excess>],
-  drifts: [Int],
-  at: Int,
-) {
-  require 0 <= at < lines.size, all_cancel(lines, drifts.size)
-  require before.is_sound(lines, drifts), after.has_size(drifts.size)
-  require every i in 0..drifts.size {
-    after.keeps(before, i) or after.relinks(before, at, lines[at], i)
-  }
-
-  claim after.is_sound(lines, drifts)
-}
-
 // How much further the search could raise `highest`.
 spec fn headroom(highest: [Int]) -> Int { highest.sum(drift => Int.max_value() - drift) }
 
@@ -122,14 +106,8 @@ proof fn passing_lowers_the_squares(
   all = range_list(0, count)
   sum_differs_at(all, giver, i => square(drift(before, i)), i => halfway(before, after, giver, i))
   sum_differs_at(all, receiver, i => halfway(before, after, giver, i), i => square(drift(after, i)))
-  closer_squares_are_less(drift(before, giver), drift(before, receiver))
 }
 
 spec fn halfway(before: [List<Excess>], after: [List<Excess>], giver: Int, i: Int) -> Int {
   square(if i == giver { drift(after, i) } else { drift(before, i) })
-}
-
-proof fn closer_squares_are_less(high: Int, low: Int) {
-  require high - low > parts_per_cent
-  claim square(high - parts_per_cent) + square(low + parts_per_cent) < square(high) + square(low)
 }

@@ -14,7 +14,6 @@ proof fn one_more(inputs: Inputs, earlier: [Correction], next: Correction, input
 
   if next.set.has(input) {
     prove every correction in earlier { not correction.add.has(input) }
-    prove earlier.sum(correction => correction.add.get(input)?.units else 0) == 0
   }
 }
 
@@ -76,11 +75,6 @@ proof fn start_has_26_digits(
   claim have_26_digits(inputs, chosen(corrections[..count], applied))
 
   start = applied & ((1 << count) - 1)
-  prove 0 <= start < 1 << corrections.size
-  prove every at in 0..12 {
-    includes(start, at) == (at < count and includes(applied, at))
-  } by bits
-
   start_is_a_combination(corrections, applied, start, count)
 }
 
@@ -105,19 +99,12 @@ pub proof fn full_combination_has_all(corrections: [Correction]) {
 pub proof fn soundness_ignores_order(a: [Correction], b: [Correction], inputs: Inputs) {
   require is_permutation(a, b)
   claim are_sound(a, inputs) == are_sound(b, inputs)
-
-  permutation_distinct(a, b, correction => correction.name)
-  permutation_all_pairs(a, b, (x, y) => x.agrees_with(y))
-  permutation_all_pairs(b, a, (x, y) => x.agrees_with(y))
 }
 
 // Sound corrections that set one input all set it alike, so it doesn't matter which is first.
 pub proof fn values_ignore_order(a: [Correction], b: [Correction], inputs: Inputs, input: Text) {
   require is_permutation(a, b), can_combine(a)
   claim corrected_units(inputs, a, input) == corrected_units(inputs, b, input)
-
-  permutation_sum(a, b, correction => correction.add.get(input)?.units else 0)
-  permutation_has_same_items(a, b)
 }
 
 // If a correction leaves an input alone by itself, it does in any company.
@@ -132,10 +119,6 @@ pub proof fn idle_in_every_combination(
   require inputs.has(input), corrections[idle].leaves_alone(inputs, input)
   claim corrected_units(inputs, chosen(corrections, applied | (1 << idle)), input)
     == corrected_units(inputs, chosen(corrections, applied), input)
-
-  prove every at in 0..12 {
-    includes(applied | (1 << idle), at) == (at == idle or includes(applied, at))
-  } by bits
 
   idle_so_far(inputs, corrections, idle, applied, applied | (1 << idle), input, corrections.size)
 }

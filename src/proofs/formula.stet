@@ -89,8 +89,4 @@ proof fn tiers_are_alike(tiered: Tiered, a: Values, b: Values) {
     tiered.bound(a, at) == tiered.bound(b, at)
       and tiered.unit_price(a, at) == tiered.unit_price(b, at)
   }
-
-  prove every at in all { tiered.tier_cost(a, at) == tiered.tier_cost(b, at) }
-  prove every at in all { tiered.covers(a, at) == tiered.covers(b, at) }
-  prove all.find_where(at => tiered.covers(a, at)) == all.find_where(at => tiered.covers(b, at))
 }

@@ -101,7 +101,6 @@ proof fn modest_invoice_is_small(invoice: [Int]) {
     every cents in invoice { -modest_cents <= cents <= modest_cents }
   }
 
-  sum_le(invoice, cents => cents, cents => max(cents, -cents))
   sum_le(invoice, cents => -cents, cents => max(cents, -cents))
 }
 
