@@ -26,12 +26,22 @@ test "a correction that gives no input of the formula a new value gets zero, and
       Correction { name: "A" },
       Correction { name: "A", set: one("unread", 2), add: one("unread", 3) },
       Correction { name: "A", add: one("calls", 0) },
+      Correction { name: "A", add: one("seats", 0) },  // Another correction sets this input.
     )
   )
   steps = explain(restatement).steps
   step = steps.first_where(step => step.correction == "A") else panic("no step")
   expect step.cents == 0 and step.lines.all(share => share.cents == 0)
   expect steps.filter(other => other.correction != "A") == before.steps
+}
+
+test "two corrections that reach one value in different ways share its effect" {
+  corrections: List<Correction> = [
+    Correction { name: "audit", set: one("seats", 12) },
+    Correction { name: "recount", set: one("seats", 11), add: one("seats", 1) },
+  ]
+  steps = explain(Restatement { ..march(), corrections }).steps
+  expect steps.map(step => step.lines[1].cents) == [1500, 1500]
 }
 
 test "a correction that only moves money between lines gets zero, and shows the move" {
