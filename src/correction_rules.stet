@@ -55,16 +55,17 @@ spec fn can_combine(corrections: [Correction]) -> Bool {
   }
 }
 
-// Two corrections that change one input have to both just add to it, or both just set it alike.
+// True if it makes no difference to any input which of the two is applied first. Whether it does
+// can't depend on where the input starts, so this starts it at zero.
 spec fn Correction.agrees_with(self, other: Correction) -> Bool {
   every input: Text {
-    if @changes(input) and other.changes(input) {
-      (not @set.has(input) and not other.set.has(input))
-        or (not @add.has(input)
-          and not other.add.has(input)
-          and @set.get(input) == other.set.get(input))
-    }
+    @applied_to(input, other.applied_to(input, 0)) == other.applied_to(input, @applied_to(input, 0))
   }
+}
+
+// What one correction makes of an input's value.
+spec fn Correction.applied_to(self, input: Text, units: Int) -> Int {
+  (@set.get(input)?.units else units) + (@add.get(input)?.units else 0)
 }
 
 // True if no combination takes an input past 26 digits.

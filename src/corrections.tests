@@ -16,8 +16,18 @@ test "a correction sets an input before it adds to it" {
 }
 
 test "two corrections are accepted just when their order doesn't matter" {
-  a = Correction { name: "a", set: values("n", each(none, 1, 2)), add: values("n", each(none, 10)) }
-  b = Correction { name: "b", set: values("n", each(none, 1, 2)), add: values("n", each(none, 20)) }
+  a = Correction {
+    name: "a",
+    set: values("n", each(none, 1, 2)),
+    add: values("n", each(none, 0, 1, 10, 20)),
+  }
+
+  b = Correction {
+    name: "b",
+    set: values("n", each(none, 1, 2)),
+    add: values("n", each(none, 0, 1, 10, 20)),
+  }
+
   if applied([a, b]) == applied([b, a]) {
     check([a, b], values("n", 100))
   } else {

@@ -94,13 +94,19 @@ fn Row.cents(self, values: [Int], above: [Int]) -> Int {
   cents.clamp(least, most)
 }
 
-fn Case.invoice(self, order: [Int]) -> List<Int> {
-  var values = copy @values, invoice = List<Int>()
+fn Case.corrected(self, order: [Int]) -> List<Int> {
+  var values = copy @values
   for at in order {
     for input, value in @fixes[at].set { values[input] = value }
     for input, change in @fixes[at].add { values[input] += change }
   }
 
+  values
+}
+
+fn Case.invoice(self, order: [Int]) -> List<Int> {
+  values = @corrected(order)
+  var invoice = List<Int>()
   for row in @rows { invoice.push(row.cents(values, invoice)) }
   invoice
 }
@@ -127,13 +133,15 @@ fn Case.effects(self) -> List<List<Int>> {
   sums
 }
 
-// The corrections that change one input have to all just add to it, or all just set it alike.
+// True if two of the corrections leave the input differently, depending on which goes first.
 fn Case.clashes_on(self, input: Int) -> Bool {
-  changers = @fixes.filter(fix => fix.set.has(input) or fix.add.has(input))
-  only_add = changers.all(fix => not fix.set.has(input))
-  set_alike =
-    changers.all(fix => not fix.add.has(input) and fix.set.get(input) == changers[0].set.get(input))
-  changers.size > 1 and not only_add and not set_alike
+  for a in 0..@fixes.size {
+    for b in 0..a {
+      if @corrected([a, b])[input] != @corrected([b, a])[input] { return true }
+    }
+  }
+
+  false
 }
 
 // A case as JSON

@@ -2,11 +2,6 @@
 
 part of corrections
 
-// What one correction makes of an input's value.
-spec fn Correction.applied_to(self, input: Text, units: Int) -> Int {
-  (@set.get(input)?.units else units) + (@add.get(input)?.units else 0)
-}
-
 proof fn one_more(inputs: Inputs, earlier: [Correction], next: Correction, input: Text) {
   require every correction in earlier { next.agrees_with(correction) }
   claim corrected_units(inputs, earlier + [next], input)
