@@ -27,8 +27,9 @@
 - A tier includes its `up_to`. Bounds may be equal but may not fall, and only the last tier may have
   none. A quantity that's negative or beyond the last tier is refused. `per_unit` takes any quantity.
 - A minimum above its line's cap is refused.
-- A correction applies its `set` before its `add`. Several may add to one input, or set it to the same
-  value. Any other two changes to one input are refused with a request to group them.
+- A correction applies its `set` before its `add`. Two may change one input if it ends the same
+  whichever goes first: both only add, both set it and end at the same value, or one only adds zero.
+  Any other two are refused with a request to group them.
 - If the formula can't be priced with only some of the corrections, the refusal names those, and asks
   for them to be grouped.
 - Lines need different names, and so do corrections. A name that refers to no input or earlier line

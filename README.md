@@ -108,8 +108,8 @@ These are proved of every waterfall that it returns:
 These are proved of every call:
 - Listing the corrections in another order gives the same waterfall, or the same refusal.
 - A restatement is refused as having too many corrections just when it has more than 12.
-- It's refused if its corrections repeat a name, change an unknown input or clash, or if some
-  combination of them can't be priced.
+- It's refused if its corrections repeat a name or change an unknown input, if two of them would leave
+  an input differently depending on which went first, or if some combination can't be priced.
 - Any other is explained, or refused as too large. That can only happen if, in some combination, an
   input has over 26 digits before the point, or an amount is over 100 trillion dollars. The amounts
   are the charges before their caps, the limits, the subtotals and the bill, and in a bill or a

@@ -16,12 +16,14 @@ pub spec fn corrected(inputs: Inputs, corrections: [Correction]) -> Values {
   }
 }
 
-// The value that any of them sets the input to, or else its original one, plus all that they add.
+// What a correction that sets the input makes of it, or else its original value plus all they add.
 pub spec fn corrected_units(inputs: Inputs, corrections: [Correction], input: Text) -> Int {
-  added = corrections.sum(correction => correction.add.get(input)?.units else 0)
-  setter = corrections.find_where(correction => correction.set.has(input))
-  start = if setter is some(at) { corrections[at].set.get(input) } else { inputs.get(input) }
-  (start?.units else 0) + added
+  original = inputs.get(input)?.units else 0
+  if corrections.find_where(correction => correction.set.has(input)) is some(at) {
+    return corrections[at].applied_to(input, original)
+  }
+
+  original + corrections.sum(correction => correction.add.get(input)?.units else 0)
 }
 
 // The corrections that are in a combination.

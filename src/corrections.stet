@@ -4,7 +4,7 @@ part correction_rules, proofs/corrections
 
 import json { Json }
 import ./formula { Inputs, Values }
-import ./number
+import ./number { Number }
 import ./shapley { Combination, Count, Position, max_corrections }
 
 // One step of the waterfall. To group corrections, put all their changes in one. `set` replaces
@@ -71,11 +71,14 @@ pub fn check(corrections: [Correction], inputs: Inputs) fails Problem {
 
 // True if the input's value could depend on which of the two was applied first.
 fn clash(a: Correction, b: Correction, input: Str) -> Bool {
+  zero = Number.whole(0)
+  a_adds = a.add.get(input) else zero
+  b_adds = b.add.get(input) else zero
   match (a.set.get(input), b.set.get(input)) {
     (none, none) => false
-    (some(_), none) => b.add.has(input)
-    (none, some(_)) => a.add.has(input)
-    (some(first), some(second)) => first != second or a.add.has(input) or b.add.has(input)
+    (some(_), none) => b_adds != zero
+    (none, some(_)) => a_adds != zero
+    (some(a_sets), some(b_sets)) => not number.have_equal_sums(a_sets, a_adds, b_sets, b_adds)
   }
 }
 

@@ -1,5 +1,3 @@
-import ./number { Number }
-
 fn values(name: Str, value: Int?) -> Inputs {
   if value is some(whole) { Map.of_pairs([(copy name, Number.whole(whole))]) } else { Map() }
 }

@@ -94,6 +94,14 @@ internal fn Number.minus(self, other: Number) -> Number {
   Number { units: @units.checked_sub(other.units) else fail Overflow {} }
 }
 
+// True if a + b equals c + d. Where equal sums are too large to hold, the differences aren't.
+pub fn have_equal_sums(a: Number, b: Number, c: Number, d: Number) -> Bool {
+  claim result == (a.units + b.units == c.units + d.units)
+
+  if a.units.checked_add(b.units) is some(sum) { return c.units.checked_add(d.units) == sum }
+  a.units.checked_sub(c.units) is some(gap) and d.units.checked_sub(b.units) == gap
+}
+
 // Reads this as an amount of dollars, and rounds it to cents.
 internal fn Number.cents(self) -> Int {
   claim if succeeds { result == dollars_to_cents(@units) }

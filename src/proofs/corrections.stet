@@ -6,10 +6,6 @@ proof fn one_more(inputs: Inputs, earlier: [Correction], next: Correction, input
   require every correction in earlier { next.agrees_with(correction) }
   claim corrected_units(inputs, earlier + [next], input)
     == next.applied_to(input, corrected_units(inputs, earlier, input))
-
-  if next.set.has(input) {
-    prove every correction in earlier { not correction.add.has(input) }
-  }
 }
 
 proof fn chosen_agree(corrections: [Correction], applied: Combination, next: Correction) {
@@ -96,7 +92,7 @@ pub proof fn soundness_ignores_order(a: [Correction], b: [Correction], inputs: I
   claim are_sound(a, inputs) == are_sound(b, inputs)
 }
 
-// Sound corrections that set one input all set it alike, so it doesn't matter which is first.
+// Sound corrections that set one input all leave it alike, so it doesn't matter which is first.
 pub proof fn values_ignore_order(a: [Correction], b: [Correction], inputs: Inputs, input: Text) {
   require is_permutation(a, b), can_combine(a)
   claim corrected_units(inputs, a, input) == corrected_units(inputs, b, input)
