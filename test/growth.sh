@@ -17,3 +17,47 @@ awk 'BEGIN {
 }' > bill.json
 explain "an itemized bill"
 test "$(grep -c '^[a-z]*  *+2,250\.00 ' table)" = 2
+
+# Writes a bill that is large in one way. Correction j takes the input xj from 0 to 0.1, so a line that
+# multiplies two of those inputs has a cent that can't be split.
+bill() {
+  awk -v shape="$1" -v count="$2" -v size=150000 '
+    function list(item, n,   i) {
+      for (i = 0; i < n; i++) { printf "%s", (i ? "," : ""); printf item, i }
+    }
+    function line(i, a, b) {
+      printf ",{\"name\":\"%d\",\"charge\":{\"per_unit\":{\"quantity\":\"x%d\",\"price\":\"x%d\"}}}", i, a, b
+    }
+    BEGIN {
+      srand(1)
+      printf "{\"formula\":[{\"name\":\"tiers\",\"charge\":{\"graduated\":{\"quantity\":%d,\"tiers\":[", size
+      if (shape == "tiers") { list("{\"up_to\":%d,\"price\":\"x0\"}", size); printf "," }
+      printf "{\"price\":0}]}}}"
+      for (i = 0; i < size; i++) {
+        link = int(i * (count - 1) / size)
+        if (shape == "pairs") line(i, int(rand() * count), int(rand() * count))
+        if (shape == "star") line(i, 0, link + 1)
+        if (shape == "chain") line(i, link, link + 1)
+        if (shape == "backward chain") line(i, count - 2 - link, count - 1 - link)
+        if (shape == "subtotal") line(i, 0, 0)
+      }
+      printf ",{\"name\":\"tax\",\"charge\":{\"percent\":{\"rate\":10,\"of\":["
+      if (shape == "subtotal") list("\"%d\"", size)
+      printf "]}}}],\"inputs\":{"
+      list("\"x%d\":0", shape == "changes" ? size : count)
+      printf "},\"corrections\":["
+      for (j = 0; j < count; j++) {
+        printf "%s{\"name\":\"%d\",\"add\":{", (j ? "," : ""), j
+        if (shape == "changes") list("\"x%d\":0.1", size); else printf "\"x%d\":0.1", j
+        printf "}}"
+      }
+      printf "]}"
+    }' > bill.json
+}
+
+for shape in tiers subtotal changes pairs star chain "backward chain"; do
+  for count in 3 5; do
+    bill "$shape" "$count"
+    explain "$shape, with $count corrections"
+  done
+done
