@@ -12,6 +12,10 @@ import ./shapley { Count, parts_per_cent }
 // How far a rounded share is above the exact one, in parts of a cent.
 pub type Excess = Int where -parts_per_cent < it < parts_per_cent
 
+// A gap between two drifts that only a long invoice can have. Narrower ones are left to the search
+// for chains, which is slower, but serves the correction with the best claim to a cent first.
+const wide_gap = 20 * parts_per_cent
+
 // The last link of the chain by which a correction can get a cent.
 data Link { line: Int, giver: Int }
 
@@ -49,6 +53,9 @@ pub fn balance(edit lines: List<List<Excess>>, count: Count) {
   loop {
     decreases squared_drifts(lines, count)
 
+    // A search for chains reads every line to move one cent, so it's kept for the last few.
+    if pass_directly(edit lines, count) { continue }
+
     drifts = measure_drifts(lines, count)
     chains = find_chains(lines, drifts)
     gaps =
@@ -63,6 +70,38 @@ pub fn balance(edit lines: List<List<Excess>>, count: Count) {
     _giver = pass_along(edit lines, chains, receiver)
     proof passing_lowers_the_squares(before, lines, count, _giver, receiver)
   }
+}
+
+// Passes a cent on each line that joins two drifts with a wide gap. Returns true if it found any.
+fn pass_directly(edit lines: List<List<Excess>>, count: Count) -> Bool {
+  proved require all_cancel(lines, count)
+  spec squares = squared_drifts(old lines, count)
+  claim all_cancel(lines, count) and differ_by_whole_cents(lines, old lines)
+  claim if result { squared_drifts(lines, count) < squares } else { identical(lines, old lines) }
+
+  var drifts = measure_drifts(lines, count), has_passed = false
+  for at in 0..lines.size {
+    invariant all_cancel(lines, count) and differ_by_whole_cents(lines, old lines)
+    invariant drifts.size == count and every i in 0..count { drifts[i] == drift(lines, i) }
+    invariant if has_passed {
+      squared_drifts(lines, count) < squares
+    } else {
+      identical(lines, old lines)
+    }
+
+    giver = best_giver(lines[at], drifts) else continue
+    receiver = best_receiver(lines[at], drifts) else continue
+    if i128(drifts[giver]) - drifts[receiver] <= wide_gap { continue }
+
+    spec before = lines
+    pass_cent(edit lines[at], giver, receiver)
+    drifts[giver] -= parts_per_cent
+    drifts[receiver] += parts_per_cent
+    has_passed = true
+    proof passing_lowers_the_squares(before, lines, count, giver, receiver)
+  }
+
+  has_passed
 }
 
 // Passes a cent down the chain that ends at `last`. Returns the correction at its start.
@@ -197,6 +236,21 @@ fn best_giver(line: [Excess], highest: [Int]) -> Int? {
   var best: Int? = none
   for at, excess in line {
     if excess <= 0 or (best is some(giver) and highest[at] < highest[giver]) { continue }
+    best = at
+  }
+
+  best
+}
+
+// Of the shares that were rounded down, finds the one with the lowest drift. The earlier wins a
+// tie.
+fn best_receiver(line: [Excess], drifts: [Int]) -> Int? {
+  proved require line.size == drifts.size
+  claim if result is some(receiver) { 0 <= receiver < line.size and line[receiver] < 0 }
+
+  var best: Int? = none
+  for at, excess in line {
+    if excess >= 0 or (best is some(receiver) and drifts[at] >= drifts[receiver]) { continue }
     best = at
   }
 

@@ -1,5 +1,5 @@
 #!/bin/sh
-# Runs the built program, $PROGRAM, on very large bills. Each takes under a second of CPU time, and
+# Runs the built program, $PROGRAM, on very large bills. Each takes about a second of CPU time, and
 # would take minutes if the time grew with the square of its size.
 set -eu
 
