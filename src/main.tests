@@ -87,6 +87,14 @@ test "input that can't be read exits with 2" with scenarios {
   })
 }
 
+test "a number that can't be read is reported with its input's name" with scenarios {
+  with_tool(() => {
+    rule = "must have at most 26 digits before the point and 12 after it"
+    expect run_edited("8.25", "8.2500000000001") == refused(2, `"inputs.tax_rate": ` + rule)
+    expect run_edited("0.0009", "9e-13") == refused(2, `"corrections[1].set.call_price": ` + rule)
+  })
+}
+
 test "damaged input is explained or refused, and never panics or hangs" (
   position: u16,
   new_byte: u8?,
