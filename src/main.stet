@@ -30,7 +30,10 @@ fn main() -> u8 {
   input = read_input(options.file) catch e { return report_error(2, "{e}") }
 
   // This is strict, since a misspelled "cap" that was skipped would give a wrong bill.
-  restatement = json.decode_strict<Restatement>(input) catch e { return report_error(2, "{e}") }
+  restatement = json.decode_strict<Restatement>(input) catch e {
+    return report_error(2, e.public_message())
+  }
+
   chart = bill_change.explain(restatement) catch refusal { return report_error(1, "{refusal}") }
   output = if options.json { json.pretty(json.encode(chart)) + "\n" } else { report.format(chart) }
   io.with_stdout(print => print(output)) catch e {

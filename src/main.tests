@@ -79,7 +79,7 @@ test "input that can't be read exits with 2" with scenarios {
   with_tool(() => {
     expect run_command("x") == refused(2, `"x": no such file or folder`)
     expect run_edited(`"cap"`, `"kap"`)
-      == refused(2, `"formula[0]": line 9: the name at column 7 isn't allowed here`)
+      == refused(2, `"formula[0].kap": line 9: the name at column 7 isn't allowed here`)
     expect run_edited("0.0005", "5e-13") == refused(
       2,
       `"formula[0].charge.graduated.tiers[2].price": must have at most 26 digits before the point and 12 after it`,
