@@ -5,6 +5,13 @@
   4,096 pricings, and is about as many steps as a waterfall chart can show.
 - **Who gets a cent that can't be split?** If two corrections have the same claim to it, their names
   decide, since the order of the list mustn't. So renaming a correction can move a cent.
+- **Should the library insist on strict JSON?** The command refuses an unknown field. A caller who
+  reads with `json.decode` has it skipped, and gets a wrong bill for a misspelled `cap`. README.md
+  warns of that. Offering only a strict reader would rule it out, but would break callers who read or
+  write a `Restatement` themselves.
+- **Should corrections that contradict each other be refused if the bill doesn't depend on it?** Two
+  that set one input differently are refused, even if no line reads it or a minimum hides both values,
+  since the restated input has no one value. They could each get zero instead.
 
 ## Rules that must always hold
 1. The steps add up to the exact difference between the two bills, in cents.
@@ -33,8 +40,9 @@
 - If the formula can't be priced with only some of the corrections, the refusal names those, and asks
   for them to be grouped.
 - Lines need different names, and so do corrections. A name that refers to no input or earlier line
-  is refused, and so is an unknown field in the JSON. A repeated name is reported before any other
-  mistake in the corrections.
+  is refused, and the command refuses an unknown field in the JSON. A repeated name is reported
+  before any other mistake in the corrections.
 - A number with more than 12 places is refused, and never rounded. So is a charge of more than about
   170 trillion dollars for a quantity, before its cap, and any figure that needs over 64 bits of cents.
+- The JSON's cents are plain numbers, which JavaScript rounds above about 90 trillion dollars.
 - The table leaves out the lines that a step has no share of. The JSON has them all.

@@ -38,8 +38,9 @@ The seat recount gets zero because the line's minimum hides it in every combinat
 | `lines` | Each invoice line: `line`, `original_cents` and `restated_cents` |
 
 With no file, it reads standard input. It exits with 1 if the restatement is refused, 2 if the input
-can't be read, and 3 if the output was lost. With 12 corrections, 20 lines take about 30 ms, and
-1,000 lines about a second.
+can't be read, and 3 if the output was lost. Time and memory grow in step with the number of lines,
+and double with each correction. With 12 corrections, 20 lines take about 30 ms, and each 1,000 lines
+take under a second and about 33 MB.
 
 ## The input
 [examples/march.json](examples/march.json) shows the three parts.
@@ -66,6 +67,9 @@ put their changes in one, as in `{"name": "Contract", "set": {"call_price": 0.00
 Add this folder to your project with `stet add DIR acme/bill_change`. `explain` takes a
 `Restatement`, which you can build or read from the JSON above, and returns a `Waterfall` or fails
 with a `Refusal`. [bill_change.stet](bill_change.stet) lists the types.
+
+Read JSON with `json.decode_strict<Restatement>(text)`, as the command does. Plain `json.decode`
+skips a field that it doesn't know, so a misspelled `cap` or `set` would give a wrong bill.
 
 ```stet
 import acme/bill_change { Correction, Inputs, Line, Number, PerUnit, Restatement }
@@ -127,3 +131,4 @@ These are only tested:
 - Which mistake, bill, line and corrections a refusal names, and its wording.
 - Which correction gets an odd cent, and the order of steps of the same size.
 - Reading and writing numbers and JSON, and all of the command.
+- That a very large bill is explained in good time ([test/growth.sh](test/growth.sh)).

@@ -35,6 +35,7 @@ pub const max_corrections = shapley.max_corrections
 // A bill's formula, its original inputs, and the corrections that were made to those.
 pub data Restatement { formula: List<Line>, inputs: Inputs, corrections: List<Correction> }
 
+// Read one with `json.decode_strict`, since `json.decode` would skip a misspelled "cap".
 pub Restatement is Json
 
 pub type Refusal =
