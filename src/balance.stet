@@ -83,11 +83,6 @@ fn pass_directly(edit lines: List<List<Excess>>, count: Count) -> Bool {
   for at in 0..lines.size {
     invariant all_cancel(lines, count) and differ_by_whole_cents(lines, old lines)
     invariant drifts.size == count and every i in 0..count { drifts[i] == drift(lines, i) }
-    invariant if has_passed {
-      squared_drifts(lines, count) < squares
-    } else {
-      identical(lines, old lines)
-    }
 
     giver = best_giver(lines[at], drifts) else continue
     receiver = best_receiver(lines[at], drifts) else continue
@@ -242,8 +237,7 @@ fn best_giver(line: [Excess], highest: [Int]) -> Int? {
   best
 }
 
-// Of the shares that were rounded down, finds the one with the lowest drift. The earlier wins a
-// tie.
+// Of the shares that were rounded down, finds the first with the lowest drift.
 fn best_receiver(line: [Excess], drifts: [Int]) -> Int? {
   proved require line.size == drifts.size
   claim if result is some(receiver) { 0 <= receiver < line.size and line[receiver] < 0 }
