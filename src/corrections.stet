@@ -17,6 +17,7 @@ pub type Problem =
   | repeated_name(Text)
   | unknown_input(correction: Text, input: Text)
   | clash(first: Text, second: Text, input: Text)
+  | contradiction(first: Text, second: Text, input: Text)
 
 Problem is Shown {
   fn text(self) -> Text {
@@ -25,6 +26,7 @@ Problem is Shown {
       :unknown_input(correction, input) =>
         "\"{correction}\" changes \"{input}\", which isn't one of the inputs"
       :clash(first, second, input) => "\"{first}\" and \"{second}\" both change \"{input}\", and the result would depend on which came first; group them into one correction"
+      :contradiction(first, second, input) => "\"{first}\" and \"{second}\" both set \"{input}\", and end at different values; remove one of them"
     }
   }
 }
@@ -33,8 +35,9 @@ Problem is Shown {
 pub fn first_repeat(names: [Text]) -> Text? {
   claim (result is none) == names.all_distinct(name => name)
 
-  for at, name in names {
-    if names[..at].has(name) { return name }
+  var seen = Set<Str>()
+  for name in names {
+    if not seen.add(name) { return name }
   }
 
   none
@@ -54,33 +57,65 @@ pub fn check(corrections: [Correction], inputs: Inputs) fails Problem {
     fail :repeated_name(name)
   }
 
-  for at, correction in corrections {
-    invariant every i in 0..at { corrections[i].changes_only(inputs) }
-    invariant can_combine(corrections[..at])
-
+  for correction in corrections {
     for input in correction.set.keys() + correction.add.keys() {
       // A misspelled input would otherwise show up as a correction that changed nothing.
       if not inputs.has(input) { fail :unknown_input(correction.name, input) }
-      if corrections[..at].first_where(earlier => clash(earlier, correction, input))
-          is some(other) {
-        fail :clash(other.name, correction.name, input)
+    }
+  }
+
+  // Clashes go last, since a request to group is no help with any other mistake.
+  setters = first_setters(corrections)
+  check_contradictions(corrections, setters)
+  check_clashes(corrections, setters)
+}
+
+// For each input, the position of one correction that changes it. A correction is compared with
+// that one, since comparing every two would be too slow for a long list.
+type Positions = Map<Str, Int>
+
+fn first_setters(corrections: [Correction]) -> Positions {
+  var setters = Positions()
+  for at, correction in corrections {
+    for input, _ in correction.set {
+      if not setters.has(input) { setters[input] = at }
+    }
+  }
+
+  setters
+}
+
+fn check_contradictions(corrections: [Correction], setters: Positions) fails Problem {
+  for correction in corrections {
+    for input, value in correction.set {
+      first = corrections[setters[input]]
+      if not number.have_equal_sums(
+        first.set[input],
+        first.addition(input),
+        value,
+        correction.addition(input),
+      ) {
+        fail :contradiction(first.name, correction.name, input)
       }
     }
   }
 }
 
-// True if the input's value could depend on which of the two was applied first.
-fn clash(a: Correction, b: Correction, input: Str) -> Bool {
-  zero = Number.whole(0)
-  a_adds = a.add.get(input) else zero
-  b_adds = b.add.get(input) else zero
-  match (a.set.get(input), b.set.get(input)) {
-    (none, none) => false
-    (some(_), none) => b_adds != zero
-    (none, some(_)) => a_adds != zero
-    (some(a_sets), some(b_sets)) => not number.have_equal_sums(a_sets, a_adds, b_sets, b_adds)
+fn check_clashes(corrections: [Correction], setters: Positions) fails Problem {
+  for correction in corrections {
+    for input, change in correction.add {
+      setter = setters.get(input) else continue
+      if correction.set.has(input) or change == Number.whole(0) { continue }
+      fail clash(corrections[setter], correction, input)
+    }
   }
 }
+
+fn clash(a: Correction, b: Correction, input: Str) -> Problem {
+  if a.name < b.name { :clash(a.name, b.name, input) } else { :clash(b.name, a.name, input) }
+}
+
+fn Correction.addition(self, input: Str) -> Number { @add.get(input) else Number.whole(0) }
 
 // Returns the inputs with the corrections of one combination applied.
 pub fn apply_combination(

@@ -28,9 +28,20 @@ test "two corrections are accepted just when their order doesn't matter" {
 
   if applied([a, b]) == applied([b, a]) {
     check([a, b], values("n", 100))
+  } else if a.set.has("n") and b.set.has("n") {
+    expect check([a, b], values("n", 100)) fails :contradiction("a", "b", "n")
   } else {
     expect check([a, b], values("n", 100)) fails :clash("a", "b", "n")
   }
+}
+
+test "a contradiction is reported before a clash, since grouping can't mend it" {
+  corrections: List<Correction> = [
+    Correction { name: "a", add: values("n", 2) },
+    Correction { name: "b", set: values("n", 13) },
+    Correction { name: "c", set: values("n", 15) },
+  ]
+  expect check(corrections, values("n", 100)) fails :contradiction("b", "c", "n")
 }
 
 test "a repeated name or an unknown input is refused" {

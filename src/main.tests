@@ -62,6 +62,10 @@ test "a refusal exits with 1, and says what to do" with scenarios {
       1,
       `"Duplicate events" and "Seat recount" both change "calls", and the result would depend on which came first; group them into one correction`,
     )
+    expect run_edited(`"set": { "seats"`, `"set": { "tax_rate"`) == refused(
+      1,
+      `"New tax rate" and "Seat recount" both set "tax_rate", and end at different values; remove one of them`,
+    )
     expect run_edited(
       `"corrections": [`,
       `"corrections": [{"name":"a","add":{"calls":-1e6}},{"name":"b","add":{"calls":1e6}},`,

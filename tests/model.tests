@@ -144,6 +144,11 @@ fn Case.clashes_on(self, input: Int) -> Bool {
   false
 }
 
+// True if two of the corrections both set the input, and end at different values.
+fn Case.contradicts_on(self, input: Int) -> Bool {
+  Case { ..self, fixes: @fixes.filter(fix => fix.set.has(input)) }.clashes_on(input)
+}
+
 // A case as JSON
 
 fn object(fields: [(Str, Text?)]) -> Text {
@@ -277,6 +282,10 @@ fn draw_case(edit rng: Rng) -> Case {
 
 fn position(name: Str) -> Int { name.to_int() else panic("the names are numbers") }
 
+fn Case.pair(self, first: Str, second: Str) -> Case {
+  Case { ..self, fixes: [@fixes[position(first)], @fixes[position(second)]] }
+}
+
 fn refusal_of(restatement: Restatement) -> Refusal {
   _ = bill_change.explain(restatement) catch refusal { return refusal }
   panic("the library explained a bill that the model refuses")
@@ -303,16 +312,22 @@ fn Case.check_blame(self, bill: Bill, line: Int) {
   expect bill is not :partial(_) or @can_price(@rows.size, all)
 }
 
-type Outcome = explained | clash | unpriceable
+type Outcome = explained | contradiction | clash | unpriceable
 
 fn compare(case: Case) -> Outcome {
   restatement = case.restatement()
   every_input = List.filled_by(roles.size, at => at)
+  if every_input.any(input => case.contradicts_on(input)) {
+    :bad_correction(:contradiction(first, second, input)) =
+      refusal_of(restatement) else panic("no contradiction was reported")
+    expect first != second and case.pair(first, second).contradicts_on(position(input))
+    return :contradiction
+  }
+
   if every_input.any(input => case.clashes_on(input)) {
     :bad_correction(:clash(first, second, input)) =
       refusal_of(restatement) else panic("no clash was reported")
-    pair = Case { ..case, fixes: [case.fixes[position(first)], case.fixes[position(second)]] }
-    expect first != second and pair.clashes_on(position(input))
+    expect first != second and case.pair(first, second).clashes_on(position(input))
     return :clash
   }
 
