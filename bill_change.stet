@@ -6,7 +6,7 @@ pub module
 part proofs/bill_change
 
 import json { Json }
-import ./src/corrections as changes { chosen, corrected }
+import ./src/corrections as changes { chosen, corrected, in_steps, steps_of }
 import ./src/formula as pricing { exact_invoice }
 import ./src/number
 import ./src/shapley { changes_nothing }
@@ -30,6 +30,7 @@ pub type Step = waterfall.Step
 pub type LineShare = waterfall.LineShare
 pub type LineChange = waterfall.LineChange
 
+// The most steps that a waterfall can have. A group counts as one.
 pub const max_corrections = shapley.max_corrections
 
 // A bill's formula, its original inputs, and the corrections that were made to those.
@@ -39,18 +40,18 @@ pub data Restatement { formula: List<Line>, inputs: Inputs, corrections: List<Co
 pub Restatement is Json
 
 pub type Refusal =
-  | too_many_corrections(Int)
+  | too_many_corrections(Int)  // This is the number of steps.
   | bad_correction(CorrectionProblem)
   | bad_line(bill: Bill, line: Text, problem: LineProblem)
   | too_large
 
-// Which bill couldn't be priced. One with only some of the corrections names them.
+// Which bill couldn't be priced. One with only some of the steps names them.
 pub type Bill = original | restated | partial(List<Text>)
 
 pub Refusal is Shown {
   fn text(self) -> Text {
     match self {
-      :too_many_corrections(count) => "{count} corrections are too many to share out exactly; group related ones so that there are at most {max_corrections}"
+      :too_many_corrections(count) => "{count} steps are too many to share out exactly; group related ones, by giving their corrections the same \"group\", so that there are at most {max_corrections}"
       :bad_correction(problem) => "{problem}"
       :bad_line(:original, line, problem) => "line \"{line}\" of the original bill: {problem}"
       :bad_line(:restated, line, problem) => "line \"{line}\" of the restated bill: {problem}"
@@ -63,10 +64,12 @@ pub Refusal is Shown {
   }
 }
 
-// Splits the difference between the original and the restated bill among the corrections. Each gets
-// its average added effect over every order in which they could be applied.
+// Splits the difference between the original and the restated bill among the steps. Each gets its
+// average added effect over every order in which they could be applied.
 pub fn explain(restatement: Restatement) -> Waterfall fails Refusal {
-  claim (fails :too_many_corrections(_)) == (restatement.corrections.size > 12)
+  spec step_names = steps_of(restatement.corrections)
+  claim (fails :too_many_corrections(_)) == (step_names.size > 12)
+  claim if fails :too_many_corrections(count) { count == step_names.size }
   claim if succeeds { is_sound(restatement) }
   claim if is_sound(restatement) {
     succeeds or fails :too_large or fails :bad_line(_, _, :too_large)
@@ -77,51 +80,50 @@ pub fn explain(restatement: Restatement) -> Waterfall fails Refusal {
   claim terminates
   claim if succeeds { result.adds_up() and result.is_in_order() }
   claim if succeeds {
-    is_permutation(
-      result.steps.map(step => step.correction),
-      restatement.corrections.map(correction => correction.name),
-    )
+    is_permutation(result.steps.map(step => step.correction), step_names)
   }
 
   claim if succeeds { prices_both_bills(result, restatement) }
   claim if succeeds {
-    every correction in restatement.corrections {
-      if is_harmless(correction, restatement) { gets_nothing(result, correction.name) }
+    every name in step_names {
+      if is_harmless(name, restatement) { gets_nothing(result, name) }
     }
   }
 
   claim if succeeds {
     invoices = exact_invoices(restatement)
     spans(result, invoices)
-      and shares_fairly(result, by_name(restatement.corrections), invoices)
-      and spares_the_idle(result, by_name(restatement.corrections), invoices)
+      and shares_fairly(result, step_names, invoices)
+      and spares_the_idle(result, step_names, invoices)
   }
 
-  count = restatement.corrections.size
-  if count > max_corrections { fail :too_many_corrections(count) }
-
   corrections = by_name(restatement.corrections)
+  names = changes.step_names(corrections)
+  if names.size > max_corrections { fail :too_many_corrections(names.size) }
+
   proof changes.soundness_ignores_order(corrections, restatement.corrections, restatement.inputs)
   changes.check(corrections, restatement.inputs) catch problem { fail :bad_correction(problem) }
-  invoices = price_combinations(restatement.formula, restatement.inputs, corrections)
+  steps = changes.merge_groups(corrections, names) catch number.Overflow(_) { fail :too_large }
+  invoices = price_combinations(restatement.formula, restatement.inputs, steps)
   prove identical(invoices, exact_invoices(restatement))
-  names = corrections.map(correction => correction.name)
   lines = restatement.formula.map(line => line.name)
   chart = waterfall.build(names, lines, invoices) catch waterfall.TooLarge(_) { fail :too_large }
-  proof permutation_map(corrections, restatement.corrections, correction => correction.name)
-  prove shares_fairly(chart, corrections, invoices)
-  proof fair_shares_spare_the_idle(chart, corrections, invoices)
+  prove shares_fairly(chart, names, invoices)
+  proof fair_shares_spare_the_idle(chart, names, invoices)
   proof ends_are_the_two_bills(restatement)
   proof harmless_corrections_get_nothing(chart, restatement)
   chart
 }
 
-// True if there are few enough corrections, none has a mistake, and each combination has a price.
+// True if there are few enough steps, no correction has a mistake, and each combination of steps
+// has a price.
 spec fn is_sound(restatement: Restatement) -> Bool {
-  Restatement { formula, inputs, corrections } = restatement
-  corrections.size <= 12
-    and changes.are_sound(corrections, inputs)
-    and all_are_priceable(formula, inputs, by_name(corrections))
+  count = steps_of(restatement.corrections).size
+  count <= 12
+    and changes.are_sound(restatement.corrections, restatement.inputs)
+    and every applied in 0..1 << count {
+      pricing.is_priceable(restatement.formula, values_of(restatement, applied))
+    }
 }
 
 spec fn all_are_priceable(formula: [Line], inputs: Inputs, corrections: [Correction]) -> Bool {
@@ -132,8 +134,16 @@ spec fn all_are_priceable(formula: [Line], inputs: Inputs, corrections: [Correct
 
 // True if no combination has an input of over 26 digits, or an amount of over 100 trillion dollars.
 spec fn is_modest(restatement: Restatement) -> Bool {
-  all_are_modest(restatement.formula, restatement.inputs, by_name(restatement.corrections))
-    and every invoice in exact_invoices(restatement) { waterfall.is_modest(invoice) }
+  every applied in 0..1 << steps_of(restatement.corrections).size {
+    has_modest_bill(restatement, corrections_in(restatement, applied))
+  }
+}
+
+spec fn has_modest_bill(restatement: Restatement, applied: [Correction]) -> Bool {
+  values = corrected(restatement.inputs, applied)
+  changes.have_26_digits(restatement.inputs, applied)
+    and pricing.has_modest_amounts(restatement.formula, values)
+    and waterfall.is_modest(exact_invoice(restatement.formula, values))
 }
 
 spec fn all_are_modest(formula: [Line], inputs: Inputs, corrections: [Correction]) -> Bool {
@@ -152,11 +162,15 @@ spec fn prices_both_bills(chart: Waterfall, restatement: Restatement) -> Bool {
       == exact_invoice(formula, corrected(inputs, corrections))
 }
 
-// True if the correction gives no new value to any input that a line reads.
-spec fn is_harmless(correction: Correction, restatement: Restatement) -> Bool {
-  every input: Text {
-    if any line in restatement.formula { line.reads(input) } {
-      correction.leaves_alone(restatement.inputs, input)
+// True if none of the step's corrections gives a new value to any input that a line reads.
+spec fn is_harmless(step: Text, restatement: Restatement) -> Bool {
+  every correction in restatement.corrections {
+    if correction.step() == step {
+      every input: Text {
+        if any line in restatement.formula { line.reads(input) } {
+          correction.leaves_alone(restatement.inputs, input)
+        }
+      }
     }
   }
 }
@@ -174,15 +188,20 @@ spec fn values_with(inputs: Inputs, corrections: [Correction], applied: Int) -> 
   corrected(inputs, chosen(corrections, shapley.Combination.of(applied) else 0))
 }
 
+// All the corrections of one combination of the steps.
+spec fn corrections_in(restatement: Restatement, applied: Int) -> [Correction] {
+  steps = chosen(steps_of(restatement.corrections), shapley.Combination.of(applied) else 0)
+  in_steps(restatement.corrections, steps)
+}
+
+spec fn values_of(restatement: Restatement, applied: Int) -> pricing.Values {
+  corrected(restatement.inputs, corrections_in(restatement, applied))
+}
+
 // The invoice of each combination, by the rules in src/formula_rules and src/correction_rules.
 spec fn exact_invoices(restatement: Restatement) -> [[Int]] {
-  corrections = by_name(restatement.corrections)
-  range_list(0, 1 << corrections.size).map(
-    applied => exact_invoice(
-      restatement.formula,
-      values_with(restatement.inputs, corrections, applied),
-    )
-  )
+  range_list(0, 1 << steps_of(restatement.corrections).size)
+    .map(applied => exact_invoice(restatement.formula, values_of(restatement, applied)))
 }
 
 // The chart starts at the invoice with no corrections, and ends at the one with all of them.
@@ -194,22 +213,20 @@ spec fn spans(chart: Waterfall, invoices: [Invoice]) -> Bool {
     and chart.lines.map(line => line.restated_cents) == invoices[invoices.size - 1]
 }
 
-spec fn shares_fairly(chart: Waterfall, corrections: [Correction], invoices: [Invoice]) -> Bool {
-  corrections.size <= max_corrections and every at, correction in corrections {
+spec fn shares_fairly(chart: Waterfall, names: [Text], invoices: [Invoice]) -> Bool {
+  names.size <= max_corrections and every at, name in names {
     every step in chart.steps {
-      if step.correction == correction.name {
-        waterfall.is_fair(step, invoices, corrections.size, at)
-      }
+      if step.correction == name { waterfall.is_fair(step, invoices, names.size, at) }
     }
   }
 }
 
-// A correction that never changes the total has a step of zero, and one that never changes a line
-// has no share of that line.
-spec fn spares_the_idle(chart: Waterfall, corrections: [Correction], invoices: [Invoice]) -> Bool {
-  every at, correction in corrections {
+// A step that never changes the total is zero, and one that never changes a line has no share of
+// that line.
+spec fn spares_the_idle(chart: Waterfall, names: [Text], invoices: [Invoice]) -> Bool {
+  every at, name in names {
     every step in chart.steps {
-      step.correction != correction.name
+      step.correction != name
         or ((if changes_nothing(total_prices(invoices), at) { step.cents == 0 })
           and every line, share in step.lines {
             if changes_nothing(line_prices(invoices, line), at) { share.cents == 0 }
@@ -243,7 +260,7 @@ fn by_name(corrections: [Correction]) -> List<Correction> {
 fn price_combinations(formula: [Line], inputs: Inputs, corrections: [Correction]) -> List<Invoice>
     fails Refusal {
   require corrections.size <= max_corrections
-  proved require changes.are_sound(corrections, inputs)
+  proved require changes.are_independent(corrections, inputs)
   spec is_priceable = all_are_priceable(formula, inputs, corrections)
   claim if succeeds { is_priceable }
   claim if is_priceable {
@@ -277,7 +294,7 @@ fn price_combination(
   corrections: [Correction],
   applied: shapley.Combination,
 ) -> Invoice fails Refusal {
-  proved require corrections.size <= max_corrections, changes.are_sound(corrections, inputs)
+  proved require corrections.size <= max_corrections, changes.are_independent(corrections, inputs)
   spec exact = values_with(inputs, corrections, applied)
   spec is_priceable = pricing.is_priceable(formula, exact)
   claim never fails :too_many_corrections(_)

@@ -1,20 +1,16 @@
 part of bill_change
 
 // The only whole number of cents that's less than a cent from zero is zero.
-proof fn fair_shares_spare_the_idle(
-  chart: Waterfall,
-  corrections: [Correction],
-  invoices: [Invoice],
-) {
-  require shares_fairly(chart, corrections, invoices), invoices.size == 1 << corrections.size
-  claim spares_the_idle(chart, corrections, invoices)
+proof fn fair_shares_spare_the_idle(chart: Waterfall, names: [Text], invoices: [Invoice]) {
+  require shares_fairly(chart, names, invoices), invoices.size == 1 << names.size
+  claim spares_the_idle(chart, names, invoices)
 
-  prove every at in 0..corrections.size {
+  prove every at in 0..names.size {
     if changes_nothing(total_prices(invoices), at) {
-      shapley.shapley_value(total_prices(invoices), corrections.size, at) == 0
+      shapley.shapley_value(total_prices(invoices), names.size, at) == 0
     }
   } by {
-    shapley.idle_correction_gets_zero(total_prices(invoices), corrections.size, at)
+    shapley.idle_correction_gets_zero(total_prices(invoices), names.size, at)
   }
 }
 
@@ -38,8 +34,8 @@ spec fn repeated_name(restatement: Restatement) -> Text? {
 }
 
 spec fn has_sound_corrections(restatement: Restatement) -> Bool {
-  restatement.corrections.size <= max_corrections
-    and changes.are_sound(by_name(restatement.corrections), restatement.inputs)
+  steps_of(restatement.corrections).size <= max_corrections
+    and changes.are_sound(restatement.corrections, restatement.inputs)
 }
 
 proof fn ends_are_the_two_bills(restatement: Restatement) {
@@ -52,39 +48,22 @@ proof fn ends_are_the_two_bills(restatement: Restatement) {
   claim invoices[invoices.size - 1]
     == exact_invoice(formula, corrected(inputs, restatement.corrections))
 
-  sorted = by_name(restatement.corrections)
-  changes.full_combination_has_all(sorted)
-  pricing.unread_inputs_are_ignored(
-    formula,
-    values_with(inputs, sorted, 0),
-    pricing.Values.of(inputs),
-  )
-  prove every input: Text {
-    changes.corrected_units(inputs, sorted, input)
-      == changes.corrected_units(inputs, restatement.corrections, input)
-  } by {
-    changes.values_ignore_order(sorted, restatement.corrections, inputs, input)
-  }
-
-  pricing.unread_inputs_are_ignored(
-    formula,
-    corrected(inputs, sorted),
-    corrected(inputs, restatement.corrections),
-  )
+  changes.full_combination_has_all(steps_of(restatement.corrections))
+  pricing.unread_inputs_are_ignored(formula, values_of(restatement, 0), pricing.Values.of(inputs))
 }
 
 proof fn harmless_corrections_get_nothing(chart: Waterfall, restatement: Restatement) {
-  spec sorted = by_name(restatement.corrections)
+  spec names = steps_of(restatement.corrections)
   spec invoices = exact_invoices(restatement)
 
-  require has_sound_corrections(restatement), spares_the_idle(chart, sorted, invoices)
+  require has_sound_corrections(restatement), spares_the_idle(chart, names, invoices)
 
-  claim every correction in restatement.corrections {
-    if is_harmless(correction, restatement) { gets_nothing(chart, correction.name) }
+  claim every name in names {
+    if is_harmless(name, restatement) { gets_nothing(chart, name) }
   }
 
-  prove every at in 0..sorted.size {
-    if is_harmless(sorted[at], restatement) { gets_nothing(chart, sorted[at].name) }
+  prove every at in 0..names.size {
+    if is_harmless(names[at], restatement) { gets_nothing(chart, names[at]) }
   } by {
     harmless_changes_no_invoice(restatement, at)
     idle_invoices_have_idle_prices(invoices, at)
@@ -105,47 +84,50 @@ proof fn idle_invoices_have_idle_prices(invoices: [Invoice], at: shapley.Positio
 }
 
 proof fn harmless_changes_no_invoice(restatement: Restatement, at: shapley.Position) {
-  spec sorted = by_name(restatement.corrections)
+  spec names = steps_of(restatement.corrections)
 
-  require has_sound_corrections(restatement), at < sorted.size, is_harmless(sorted[at], restatement)
+  require has_sound_corrections(restatement), at < names.size, is_harmless(names[at], restatement)
 
   claim changes_no_invoice(exact_invoices(restatement), at)
 
-  prove every applied in 0..1 << sorted.size {
-    0 <= applied | (1 << at) < 1 << sorted.size
+  prove every applied in 0..1 << names.size {
+    0 <= applied | (1 << at) < 1 << names.size
       and identical(
-        exact_invoice(
-          restatement.formula,
-          values_with(restatement.inputs, sorted, applied | (1 << at)),
-        ),
-        exact_invoice(restatement.formula, values_with(restatement.inputs, sorted, applied)),
+        exact_invoice(restatement.formula, values_of(restatement, applied | (1 << at))),
+        exact_invoice(restatement.formula, values_of(restatement, applied)),
       )
   } by {
-    harmless_changes_no_price(restatement, sorted, at, applied)
+    harmless_changes_no_price(restatement, at, applied)
   }
 }
 
 proof fn harmless_changes_no_price(
   restatement: Restatement,
-  corrections: [Correction],
   at: shapley.Position,
   applied: shapley.Combination,
 ) {
   spec inputs = restatement.inputs
-  spec before = values_with(inputs, corrections, applied)
-  spec after = values_with(inputs, corrections, applied | (1 << at))
+  spec names = steps_of(restatement.corrections)
+  spec before = values_of(restatement, applied)
+  spec after = values_of(restatement, applied | (1 << at))
 
-  require at < corrections.size <= max_corrections, changes.are_sound(corrections, inputs)
-  require is_harmless(corrections[at], restatement)
+  require has_sound_corrections(restatement), at < names.size, is_harmless(names[at], restatement)
 
   claim exact_invoice(restatement.formula, after) == exact_invoice(restatement.formula, before)
 
   prove every input: Text {
-    if inputs.has(input) and corrections[at].leaves_alone(inputs, input) {
+    if inputs.has(input) and any line in restatement.formula { line.reads(input) } {
       after.get(input) == before.get(input)
     }
   } by {
-    changes.idle_in_every_combination(inputs, corrections, at, applied, input)
+    changes.idle_in_every_combination(
+      inputs,
+      restatement.corrections,
+      names[at],
+      chosen(names, applied),
+      chosen(names, applied | (1 << at)),
+      input,
+    )
   }
 
   pricing.unread_inputs_are_ignored(restatement.formula, after, before)

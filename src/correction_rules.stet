@@ -1,4 +1,4 @@
-// What corrections mean, in exact arithmetic. These definitions never run. `check` and
+// What corrections mean, in exact arithmetic. These definitions never run. `check`, `merge` and
 // `apply_combination` are proved to agree with them, so they must not share code with those.
 
 part of corrections
@@ -16,21 +16,45 @@ pub spec fn corrected(inputs: Inputs, corrections: [Correction]) -> Values {
   }
 }
 
-// What a correction that sets the input makes of it, or else its original value plus all they add.
+// What a correction that sets the input makes of it, or else its original value, plus all that's
+// added by those that don't set it.
 pub spec fn corrected_units(inputs: Inputs, corrections: [Correction], input: Text) -> Int {
-  original = inputs.get(input)?.units else 0
-  if corrections.find_where(correction => correction.set.has(input)) is some(at) {
-    return corrections[at].applied_to(input, original)
-  }
-
-  original + corrections.sum(correction => correction.add.get(input)?.units else 0)
+  (set_to(corrections, input) else inputs.get(input)?.units else 0) + added_to(corrections, input)
 }
 
-// The corrections that are in a combination.
-pub spec fn chosen(corrections: [Correction], applied: Combination) -> [Correction] {
-  last = corrections.last() else return []
-  earlier = chosen(corrections[..corrections.size - 1], applied)
-  if includes(applied, corrections.size - 1) { earlier + [last] } else { earlier }
+spec fn set_to(corrections: [Correction], input: Text) -> Int? {
+  at = try corrections.find_where(correction => correction.set.has(input))
+  corrections[at].applied_to(input, 0)
+}
+
+spec fn added_to(corrections: [Correction], input: Text) -> Int {
+  corrections.sum(correction => correction.only_adds(input))
+}
+
+spec fn Correction.only_adds(self, input: Text) -> Int {
+  if @set.has(input) { 0 } else { @add.get(input)?.units else 0 }
+}
+
+// The name of the step that the correction is part of.
+pub spec fn Correction.step(self) -> Text { @group else @name }
+
+// The names of the steps, sorted. A group is one step, and so is each correction that's in none.
+pub spec fn steps_of(corrections: [Correction]) -> [Text] {
+  grouped = corrections.filter(correction => correction.group is not none)
+  alone = corrections.filter(correction => correction.group is none)
+  (grouped.map(member => member.step()).sorted().deduped() + alone.map(one => one.step())).sorted()
+}
+
+// All the corrections of the named steps.
+pub spec fn in_steps(corrections: [Correction], steps: [Text]) -> [Correction] {
+  corrections.filter(correction => steps.has(correction.step()))
+}
+
+// The items that are in a combination.
+pub spec fn chosen<T: Exact>(items: [T], applied: Combination) -> [T] {
+  last = items.last() else return []
+  earlier = chosen(items[..items.size - 1], applied)
+  if includes(applied, items.size - 1) { earlier + [last] } else { earlier }
 }
 
 spec fn includes(applied: Combination, at: Int) -> Bool {
@@ -40,7 +64,23 @@ spec fn includes(applied: Combination, at: Int) -> Bool {
 pub spec fn are_sound(corrections: [Correction], inputs: Inputs) -> Bool {
   corrections.all_distinct(correction => correction.name)
     and (every correction in corrections { correction.changes_only(inputs) })
-    and can_combine(corrections)
+    and has_sound_group_names(corrections)
+    and (every a in corrections {
+      every b in corrections { a.goes_with(b) }
+    })
+}
+
+spec fn has_sound_group_names(corrections: [Correction]) -> Bool {
+  every correction in corrections {
+    if correction.group is some(group) {
+      group.size > 0 and every other in corrections { other.name != group }
+    }
+  }
+}
+
+// True if the corrections can be applied one after another, in any order, as merged groups can.
+pub spec fn are_independent(corrections: [Correction], inputs: Inputs) -> Bool {
+  (every correction in corrections { correction.changes_only(inputs) }) and can_combine(corrections)
 }
 
 spec fn Correction.changes(self, input: Text) -> Bool { @set.has(input) or @add.has(input) }
@@ -57,11 +97,22 @@ spec fn can_combine(corrections: [Correction]) -> Bool {
   }
 }
 
-// True if it makes no difference to any input which of the two is applied first. Whether it does
-// can't depend on where the input starts, so this starts it at zero.
+// True if it makes no difference to any input which of the two is applied first.
 spec fn Correction.agrees_with(self, other: Correction) -> Bool {
+  every input: Text { @agrees_on(other, input) }
+}
+
+// Whether the order matters can't depend on where the input starts, so this starts it at zero.
+spec fn Correction.agrees_on(self, other: Correction, input: Text) -> Bool {
+  @applied_to(input, other.applied_to(input, 0)) == other.applied_to(input, @applied_to(input, 0))
+}
+
+// The order of two corrections may only matter where their group settles it, which it can't do if
+// they both set the input.
+spec fn Correction.goes_with(self, other: Correction) -> Bool {
   every input: Text {
-    @applied_to(input, other.applied_to(input, 0)) == other.applied_to(input, @applied_to(input, 0))
+    @agrees_on(other, input)
+      or (@group is not none and @group == other.group and @set.has(input) != other.set.has(input))
   }
 }
 
@@ -77,7 +128,7 @@ pub spec fn always_fit(corrections: [Correction], inputs: Inputs) -> Bool {
   }
 }
 
-spec fn have_26_digits(inputs: Inputs, corrections: [Correction]) -> Bool {
+pub spec fn have_26_digits(inputs: Inputs, corrections: [Correction]) -> Bool {
   every input: Text {
     number.has_26_digits(corrected_units(inputs, corrections, input))
   }

@@ -1,20 +1,22 @@
 // Corrections to a formula's inputs, and which of them can be combined.
 
-part correction_rules, proofs/corrections
+part correction_rules, groups, proofs/corrections
 
 import json { Json }
 import ./formula { Inputs, Values }
 import ./number { Number }
 import ./shapley { Combination, Count, Position, max_corrections }
 
-// One step of the waterfall. To group corrections, put all their changes in one. `set` replaces
-// inputs, and then `add` adjusts them.
-pub data Correction { name: Text, set: Inputs = Map(), add: Inputs = Map() }
+// `set` replaces inputs, and then `add` adjusts them. Corrections with the same `group` are one
+// step of the waterfall, and any other is a step by itself.
+pub data Correction { name: Text, set: Inputs = Map(), add: Inputs = Map(), group: Text? = none }
 
 pub Correction is Json
 
 pub type Problem =
   | repeated_name(Text)
+  | empty_group_name(correction: Text)
+  | group_named_like_correction(Text)
   | unknown_input(correction: Text, input: Text)
   | clash(first: Text, second: Text, input: Text)
   | contradiction(first: Text, second: Text, input: Text)
@@ -23,9 +25,11 @@ Problem is Shown {
   fn text(self) -> Text {
     match self {
       :repeated_name(name) => "two corrections are named \"{name}\""
+      :empty_group_name(correction) => "the group of \"{correction}\" has an empty name"
+      :group_named_like_correction(name) => "a group and a correction are both named \"{name}\""
       :unknown_input(correction, input) =>
         "\"{correction}\" changes \"{input}\", which isn't one of the inputs"
-      :clash(first, second, input) => "\"{first}\" and \"{second}\" both change \"{input}\", and the result would depend on which came first; group them into one correction"
+      :clash(first, second, input) => "\"{first}\" and \"{second}\" both change \"{input}\", and the result would depend on which came first; group them, by giving both the same \"group\""
       :contradiction(first, second, input) => "\"{first}\" and \"{second}\" both set \"{input}\", and end at different values; remove one of them"
     }
   }
@@ -57,6 +61,7 @@ pub fn check(corrections: [Correction], inputs: Inputs) fails Problem {
     fail :repeated_name(name)
   }
 
+  check_group_names(corrections)
   for correction in corrections {
     for input in correction.set.keys() + correction.add.keys() {
       // A misspelled input would otherwise show up as a correction that changed nothing.
@@ -101,29 +106,41 @@ fn check_contradictions(corrections: [Correction], setters: Positions) fails Pro
   }
 }
 
+// Those that set an input and those that only add to it all have to be in one group. They are if
+// each that adds is in the group of one that sets, and each that sets is in that of one that adds.
 fn check_clashes(corrections: [Correction], setters: Positions) fails Problem {
-  for correction in corrections {
+  var adders = Positions()
+  for at, correction in corrections {
     for input, change in correction.add {
       setter = setters.get(input) else continue
       if correction.set.has(input) or change == Number.whole(0) { continue }
-      fail clash(corrections[setter], correction, input)
+      check_grouped(corrections[setter], correction, input)
+      if not adders.has(input) { adders[input] = at }
+    }
+  }
+
+  for correction in corrections {
+    for input, _ in correction.set {
+      adder = adders.get(input) else continue
+      check_grouped(correction, corrections[adder], input)
     }
   }
 }
 
-fn clash(a: Correction, b: Correction, input: Str) -> Problem {
-  if a.name < b.name { :clash(a.name, b.name, input) } else { :clash(b.name, a.name, input) }
+fn check_grouped(a: Correction, b: Correction, input: Str) fails Problem {
+  if a.group is not none and a.group == b.group { return }
+  fail if a.name < b.name { :clash(a.name, b.name, input) } else { :clash(b.name, a.name, input) }
 }
 
 fn Correction.addition(self, input: Str) -> Number { @add.get(input) else Number.whole(0) }
 
-// Returns the inputs with the corrections of one combination applied.
+// Returns the inputs with the corrections of one combination applied. Groups must be merged first.
 pub fn apply_combination(
   corrections: [Correction],
   applied: Combination,
   inputs: Inputs,
 ) -> Inputs {
-  proved require corrections.size <= max_corrections, are_sound(corrections, inputs)
+  proved require corrections.size <= max_corrections, are_independent(corrections, inputs)
   spec fits = always_fit(corrections, inputs)
   claim if succeeds {
     every name: Text {

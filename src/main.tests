@@ -56,11 +56,11 @@ test "a refusal exits with 1, and says what to do" with scenarios {
     nine_more = List.filled_by(9, at => "\{\"name\":\"{at}\"},").join("")
     expect run_edited(`"corrections": [`, `"corrections": [` + nine_more) == refused(
       1,
-      "13 corrections are too many to share out exactly; group related ones so that there are at most 12",
+      `13 steps are too many to share out exactly; group related ones, by giving their corrections the same "group", so that there are at most 12`,
     )
     expect run_edited(`"set": { "seats"`, `"set": { "calls"`) == refused(
       1,
-      `"Duplicate events" and "Seat recount" both change "calls", and the result would depend on which came first; group them into one correction`,
+      `"Duplicate events" and "Seat recount" both change "calls", and the result would depend on which came first; group them, by giving both the same "group"`,
     )
     expect run_edited(`"set": { "seats"`, `"set": { "tax_rate"`) == refused(
       1,

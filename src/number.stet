@@ -94,6 +94,23 @@ internal fn Number.minus(self, other: Number) -> Number {
   Number { units: @units.checked_sub(other.units) else fail Overflow {} }
 }
 
+// Adds the high and low halves apart, so that a running total can't overflow if the sum fits.
+pub fn sum(terms: [Number]) -> Number {
+  claim if succeeds { result.units == terms.sum(term => term.units) }
+  claim if has_26_digits(terms.sum(term => term.units)) { succeeds }
+  claim never panics
+
+  half: i128 = 1 << 64
+  var high = i128(0), low = i128(0)
+  for term in terms {
+    high += term.units.floor_div(half)
+    low += term.units.floor_mod(half)
+  }
+
+  top = (high + low / half).checked_mul(half) else fail Overflow {}
+  Number { units: top + low % half }
+}
+
 // True if a + b equals c + d. Where equal sums are too large to hold, the differences aren't.
 pub fn have_equal_sums(a: Number, b: Number, c: Number, d: Number) -> Bool {
   claim result == (a.units + b.units == c.units + d.units)

@@ -69,22 +69,20 @@ proof fn start_has_26_digits(
   start_is_a_combination(corrections, applied, start, count)
 }
 
-proof fn first_and_last_combinations(corrections: [Correction], all: Combination) {
-  require corrections.size <= max_corrections, every at in 0..corrections.size { includes(all, at) }
-  claim chosen(corrections, 0).size == 0
-  claim identical(chosen(corrections, all), corrections)
+proof fn first_and_last_combinations<T: Exact>(items: [T], all: Combination) {
+  require items.size <= max_corrections, every at in 0..items.size { includes(all, at) }
+  claim chosen(items, 0).size == 0
+  claim identical(chosen(items, all), items)
 
-  if corrections.size > 0 {
-    first_and_last_combinations(corrections[..corrections.size - 1], all)
-  }
+  if items.size > 0 { first_and_last_combinations(items[..items.size - 1], all) }
 }
 
-pub proof fn full_combination_has_all(corrections: [Correction]) {
-  require corrections.size <= max_corrections
-  claim chosen(corrections, 0).size == 0
-  claim identical(chosen(corrections, (1 << corrections.size) - 1), corrections)
+pub proof fn full_combination_has_all<T: Exact>(items: [T]) {
+  require items.size <= max_corrections
+  claim chosen(items, 0).size == 0
+  claim identical(chosen(items, (1 << items.size) - 1), items)
 
-  first_and_last_combinations(corrections, (1 << corrections.size) - 1)
+  first_and_last_combinations(items, (1 << items.size) - 1)
 }
 
 pub proof fn soundness_ignores_order(a: [Correction], b: [Correction], inputs: Inputs) {
@@ -98,47 +96,21 @@ pub proof fn values_ignore_order(a: [Correction], b: [Correction], inputs: Input
   claim corrected_units(inputs, a, input) == corrected_units(inputs, b, input)
 }
 
-// If a correction leaves an input alone by itself, it does in any company.
+// If each correction of a step leaves an input alone by itself, the step does in any company.
 pub proof fn idle_in_every_combination(
   inputs: Inputs,
   corrections: [Correction],
-  idle: Position,
-  applied: Combination,
+  idle: Text,
+  without: [Text],
+  with_idle: [Text],
   input: Text,
 ) {
-  require idle < corrections.size <= max_corrections, can_combine(corrections)
-  require inputs.has(input), corrections[idle].leaves_alone(inputs, input)
-  claim corrected_units(inputs, chosen(corrections, applied | (1 << idle)), input)
-    == corrected_units(inputs, chosen(corrections, applied), input)
-
-  idle_so_far(inputs, corrections, idle, applied, applied | (1 << idle), input, corrections.size)
-}
-
-proof fn idle_so_far(
-  inputs: Inputs,
-  corrections: [Correction],
-  idle: Position,
-  without: Combination,
-  with_idle: Combination,
-  input: Text,
-  count: Int,
-) {
-  require 0 <= count <= corrections.size, idle < corrections.size, can_combine(corrections)
-  require inputs.has(input), corrections[idle].leaves_alone(inputs, input)
-  require every at in 0..corrections.size {
-    at == idle or includes(with_idle, at) == includes(without, at)
+  require are_sound(corrections, inputs), inputs.has(input)
+  require every correction in corrections {
+    if correction.step() == idle { correction.leaves_alone(inputs, input) }
   }
 
-  spec units = corrected_units(inputs, chosen(corrections[..count], without), input)
-  claim corrected_units(inputs, chosen(corrections[..count], with_idle), input) == units
-  claim if corrections[idle].set.has(input) { units == inputs.get(input)?.units }
-
-  decreases count
-
-  if count > 0 {
-    idle_so_far(inputs, corrections, idle, without, with_idle, input, count - 1)
-    next_in_combination(inputs, corrections, without, count - 1, input)
-    next_in_combination(inputs, corrections, with_idle, count - 1, input)
-    prove count - 1 == idle or corrections[idle].agrees_with(corrections[count - 1])
-  }
+  require every name: Text { name == idle or with_idle.has(name) == without.has(name) }
+  claim corrected_units(inputs, in_steps(corrections, with_idle), input)
+    == corrected_units(inputs, in_steps(corrections, without), input)
 }
