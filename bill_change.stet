@@ -31,7 +31,7 @@ pub type LineShare = waterfall.LineShare
 pub type LineChange = waterfall.LineChange
 
 // The most steps that a waterfall can have. A group counts as one.
-pub const max_corrections = shapley.max_corrections
+pub const max_corrections = 12
 
 // A bill's formula, its original inputs, and the corrections that were made to those.
 pub data Restatement { formula: List<Line>, inputs: Inputs, corrections: List<Correction> }

@@ -21,7 +21,7 @@ data Link { line: Int, giver: Int }
 
 // For each correction, the highest drift of any that can pass it a cent, or else its own drift.
 // `lengths` is how many links each chain had when it was found, which shows that none is a circle.
-data Chains { highest: List<Int>, links: List<Link?>, lengths: ProofOnly<List<Length>> }
+data Chains { highest: List<i128>, links: List<Link?>, lengths: ProofOnly<List<Length>> }
 
 spec data Length { links: Int }
 
@@ -58,8 +58,7 @@ pub fn balance(edit lines: List<List<Excess>>, count: Count) {
 
     drifts = measure_drifts(lines, count)
     chains = find_chains(lines, drifts)
-    gaps =
-      List.filled_by(count, correction => i128(chains.highest[correction]) - drifts[correction])
+    gaps = List.filled_by(count, correction => chains.highest[correction] - drifts[correction])
     if gaps.all(gap => gap <= parts_per_cent) {
       proof settled_drifts_are_small(lines, drifts, chains.highest)
       return
@@ -86,7 +85,7 @@ fn pass_directly(edit lines: List<List<Excess>>, count: Count) -> Bool {
 
     giver = best_giver(lines[at], drifts) else continue
     receiver = best_receiver(lines[at], drifts) else continue
-    if i128(drifts[giver]) - drifts[receiver] <= wide_gap { continue }
+    if drifts[giver] - drifts[receiver] <= wide_gap { continue }
 
     spec before = lines
     pass_cent(edit lines[at], giver, receiver)
@@ -126,12 +125,12 @@ fn pass_along(edit lines: List<List<Excess>>, chains: Chains, last: Int) -> Int 
   receiver
 }
 
-fn measure_drifts(lines: [List<Excess>], count: Count) -> List<Int> {
+fn measure_drifts(lines: [List<Excess>], count: Count) -> List<i128> {
   proved require all_cancel(lines, count)
   claim result.size == count
   claim every correction in 0..count { result[correction] == drift(lines, correction) }
 
-  List.filled_by(count, correction => lines.sum(line => line[correction]))
+  List.filled_by(count, correction => lines.sum(line => i128(line[correction])))
 }
 
 fn pass_cent(edit line: List<Excess>, giver: Int, receiver: Int) {
@@ -153,7 +152,7 @@ spec fn is_explored(line: [Excess], highest: [Int]) -> Bool {
   }
 }
 
-fn find_chains(lines: [List<Excess>], drifts: [Int]) -> Chains {
+fn find_chains(lines: [List<Excess>], drifts: [i128]) -> Chains {
   proved require all_cancel(lines, drifts.size)
   claim result.highest.size == drifts.size
   claim every i in 0..drifts.size { result.highest[i] >= drifts[i] }
@@ -221,7 +220,7 @@ fn Chains.extend(edit self, at: Int, line: [Excess]) -> Bool {
 
 // Of the shares that were rounded up, finds the one whose chain starts at the highest drift. The
 // later share gives up its cent in a tie, since the earlier one wins ties elsewhere.
-fn best_giver(line: [Excess], highest: [Int]) -> Int? {
+fn best_giver(line: [Excess], highest: [i128]) -> Int? {
   proved require line.size == highest.size
   claim if result is some(giver) { 0 <= giver < line.size and line[giver] > 0 }
   claim every i in 0..line.size {
@@ -238,7 +237,7 @@ fn best_giver(line: [Excess], highest: [Int]) -> Int? {
 }
 
 // Of the shares that were rounded down, finds the first with the lowest drift.
-fn best_receiver(line: [Excess], drifts: [Int]) -> Int? {
+fn best_receiver(line: [Excess], drifts: [i128]) -> Int? {
   proved require line.size == drifts.size
   claim if result is some(receiver) { 0 <= receiver < line.size and line[receiver] < 0 }
 

@@ -58,7 +58,7 @@ pub spec fn chosen<T: Exact>(items: [T], applied: Combination) -> [T] {
 }
 
 spec fn includes(applied: Combination, at: Int) -> Bool {
-  0 <= at < max_corrections and (applied >> at) & 1 == 1
+  0 <= at < max_count and (applied >> at) & 1 == 1
 }
 
 pub spec fn are_sound(corrections: [Correction], inputs: Inputs) -> Bool {
@@ -123,7 +123,7 @@ spec fn Correction.applied_to(self, input: Text, units: Int) -> Int {
 
 // True if no combination takes an input past 26 digits.
 pub spec fn always_fit(corrections: [Correction], inputs: Inputs) -> Bool {
-  corrections.size <= max_corrections and every applied in 0..1 << corrections.size {
+  corrections.size <= max_count and every applied in 0..1 << corrections.size {
     have_26_digits(inputs, chosen(corrections, applied))
   }
 }

@@ -5,7 +5,7 @@ part correction_rules, groups, proofs/corrections
 import json { Json }
 import ./formula { Inputs, Values }
 import ./number { Number }
-import ./shapley { Combination, Count, Position, max_corrections }
+import ./shapley { Combination, Count, Position, max_count }
 
 // `set` replaces inputs, and then `add` adjusts them. Corrections with the same `group` are one
 // step of the waterfall, and any other is a step by itself.
@@ -140,7 +140,7 @@ pub fn apply_combination(
   applied: Combination,
   inputs: Inputs,
 ) -> Inputs {
-  proved require corrections.size <= max_corrections, are_independent(corrections, inputs)
+  proved require corrections.size <= max_count, are_independent(corrections, inputs)
   spec fits = always_fit(corrections, inputs)
   claim if succeeds {
     every name: Text {

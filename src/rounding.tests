@@ -1,6 +1,6 @@
 // Rounds shares that are given in sixths of a cent.
 fn round_sixths(lines: [List<Int>]) -> List<List<i128>> {
-  to_cents(lines.map(line => line.map(sixths => i128(sixths) * 4620)), lines[0].size)
+  to_cents(lines.map(line => line.map(sixths => i128(sixths) * 60_060)), lines[0].size)
 }
 
 test "the odd cent goes to the largest remainder" {

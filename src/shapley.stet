@@ -5,26 +5,28 @@
 
 part proofs/shapley
 
-pub const max_corrections = 12
+// The most corrections that can share one effect, whether they're steps or a group's members.
+pub const max_count = 14
 
-pub type Count = Int where 0 <= it <= max_corrections
-pub type Position = Int where 0 <= it < max_corrections
+pub type Count = Int where 0 <= it <= max_count
+pub type Position = Int where 0 <= it < max_count
 
 // A set of corrections, in which bit i stands for correction i.
-pub type Combination = Int where 0 <= it < 1 << max_corrections
+pub type Combination = Int where 0 <= it < 1 << max_count
 
-// Shares are counted in parts of a cent. This is the least common multiple of 1 to 12, which makes
+// Shares are counted in parts of a cent. This is the least common multiple of 1 to 14, which makes
 // every weight, and so every share, a whole number.
-pub const parts_per_cent = 27_720
+pub const parts_per_cent = 360_360
 
-const factorials: [Int; 13] = [
+const factorials: [Int; 15] = [
   1, 1, 2, 6, 24, 120, 720, 5040, 40_320, 362_880, 3_628_800, 39_916_800, 479_001_600,
+  6_227_020_800, 87_178_291_200,
 ]
 
 // The fraction of all orders, out of `parts_per_cent`, in which a correction comes after `ahead`
 // particular others and before the other `behind`.
 fn weight(ahead: Count, behind: Count) -> Int {
-  require ahead + behind < max_corrections
+  require ahead + behind < max_count
   claim result == exact_weight(ahead, behind)
   claim 1 <= result <= parts_per_cent
   claim never panics
@@ -63,7 +65,7 @@ pub spec fn shapley_value(prices: [Int], count: Count, correction: Position) -> 
 
 // True if adding the correction to any combination leaves the price as it was.
 pub spec fn changes_nothing(prices: [Int], correction: Int) -> Bool {
-  0 <= correction < max_corrections and every applied in 0..prices.size {
+  0 <= correction < max_count and every applied in 0..prices.size {
     prices.get(applied | (1 << correction)) == prices[applied]
   }
 }
@@ -142,7 +144,7 @@ fn effect(
   proved require applied | (1 << correction) | ((1 << undecided) - 1) < prices.size
   proved require has_weights(correction, undecided, ahead, behind)
   claim result == exact_effect(prices, correction, undecided, applied, ahead, behind)
-  claim -(1 << (80 + undecided)) <= result <= 1 << (80 + undecided)
+  claim -(1 << (83 + undecided)) <= result <= 1 << (83 + undecided)
   claim never panics except ["deep recursion"]
   claim terminates
   decreases undecided

@@ -24,26 +24,26 @@ test "a share is the average added effect over every order" (drawn: [Int; 32]) {
 
 test "two corrections share their interaction equally" {
   // Alone they add 10 and 20 cents, and together 36.
-  expect shares([100, 110, 120, 136], 2) == [13 * 27_720, 23 * 27_720]
+  expect shares([100, 110, 120, 136], 2) == [13 * 360_360, 23 * 360_360]
 }
 
 test "an effect that needs several corrections is split evenly among them, at every size" {
-  count = each(1..=12)
+  count = each(1..=14)
   needed = each(1..=count)
   all_needed = (1 << needed) - 1
   prices =
     List.filled_by(1 << count, applied => if applied & all_needed == all_needed { 1 } else { 0 })
   for correction, share in shares(prices, count) {
-    expect share * needed == if correction < needed { 27_720 } else { 0 }
+    expect share * needed == if correction < needed { 360_360 } else { 0 }
   }
 }
 
 test "the widest swing in prices doesn't overflow" {
-  prices = List.filled_by(4096, applied => if applied % 2 == 0 {
+  prices = List.filled_by(1 << 14, applied => if applied % 2 == 0 {
     Int.min_value()
   } else {
     Int.max_value()
   })
 
-  expect shares(prices, 12)[0] == (i128(Int.max_value()) - Int.min_value()) * 27_720
+  expect shares(prices, 14)[0] == (i128(Int.max_value()) - Int.min_value()) * 360_360
 }

@@ -86,7 +86,7 @@ pub spec fn is_modest(invoice: [Int]) -> Bool {
 
 // `invoices` is indexed by combination. An earlier correction wins a tie for a cent.
 pub fn build(corrections: [Text], lines: [Text], invoices: [Invoice]) -> Waterfall {
-  require corrections.size <= shapley.max_corrections, invoices.size == 1 << corrections.size
+  require corrections.size <= shapley.max_count, invoices.size == 1 << corrections.size
   proved require every invoice in invoices { invoice.size == lines.size }
   claim never panics except ["deep recursion"]
   claim terminates
@@ -146,7 +146,7 @@ pub fn build(corrections: [Text], lines: [Text], invoices: [Invoice]) -> Waterfa
 
 // Returns a step for each correction, with no position on the chart yet.
 fn unplaced_steps(corrections: [Text], lines: [Text], invoices: [Invoice]) -> List<Step> {
-  require corrections.size <= shapley.max_corrections, invoices.size == 1 << corrections.size
+  require corrections.size <= shapley.max_count, invoices.size == 1 << corrections.size
   proved require every invoice in invoices { invoice.size == lines.size }
   spec original = invoices[0]
   spec restated = invoices[invoices.size - 1]
@@ -253,7 +253,7 @@ fn new_step(correction: Str, lines: [Text], cents: [List<i128>], at: Int) -> Ste
 // Starts each bar where the one before it ended.
 fn place(edit steps: List<Step>, original_cents: Int) {
   claim steps.size == old steps.size
-  claim if steps.size <= shapley.max_corrections
+  claim if steps.size <= shapley.max_count
       and is_modest_change(original_cents)
       and every step in old steps { is_modest_change(step.cents) } {
     succeeds

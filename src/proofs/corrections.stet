@@ -70,7 +70,7 @@ proof fn start_has_26_digits(
 }
 
 proof fn first_and_last_combinations<T: Exact>(items: [T], all: Combination) {
-  require items.size <= max_corrections, every at in 0..items.size { includes(all, at) }
+  require items.size <= max_count, every at in 0..items.size { includes(all, at) }
   claim chosen(items, 0).size == 0
   claim identical(chosen(items, all), items)
 
@@ -78,7 +78,7 @@ proof fn first_and_last_combinations<T: Exact>(items: [T], all: Combination) {
 }
 
 pub proof fn full_combination_has_all<T: Exact>(items: [T]) {
-  require items.size <= max_corrections
+  require items.size <= max_count
   claim chosen(items, 0).size == 0
   claim identical(chosen(items, (1 << items.size) - 1), items)
 

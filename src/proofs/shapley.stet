@@ -66,7 +66,7 @@ spec fn weighted(
 // A price is added once for each correction that's in its combination, and subtracted once for each
 // that's not. The weights make those cancel, unless there are none of one kind.
 proof fn weights_cancel(ahead: Count, behind: Count) {
-  require ahead + behind <= max_corrections
+  require ahead + behind <= max_count
   claim ahead * exact_weight(ahead - 1, behind) - behind * exact_weight(ahead, behind - 1)
       == (if behind == 0 { parts_per_cent } else { 0 })
         - (if ahead == 0 { parts_per_cent } else { 0 }) by {
@@ -83,7 +83,7 @@ proof fn effect_is_a_difference(
   ahead: Int,
   behind: Int,
 ) {
-  require undecided <= correction < max_corrections
+  require undecided <= correction < max_count
   claim exact_effect(prices, correction, undecided, applied, ahead, behind)
     == weighted(prices, undecided, applied | (1 << correction), ahead, behind)
       - weighted(prices, undecided, applied, ahead, behind)
@@ -106,7 +106,7 @@ proof fn total_splits(
   ahead: Int,
   behind: Int,
 ) {
-  require count <= next < max_corrections
+  require count <= next < max_count
   claim total_effect(prices, count, next + 1, applied, ahead, behind)
     == total_effect(prices, count, next, applied, ahead, behind + 1)
       + total_effect(prices, count, next, applied | (1 << next), ahead + 1, behind)
@@ -126,7 +126,7 @@ proof fn effects_add_up(
   ahead: Count,
   behind: Count,
 ) {
-  require undecided + ahead + behind <= max_corrections
+  require undecided + ahead + behind <= max_count
   claim total_effect(prices, undecided, undecided, applied, ahead, behind)
       + ahead * weighted(prices, undecided, applied, ahead - 1, behind)
       - behind * weighted(prices, undecided, applied, ahead, behind - 1)
@@ -185,7 +185,7 @@ proof fn effect_is_the_textbook_sum(
 
 // No weight is rounded.
 pub proof fn weights_are_whole(ahead: Count, behind: Count) {
-  require ahead + behind < max_corrections
+  require ahead + behind < max_count
   claim exact_weight(ahead, behind) * factorial(ahead + behind + 1)
       == parts_per_cent * factorial(ahead) * factorial(behind) by {
     cases ahead
@@ -195,12 +195,12 @@ pub proof fn weights_are_whole(ahead: Count, behind: Count) {
 
 // True if, once the rest are decided, there are few enough other corrections to have a weight.
 spec fn has_weights(correction: Int, undecided: Int, ahead: Int, behind: Int) -> Bool {
-  ahead + behind + undecided - (if correction < undecided { 1 } else { 0 }) < max_corrections
+  ahead + behind + undecided - (if correction < undecided { 1 } else { 0 }) < max_count
 }
 
 // One more correction comes either ahead or behind.
 proof fn weight_splits(ahead: Count, behind: Count) {
-  require ahead + behind + 1 < max_corrections
+  require ahead + behind + 1 < max_count
   claim exact_weight(ahead, behind)
       == exact_weight(ahead + 1, behind) + exact_weight(ahead, behind + 1) by {
     cases ahead
