@@ -25,7 +25,7 @@ const factorials: [Int; 15] = [
 
 // The fraction of all orders, out of `parts_per_cent`, in which a correction comes after `ahead`
 // particular others and before the other `behind`.
-fn weight(ahead: Count, behind: Count) -> Int {
+pub fn weight(ahead: Count, behind: Count) -> Int {
   require ahead + behind < max_count
   claim result == exact_weight(ahead, behind)
   claim 1 <= result <= parts_per_cent
@@ -50,6 +50,13 @@ spec fn exact_weight(ahead: Int, behind: Int) -> Int {
 spec fn price_of(prices: [Int], applied: Int) -> Int { prices.get(applied) else 0 }
 
 spec fn size_of(applied: Combination) -> Int { u16(applied).count_ones() }
+
+// The fraction of all orders, out of `parts_per_cent`, in which just this combination is ahead of
+// the correction.
+pub spec fn chance(count: Count, correction: Position, applied: Int) -> Int {
+  if not (0 <= applied < 1 << count) or applied & (1 << correction) != 0 { return 0 }
+  exact_weight(size_of(applied), count - 1 - size_of(applied))
+}
 
 spec fn weighted_effect(prices: [Int], count: Count, correction: Position, applied: Int) -> Int {
   if not (0 <= applied < 1 << count) or applied & (1 << correction) != 0 { return 0 }
