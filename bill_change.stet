@@ -8,6 +8,7 @@ part proofs/bill_change
 import json { Json }
 import ./src/corrections as changes { chosen, corrected, in_steps, steps_of }
 import ./src/formula as pricing { exact_invoice }
+import ./src/members { Group }
 import ./src/number
 import ./src/shapley { changes_nothing }
 import ./src/waterfall { Invoice, line_prices, total_prices }
@@ -27,6 +28,8 @@ pub type Correction = changes.Correction
 pub type CorrectionProblem = changes.Problem
 pub type Waterfall = waterfall.Waterfall
 pub type Step = waterfall.Step
+pub type Member = waterfall.Member
+pub type NotSplit = waterfall.NotSplit
 pub type LineShare = waterfall.LineShare
 pub type LineChange = waterfall.LineChange
 
@@ -65,7 +68,8 @@ pub Refusal is Shown {
 }
 
 // Splits the difference between the original and the restated bill among the steps. Each gets its
-// average added effect over every order in which they could be applied.
+// average added effect over every order in which they could be applied. A group's step is then
+// split among its members.
 pub fn explain(restatement: Restatement) -> Waterfall fails Refusal {
   spec step_names = steps_of(restatement.corrections)
   claim (fails :too_many_corrections(_)) == (step_names.size > 12)
@@ -107,11 +111,23 @@ pub fn explain(restatement: Restatement) -> Waterfall fails Refusal {
   invoices = price_combinations(restatement.formula, restatement.inputs, steps)
   prove identical(invoices, exact_invoices(restatement))
   lines = restatement.formula.map(line => line.name)
-  chart = waterfall.build(names, lines, invoices) catch waterfall.TooLarge(_) { fail :too_large }
+  var chart = waterfall.build(names, lines, invoices) catch waterfall.TooLarge(_) {
+    fail :too_large
+  }
+
   prove shares_fairly(chart, names, invoices)
   proof fair_shares_spare_the_idle(chart, names, invoices)
   proof ends_are_the_two_bills(restatement)
   proof harmless_corrections_get_nothing(chart, restatement)
+
+  for edit step in chart.steps {
+    members = changes.members_of(corrections, step.correction)
+    if members.is_empty() { continue }
+    at = names.find(step.correction) else panic("each step has one of the names")
+    group = Group { formula: restatement.formula, inputs: restatement.inputs, steps, at, members }
+    group.list_members(edit step)
+  }
+
   chart
 }
 

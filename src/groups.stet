@@ -69,3 +69,17 @@ pub fn merge(name: Str, members: [Correction]) -> Correction {
 
   merged
 }
+
+// Returns the inputs with one combination of a group's members applied.
+pub fn apply_members(members: [Correction], applied: Combination, inputs: Inputs) -> Inputs {
+  require members.size <= max_count
+
+  var picked = List<Correction>()
+  for at, member in members {
+    if applied & (1 << at) != 0 { picked.push(member) }
+  }
+
+  var values = copy inputs
+  apply(merge("", picked), edit values)
+  values
+}

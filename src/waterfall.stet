@@ -25,7 +25,17 @@ pub data Step {
   from_cents: Int,
   to_cents: Int,
   lines: List<LineShare>,
+  members: List<Member> = [],  // This is empty unless the step is a group.
+  not_split: NotSplit? = none,
 }
+
+// Members run from the largest increase to the largest decrease, and by name if they're tied. Those
+// of a group that isn't split have no cents, and run by name.
+pub data Member { correction: Text, cents: Int? = none }
+
+pub type NotSplit =
+  | too_many     // The members and the other steps number more than 14 together.
+  | unpriceable  // Some of the members give a bill that can't be priced, or is too large.
 
 pub data LineShare { line: Text, cents: Int }
 pub data LineChange { line: Text, original_cents: Int, restated_cents: Int }
@@ -280,7 +290,7 @@ fn place(edit steps: List<Step>, original_cents: Int) {
   }
 }
 
-fn total(invoice: [Int]) -> i128 {
+pub fn total(invoice: [Int]) -> i128 {
   claim result == invoice.sum()
 
   invoice.sum(cents => i128(cents))

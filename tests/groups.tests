@@ -1,7 +1,7 @@
 // Groups, as a caller of the library sees them.
 
 import json
-import /bill_change { Correction, Inputs, Line, Number, Restatement, explain }
+import /bill_change { Correction, Inputs, Line, Member, Number, Restatement, Step, explain }
 
 const seats_line = `{"name":"Seats","charge":{"per_unit":{"quantity":"seats","price":"price"}}}`
 
@@ -135,4 +135,111 @@ fn huge_swings(signs: [Str]) -> List<Correction> {
 test "only what a whole group adds has to fit in a number" {
   expect steps(seat_bill(huge_swings(["", "", "-", "-"]))) == [("G", 0)]
   expect explain(seat_bill(huge_swings(["", ""]))) fails :too_large
+}
+
+// Members
+
+fn step_named(name: Str, restatement: Restatement) -> Step {
+  explain(restatement).steps.first_where(step => step.correction == name) else panic("no step")
+}
+
+fn shares(step: Step) -> List<(Text, Int?)> {
+  step.members.map(member => (member.correction, member.cents))
+}
+
+test "members share their step over the orders that keep them together" {
+  contract = step_named("Contract", taxed_contract("Contract"))
+  expect shares(contract) == [("Recount", 2835), ("New price", -3465)]
+  expect contract.not_split is none
+
+  tax = step_named("Tax due", taxed_contract("Contract"))
+  expect tax.members == [] and tax.not_split is none
+}
+
+test "a member that adds to an input keeps its effect, whenever another sets that input" {
+  pair = [sets("Recount", "seats", 13, "Headcount"), adds("Joiners", "seats", 2, "Headcount")]
+  expect shares(step_named("Headcount", seat_bill(pair))) == [("Recount", 4500), ("Joiners", 3000)]
+}
+
+test "a group of one gives its member the whole step" {
+  step = step_named("Headcount", seat_bill([adds("Recount", "seats", 2, "Headcount")]))
+  expect step.cents == 3000 and shares(step) == [("Recount", 3000)]
+}
+
+test "the first name gets an odd cent, unless it changes nothing" {
+  capped = seats_line.replace(`"charge"`, `"cap":151,"charge"`)
+  members = ["D", "C", "B"].map(name => adds(name, "seats", 1, "G")) + [adds("A", "seats", 0, "G")]
+  step = step_named("G", bill(capped, `{"seats":10,"price":15}`, members))
+  expect step.cents == 100 and shares(step) == [("B", 34), ("C", 33), ("D", 33), ("A", 0)]
+}
+
+test "a group is split if its members and the other steps number 14" {
+  grouped = each(3, 13, 14)
+  step = step_named("Joiners", seat_bill(joiners(14, grouped)))
+  expect step.cents == grouped * 1500
+  expect step.members.map(member => member.cents) == List.filled(grouped, 1500)
+}
+
+test "a group with one more than that still has its step, and other groups are still split" {
+  restatement = seat_bill(joiners(14, 14) + [sets("New price", "price", 12, each(none, "Rates"))])
+  [large, small] = explain(restatement).steps else panic("there are two steps")
+  expect (large.cents, small.cents) == (18_900, -5100) and large.not_split == :too_many
+  expect large.members == joiners(14, 14).map(member => Member { correction: member.name })
+  expect small.not_split is none and small.members.all(member => member.cents == -5100)
+}
+
+test "a group can have 10,000 members" {
+  step = step_named("Joiners", seat_bill(joiners(10_000, 10_000)))
+  expect step.cents == 15_000_000 and step.not_split == :too_many and step.members.size == 10_000
+}
+
+test "a group isn't split if some of its members can't be priced" {
+  replay = [adds("Reversal", "calls", -150, "Replay"), adds("Rebill", "calls", 170, "Replay")]
+  step = step_named("Replay", call_bill(replay))
+  expect step.cents == 2000 and step.not_split == :unpriceable
+  expect shares(step) == [("Rebill", none), ("Reversal", none)]
+
+  // Having too many members is the first reason.
+  idle = List.filled_by(13, at => adds("{at}", "calls", 0, "Replay"))
+  expect step_named("Replay", call_bill(replay + idle)).not_split == :too_many
+}
+
+test "nor is it if they only can't be priced beside another step, which is still split" {
+  restatement = call_bill([
+    adds("Reversal", "calls", -60, "Replay"),
+    adds("Rebill", "calls", 70, "Replay"),
+    adds("Tests", "calls", -30, "Free"),
+    adds("Retries", "calls", -20, "Free"),
+  ])
+  expect step_named("Replay", restatement).not_split == :unpriceable
+  expect shares(step_named("Free", restatement)) == [("Retries", -2000), ("Tests", -3000)]
+}
+
+fn fee_bill(lines: [Str], fee: Int, changes: [Int]) -> Restatement {
+  bill(
+    lines.map(name => "\{\"name\":\"{name}\",\"charge\":\{\"flat\":\"fee\"}}").join(","),
+    "\{\"fee\":{fee}}",
+    List.filled_by(changes.size, at => adds("{at}", "fee", changes[at], "G")),
+  )
+}
+
+test "nor is it if they make an input, a line or the total too large" {
+  huge = 60_000_000_000_000_000  // In cents, this fits in 64 bits, and twice this doesn't.
+  restatement = each(
+    seat_bill(huge_swings(["", "", "-", "-"])),
+    fee_bill(["a"], 0, [2 * huge, -2 * huge]),
+    fee_bill(["a", "b"], 0, [huge, -huge]),
+  )
+  step = step_named("G", restatement)
+  expect step.cents == 0 and step.not_split == :unpriceable
+}
+
+test "nor is it if every bill fits in 64 bits, but a share doesn't" {
+  // Each part of the group takes the bill to its cap or its minimum, so Up's share is 4/3 of that.
+  swing = `{"name":"a","minimum":-1,"cap":1,"charge":{"flat":"x"}}`
+  members = [adds("Up", "x", 2, "G"), adds("Down", "x", -1, "G"), adds("Back", "x", -1, "G")]
+  rate = each("6e18", "9e18")
+  scaled = `,{"name":"b","charge":{"percent":{"of":["a"],"rate":"rate"}}}`
+  restatement = bill(swing + scaled, "\{\"x\":0,\"rate\":{rate}}", members)
+  expect step_named("G", restatement).not_split == if rate == "6e18" { none } else { :unpriceable }
 }
