@@ -4,6 +4,7 @@ import server/scenarios { CommandResult, run_command }
 import /bill_change { Waterfall }
 
 const march: [u8] = embed "../examples/march.json"
+const march_grouped: [u8] = embed "../examples/march_grouped.json"
 
 fn with_tool(scene: fn()) {
   scenarios.run(main, autostart: false, files: [("march.json", march_text())], scene)
@@ -51,6 +52,83 @@ test "--json prints what the library returns" with scenarios {
   })
 }
 
+fn grouped_text() -> Str { march_grouped.utf8() else panic("the example is UTF-8") }
+
+const grouped_table = """
+                                Change     Total
+  Original bill                         1,244.88
+  New tax rate                   +6.25  1,251.13
+    Tax                          +6.25
+  Seat recount                    0.00  1,251.13
+  Usage                        -325.69    925.44
+    of which Contract price     -27.14
+    of which Duplicate events  -298.55
+    API calls                  -325.00
+    Commitment                  +25.00
+    Tax                         -25.69
+  Restated bill                -319.44    925.44
+  """
+
+test "a group's members are printed under its step, even one that gets zero" with scenarios {
+  with_tool(() => {
+    expect run_command("", input: grouped_text()) == CommandResult { stdout: "{grouped_table}\n" }
+    table_text = run_edited(`"Seat recount",`, `"Seat recount", "group": "Staff",`).stdout
+    expect table_text.contains("\n  of which Seat recount     0.00\n")
+  })
+}
+
+const replay = """
+  \{"formula":[\{"name":"Calls","charge":\{"graduated":\{"quantity":"calls","tiers":[\{"price":1}]}}}],
+   "inputs":\{"calls":100},
+   "corrections":[\{"name":"Reversal","group":"Replay","add":\{"calls":-150}},
+                  \{"name":"Rebill","group":"Replay","add":\{"calls":170}}]}
+  """
+
+const replay_table = """
+                                                        Change   Total
+  Original bill                                                 100.00
+  Replay                                                +20.00  120.00
+    of which Rebill
+    of which Reversal
+    (not split: some can't be priced without the rest)
+    Calls                                               +20.00
+  Restated bill                                         +20.00  120.00
+  """
+
+test "a group that isn't split has no amounts for its members, and says why" with scenarios {
+  with_tool(() => {
+    expect run_command("", input: replay) == CommandResult { stdout: "{replay_table}\n" }
+    idle = List.filled_by(13, at => "\{\"name\":\"{at}\",\"group\":\"Replay\"},").join("")
+    crowded = run_command("", input: replay.replace(`"corrections":[`, `"corrections":[` + idle))
+    expect crowded.stdout.contains("Reversal\n  (not split: too many to share out exactly)\n")
+  })
+}
+
+// Each step of the JSON that's printed, from its members on, with no spaces.
+fn printed_members(input: Str) -> List<Text> {
+  printed = run_command("--json", input).stdout.replace(" ", "").replace("\n", "")
+  printed.split_text(`"members":`).list()[1..].map(rest => copy rest)
+}
+
+test "--json gives each step its members, and leaves out what doesn't apply" with scenarios {
+  with_tool(() => {
+    [tax, seats, usage] = printed_members(grouped_text()) else panic("there are three steps")
+    expect tax.starts_with("[]}") and seats.starts_with("[]}")
+    expect usage.starts_with(
+      `[{"correction":"Contractprice","cents":-2714},{"correction":"Duplicateevents","cents":-29855}]}`
+    )
+    expect printed_members(replay)[0]
+      .starts_with(`[{"correction":"Rebill"},{"correction":"Reversal"}],"not_split":"unpriceable"}`)
+  })
+}
+
+test "a waterfall that was written before there were groups can still be read" {
+  step = json.decode_strict<Waterfall>(
+    `{"original_cents":0,"restated_cents":0,"difference_cents":0,"lines":[],"steps":[{"correction":"a","cents":0,"from_cents":0,"to_cents":0,"lines":[]}]}`
+  ).steps[0]
+  expect step.members == [] and step.not_split is none
+}
+
 test "a refusal exits with 1, and says what to do" with scenarios {
   with_tool(() => {
     nine_more = List.filled_by(9, at => "\{\"name\":\"{at}\"},").join("")
@@ -74,6 +152,10 @@ test "a refusal exits with 1, and says what to do" with scenarios {
         1,
         `line "API calls", with only "Duplicate events" and "a" applied: no tier covers the quantity -150000; group the corrections that only make sense together`,
       )
+    expect run_edited(`"Seat recount",`, `"Seat recount", "group": "",`)
+      == refused(1, `the group of "Seat recount" has an empty name`)
+    expect run_edited(`"Seat recount",`, `"Seat recount", "group": "New tax rate",`)
+      == refused(1, `a group and a correction are both named "New tax rate"`)
     expect run_edited(`"price": 15`, `"price": "typo"`)
       == refused(1, `line "Seats" of the original bill: there's no input named "typo"`)
   })
@@ -103,7 +185,7 @@ test "damaged input is explained or refused, and never panics or hangs" (
   position: u16,
   new_byte: u8?,
 ) {
-  var input = copy march
+  var input = copy each(march, march_grouped)
   index = Int(position) % input.size
   if new_byte is some(byte) { input[index] = byte } else { input.truncate(index) }
   tasks.isolated(limits: tasks.Limits { cpu: :total(5s), memory: 1 << 28 }, () => {

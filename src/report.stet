@@ -2,9 +2,9 @@
 
 import decimal
 import unicode
-import /bill_change { Waterfall }
+import /bill_change { NotSplit, Waterfall }
 
-// Under each step are the lines that it has a share of.
+// Under each step are its members, if it's a group, and then the lines that it has a share of.
 pub fn format(chart: Waterfall) -> Text {
   var rows: List<List<Text>> = [
     ["", "Change", "Total"],
@@ -12,6 +12,12 @@ pub fn format(chart: Waterfall) -> Text {
   ]
   for step in chart.steps {
     rows.push([step.correction, change(step.cents), dollars(step.to_cents)])
+    for member in step.members {
+      label = "  of which {member.correction}"
+      rows.push(if member.cents is some(cents) { [label, change(cents)] } else { [label] })
+    }
+
+    if step.not_split is some(reason) { rows.push(["  (not split: {describe(reason)})"]) }
     for share in step.lines {
       if share.cents != 0 { rows.push(["  {share.line}", change(share.cents)]) }
     }
@@ -19,6 +25,11 @@ pub fn format(chart: Waterfall) -> Text {
 
   rows.push(["Restated bill", change(chart.difference_cents), dollars(chart.restated_cents)])
   unicode.format_table(rows, [:left, :right, :right])
+}
+
+table describe(reason: NotSplit) -> Str {
+  :too_many    => "too many to share out exactly"
+  :unpriceable => "some can't be priced without the rest"
 }
 
 fn dollars(cents: Int) -> Text { decimal.text(cents, 2).with_commas() }
