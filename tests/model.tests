@@ -4,7 +4,7 @@
 
 import json
 import random { Rng }
-import /bill_change { Bill, Refusal, Restatement }
+import /bill_change { Bill, Member, Refusal, Restatement, Step }
 
 // Every number is in thousandths. Quantities and the bounds of tiers are whole quarters.
 const quarter = 250
@@ -376,4 +376,151 @@ test "the random bills reach each refusal, and corrections that move each kind o
 
   expect Outcome.all.all(outcome => (outcomes.get(outcome) else 0) >= 20)
   expect Kind.all.all(kind => (moved.get(kind) else 0) >= 20)
+}
+
+// Groups. The library has to give the steps that it gives once the model has merged each group.
+
+// `groups` has each correction's group. Their names sort in among those of the corrections.
+data Grouped { case: Case, groups: List<Text?> }
+
+fn Grouped.step(self, at: Int) -> Text { @groups[at] else "{at}" }
+
+fn Grouped.all(self) -> List<Int> { List.filled_by(@groups.size, at => at) }
+
+fn Grouped.restatement(self) -> Restatement {
+  var restatement = @case.restatement()
+  for at, edit correction in restatement.corrections { correction.group = @groups[at] }
+  restatement
+}
+
+// Merges some corrections by hand. One that sets an input goes before those that only add to it.
+fn Case.merged(self, members: [Int]) -> Fix {
+  var merged = Fix { set: Map(), add: Map() }
+  for input in 0..roles.size {
+    for fix in members.map(at => @fixes[at]) {
+      change = fix.add.get(input) else 0
+      if fix.set.get(input) is some(value) {
+        merged.set[input] = value + change
+      } else {
+        merged.add.get_or_insert(input, 0) += change
+      }
+    }
+  }
+
+  merged
+}
+
+fn Grouped.merged_by_hand(self) -> Restatement {
+  steps = @all().group_by(at => @step(at))
+  fixes = steps.values().map(members => @case.merged(members))
+  var restatement = Case { ..@case, fixes }.restatement()
+  for at, name in steps.keys() { restatement.corrections[at].name = name }
+  restatement
+}
+
+fn Grouped.total(self, applied: [Int]) -> Int {
+  Case { ..@case, fixes: [@case.merged(applied)] }.invoice([0]).sum()
+}
+
+fn Grouped.has_mistake(self, a: Int, b: Int) -> Bool {
+  pair = @case.pair("{a}", "{b}")
+  List
+    .filled_by(roles.size, at => at)
+    .any(input => pair.contradicts_on(input) or (@step(a) != @step(b) and pair.clashes_on(input)))
+}
+
+// The members of a step, from every order of the corrections that keeps each group together.
+fn Grouped.members(self, step: Step) -> List<Member> {
+  members = @all().filter(at => @groups[at] == step.correction)
+  step_count = Set.of(@all().map(at => @step(at))).size
+  kept = orders(@groups.size).filter(order => order.chunks_by(at => @step(at)).size == step_count)
+  sums = members.map(member => kept.sum(order => {
+    done = order.find(member) else never
+    @total(order[..=done]) - @total(order[..done])
+  })) catch Unpriceable(_) {
+    return members.map(member => Member { correction: "{member}" })
+  }
+
+  var cents = sums.map(sum => sum.floor_div(kept.size))
+  queue = List.filled_by(members.size, at => at).sorted_by(at => -sums[at].floor_mod(kept.size))
+  for at in queue[..if members.is_empty() { 0 } else { step.cents - cents.sum() }] {
+    cents[at] += 1
+  }
+
+  List
+    .filled_by(members.size, at => Member { correction: "{members[at]}", cents: cents[at] })
+    .sorted_by(member => -(member.cents else never))
+}
+
+// Half the cases get two corrections in one group that pull a quantity in opposite directions, or
+// that set it and add to it.
+fn draw_grouped(edit rng: Rng) -> Grouped {
+  var case = draw_case(edit rng)
+  var groups: List<Text?> =
+    case.fixes.map(_ => if rng.below(4) == 0 { none } else { "{rng.below(2) * 2}g" })
+  if groups.size >= 2 and rng.below(2) == 0 {
+    groups[..2].fill("2g")
+    swing = draw_number(edit rng, :quantity)
+    case.fixes[0].add[0] = swing
+    if rng.below(2) == 0 { case.fixes[1].add[0] = -swing } else { case.fixes[1].set[0] = swing }
+  }
+
+  Grouped { case, groups }
+}
+
+type GroupOutcome = mistake | refused | split | not_split
+
+fn compare_grouped(grouped: Grouped) -> List<GroupOutcome> {
+  restatement = grouped.restatement()
+  if grouped.all().any(a => grouped.all().any(b => grouped.has_mistake(a, b))) {
+    :bad_correction(:clash(first, second, _) | :contradiction(first, second, _)) =
+      refusal_of(restatement) else panic("no pair was reported")
+    expect grouped.has_mistake(position(first), position(second))
+    return [:mistake]
+  }
+
+  merged = grouped.merged_by_hand()
+  by_hand = bill_change.explain(merged) catch refusal {
+    expect refusal_of(restatement) == refusal
+    return [:refused]
+  }
+
+  var chart = bill_change.explain(restatement), outcomes = List<GroupOutcome>()
+  for edit step in chart.steps {
+    expect step.members == grouped.members(step)
+    is_unpriced = step.members.any(member => member.cents is none)
+    expect step.not_split == if is_unpriced { :unpriceable } else { none }
+    if step.members.size > 1 {
+      outcomes.push(if is_unpriced { :not_split } else { :split })
+    }
+
+    step.members = []
+    step.not_split = none
+  }
+
+  expect chart == by_hand
+  outcomes
+}
+
+test "any bill with groups is explained or refused as the model says, in any order" (seed: u64) {
+  var rng = random.new(seed)
+  grouped = draw_grouped(edit rng)
+  outcomes = compare_grouped(grouped)
+
+  var shuffled = grouped.restatement()
+  rng.shuffle(edit shuffled.corrections)
+  if outcomes is [:mistake | :refused] {
+    expect refusal_of(shuffled) == refusal_of(grouped.restatement())
+  } else {
+    expect bill_change.explain(shuffled) == bill_change.explain(grouped.restatement())
+  }
+}
+
+test "the random groups reach each refusal, and are both split and not" {
+  var rng = random.new(1), outcomes = Map<GroupOutcome, Int>()
+  for _ in 0..1000 {
+    for outcome in compare_grouped(draw_grouped(edit rng)) { outcomes.increment(outcome) }
+  }
+
+  expect GroupOutcome.all.all(outcome => (outcomes.get(outcome) else 0) >= 10)
 }
