@@ -61,3 +61,28 @@ for shape in tiers subtotal changes pairs star chain "backward chain"; do
     explain "$shape, with $count corrections"
   done
 done
+
+# Writes a bill with a group of $1 members, and $2 other steps. Each member has an input of its own
+# to set, and adds to one that another member sets.
+group() {
+  awk -v members="$1" -v others="$2" 'BEGIN {
+    printf "{\"formula\":[{\"name\":\"fee\",\"charge\":{\"flat\":\"fee\"}}],\"inputs\":{\"fee\":0"
+    for (i = 0; i < members; i++) printf ",\"x%d\":0", i
+    printf "},\"corrections\":[{\"name\":\"reset\",\"group\":\"all\",\"set\":{\"fee\":0}}"
+    for (i = 1; i < members; i++)
+      printf ",{\"name\":\"%d\",\"group\":\"all\",\"set\":{\"x%d\":1},\"add\":{\"fee\":1}}", i, i
+    for (i = 0; i < others; i++) printf ",{\"name\":\"other %d\"}", i
+    printf "]}"
+  }' > bill.json
+}
+
+group 150000 3
+explain "a very large group"
+grep -q '^all  *+149,999\.00 ' table
+test "$(grep -c '^  of which [0-9a-z]*$' table)" = 150000
+
+group 1 150000
+code=0
+(ulimit -t 20 && exec "$PROGRAM" bill.json 2> err) || code=$?
+test "$code" = 1
+grep -q '150001 steps are too many' err

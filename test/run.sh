@@ -30,3 +30,21 @@ code=0
 "$PROGRAM" too_many.json 2> err || code=$?
 test "$code" = 1
 grep -q 'group related ones' err
+
+# The most work that groups can ask for: 12 of them, with three members each, which are all split.
+members() {
+  awk '{
+    for (i = 1; i <= 3; i++)
+      printf "%s{\"name\":\"%d.%d\",\"group\":\"fix %d\",\"add\":{\"x%d\":%d}}",
+        (NR + i > 2 ? "," : ""), $1, i, $1, $1, i
+  }'
+}
+
+bill 120 0 | sed "s/\"corrections\":.*/\"corrections\":[$(seq 0 11 | members)]}/" > groups.json
+"$PROGRAM" groups.json > groups
+
+# Each group has half of 20 lines of 36.00, and its members have 1, 2 and 3 sixths of that.
+test "$(grep -c '^fix [0-9]*  *+360\.00 ' groups)" = 12
+for member in 1 2 3; do
+  test "$(grep -c "^  of which [0-9]*\.$member  *+$((member * 60))\.00$" groups)" = 12
+done
