@@ -101,16 +101,18 @@ pub fn explain(restatement: Restatement) -> Waterfall fails Refusal {
       and spares_the_idle(result, step_names, invoices)
   }
 
+  Restatement { formula, inputs, .. } = restatement
   corrections = by_name(restatement.corrections)
   names = changes.step_names(corrections)
   if names.size > max_corrections { fail :too_many_corrections(names.size) }
 
-  proof changes.soundness_ignores_order(corrections, restatement.corrections, restatement.inputs)
-  changes.check(corrections, restatement.inputs) catch problem { fail :bad_correction(problem) }
+  proof changes.soundness_ignores_order(corrections, restatement.corrections, inputs)
+  changes.check(corrections, inputs) catch problem { fail :bad_correction(problem) }
+  members = names.map(name => changes.members_of(corrections, name))
   steps = changes.merge_groups(corrections, names) catch number.Overflow(_) { fail :too_large }
-  invoices = price_combinations(restatement.formula, restatement.inputs, steps)
+  invoices = price_combinations(formula, inputs, steps)
   prove identical(invoices, exact_invoices(restatement))
-  lines = restatement.formula.map(line => line.name)
+  lines = formula.map(line => line.name)
   var chart = waterfall.build(names, lines, invoices) catch waterfall.TooLarge(_) {
     fail :too_large
   }
@@ -121,11 +123,9 @@ pub fn explain(restatement: Restatement) -> Waterfall fails Refusal {
   proof harmless_corrections_get_nothing(chart, restatement)
 
   for edit step in chart.steps {
-    members = changes.members_of(corrections, step.correction)
-    if members.is_empty() { continue }
     at = names.find(step.correction) else panic("each step has one of the names")
-    group = Group { formula: restatement.formula, inputs: restatement.inputs, steps, at, members }
-    group.list_members(edit step)
+    if members[at].is_empty() { continue }
+    Group { formula, inputs, steps, at, members: members[at] }.list_members(edit step)
   }
 
   chart

@@ -63,16 +63,23 @@ pub fn check(corrections: [Correction], inputs: Inputs) fails Problem {
 
   check_group_names(corrections)
   for correction in corrections {
-    for input in correction.set.keys() + correction.add.keys() {
-      // A misspelled input would otherwise show up as a correction that changed nothing.
-      if not inputs.has(input) { fail :unknown_input(correction.name, input) }
-    }
+    check_known(correction.name, correction.set, inputs)
+    check_known(correction.name, correction.add, inputs)
   }
+
+  if corrections.size < 2 { return }
 
   // Clashes go last, since a request to group is no help with any other mistake.
   setters = first_setters(corrections)
   check_contradictions(corrections, setters)
   check_clashes(corrections, setters)
+}
+
+// A misspelled input would otherwise show up as a correction that changed nothing.
+fn check_known(correction: Str, changes: Inputs, inputs: Inputs) fails Problem {
+  for input, _ in changes {
+    if not inputs.has(input) { fail :unknown_input(correction, input) }
+  }
 }
 
 // For each input, the position of one correction that changes it. A correction is compared with
@@ -82,18 +89,19 @@ type Positions = Map<Str, Int>
 fn first_setters(corrections: [Correction]) -> Positions {
   var setters = Positions()
   for at, correction in corrections {
-    for input, _ in correction.set {
-      if not setters.has(input) { setters[input] = at }
-    }
+    setters.reserve(max(correction.set.size - setters.size, 0))
+    for input, _ in correction.set { _ = setters.get_or_insert(input, at) }
   }
 
   setters
 }
 
 fn check_contradictions(corrections: [Correction], setters: Positions) fails Problem {
-  for correction in corrections {
+  for at, correction in corrections {
     for input, value in correction.set {
-      first = corrections[setters[input]]
+      setter = setters[input]
+      if setter == at { continue }
+      first = corrections[setter]
       if not number.have_equal_sums(
         first.set[input],
         first.addition(input),
@@ -115,7 +123,7 @@ fn check_clashes(corrections: [Correction], setters: Positions) fails Problem {
       setter = setters.get(input) else continue
       if correction.set.has(input) or change == Number.whole(0) { continue }
       check_grouped(corrections[setter], correction, input)
-      if not adders.has(input) { adders[input] = at }
+      _ = adders.get_or_insert(input, at)
     }
   }
 

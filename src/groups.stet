@@ -27,7 +27,10 @@ fn check_group_names(corrections: [Correction]) fails Problem {
 }
 
 // Returns one correction for each of the named steps.
-pub fn merge_groups(corrections: [Correction], names: [Text]) -> List<Correction> {
+pub fn merge_groups(take corrections: List<Correction>, names: [Text]) -> List<Correction> {
+  // A bill with no groups is spared a copy of its changes.
+  if corrections.map(correction => correction.name) == names { return corrections }
+
   var steps = List<Correction>()
   for name in names {
     if corrections.first_where(correction => correction.name == name) is some(alone) {

@@ -13,7 +13,7 @@ pub data Group {
   inputs: read Inputs,
   steps: [Correction],
   at: Position,
-  members: List<Correction>,  // These are sorted by name.
+  members: [Correction],  // These are sorted by name.
 }
 
 // Lists the members under the group's step, with their shares if it can be split.
