@@ -8,7 +8,7 @@ part proofs/bill_change
 import json { Json }
 import ./src/corrections as changes { chosen, corrected, in_steps, steps_of }
 import ./src/formula as pricing { exact_invoice }
-import ./src/members { Group }
+import ./src/members { Group, Parts }
 import ./src/number
 import ./src/shapley { changes_nothing }
 import ./src/waterfall { Invoice, line_prices, total_prices }
@@ -101,15 +101,24 @@ pub fn explain(restatement: Restatement) -> Waterfall fails Refusal {
       and spares_the_idle(result, step_names, invoices)
   }
 
+  claim if succeeds {
+    lists_members(result, restatement.formula, restatement.inputs, by_name(restatement.corrections))
+  }
+
   Restatement { formula, inputs, .. } = restatement
   corrections = by_name(restatement.corrections)
   names = changes.step_names(corrections)
+  proof changes.steps_ignore_order(corrections, restatement.corrections)
   if names.size > max_corrections { fail :too_many_corrections(names.size) }
 
   proof changes.soundness_ignores_order(corrections, restatement.corrections, inputs)
   changes.check(corrections, inputs) catch problem { fail :bad_correction(problem) }
   members = names.map(name => changes.members_of(corrections, name))
+  spec sorted = corrections
   steps = changes.merge_groups(corrections, names) catch number.Overflow(_) { fail :too_large }
+  proof changes.merged_steps_can_stand_in(inputs, sorted, steps)
+  proof steps_are_priced_as_their_corrections(restatement, steps)
+
   invoices = price_combinations(formula, inputs, steps)
   prove identical(invoices, exact_invoices(restatement))
   lines = formula.map(line => line.name)
@@ -117,17 +126,16 @@ pub fn explain(restatement: Restatement) -> Waterfall fails Refusal {
     fail :too_large
   }
 
+  proof changes.steps_are_named(sorted)
   prove shares_fairly(chart, names, invoices)
-  proof fair_shares_spare_the_idle(chart, names, invoices)
   proof ends_are_the_two_bills(restatement)
+  proof fair_steps_are_ready_to_split(chart, restatement)
+
+  spec bars = chart
+  list_members(edit chart, formula, inputs, steps, members, proof_only(sorted))
+  proof members_move_no_bar(chart, bars, restatement)
+  proof fair_shares_spare_the_idle(chart, names, invoices)
   proof harmless_corrections_get_nothing(chart, restatement)
-
-  for edit step in chart.steps {
-    at = names.find(step.correction) else panic("each step has one of the names")
-    if members[at].is_empty() { continue }
-    Group { formula, inputs, steps, at, members: members[at] }.list_members(edit step)
-  }
-
   chart
 }
 
@@ -148,11 +156,13 @@ spec fn all_are_priceable(formula: [Line], inputs: Inputs, corrections: [Correct
   }
 }
 
-// True if no combination has an input of over 26 digits, or an amount of over 100 trillion dollars.
+// True if no combination has an input of over 26 digits, or an amount of over 100 trillion dollars,
+// and no group adds more than 26 digits to an input.
 spec fn is_modest(restatement: Restatement) -> Bool {
-  every applied in 0..1 << steps_of(restatement.corrections).size {
-    has_modest_bill(restatement, corrections_in(restatement, applied))
-  }
+  changes.groups_can_merge(by_name(restatement.corrections))
+    and every applied in 0..1 << steps_of(restatement.corrections).size {
+      has_modest_bill(restatement, corrections_in(restatement, applied))
+    }
 }
 
 spec fn has_modest_bill(restatement: Restatement, applied: [Correction]) -> Bool {
@@ -207,7 +217,7 @@ spec fn values_with(inputs: Inputs, corrections: [Correction], applied: Int) -> 
 // All the corrections of one combination of the steps.
 spec fn corrections_in(restatement: Restatement, applied: Int) -> [Correction] {
   steps = chosen(steps_of(restatement.corrections), shapley.Combination.of(applied) else 0)
-  in_steps(restatement.corrections, steps)
+  in_steps(by_name(restatement.corrections), steps)
 }
 
 spec fn values_of(restatement: Restatement, applied: Int) -> pricing.Values {
@@ -251,6 +261,23 @@ spec fn spares_the_idle(chart: Waterfall, names: [Text], invoices: [Invoice]) ->
   }
 }
 
+// Each step lists its members as src/member_rules says.
+spec fn lists_members(
+  chart: Waterfall,
+  formula: [Line],
+  inputs: Inputs,
+  corrections: [Correction],
+) -> Bool {
+  names = steps_of(corrections)
+  names.size <= max_corrections and every step in chart.steps {
+    every at in 0..names.size {
+      if names[at] == step.correction {
+        Parts { formula, inputs, corrections, at }.are_listed_in(step)
+      }
+    }
+  }
+}
+
 pub proof fn order_is_ignored(a: Restatement, b: Restatement) {
   require identical(a.formula, b.formula), identical(a.inputs, b.inputs)
   require is_permutation(a.corrections, b.corrections)
@@ -258,6 +285,8 @@ pub proof fn order_is_ignored(a: Restatement, b: Restatement) {
   claim if explain(a) fails refusal { explain(b) fails refusal }
 
   sorting_forgets_the_order(a.corrections, b.corrections)
+  changes.steps_ignore_order(a.corrections, b.corrections)
+  changes.steps_ignore_order(by_name(a.corrections), by_name(b.corrections))
   if repeated_name(a) is some(name) {
     // Both are refused for that name, before anything else is looked at.
     prove repeated_name(b) == name
@@ -332,6 +361,46 @@ fn price_combination(
   proof pricing.unread_inputs_are_ignored(formula, pricing.Values.of(values), exact)
   pricing.price(formula, values) catch bad {
     fail :bad_line(name_bill(corrections, applied), bad.line, bad.problem)
+  }
+}
+
+// `steps` and `members` are both in the order of the steps' names.
+fn list_members(
+  edit chart: Waterfall,
+  formula: [Line],
+  inputs: Inputs,
+  steps: [Correction],
+  members: [List<Correction>],
+  corrections: ProofOnly<List<Correction>>,
+) {
+  spec names = steps_of(corrections)
+  proved require changes.are_sound(corrections, inputs), changes.are_merged(steps, corrections)
+  proved require members.size == names.size,
+    every at in 0..names.size {
+      identical(members[at], changes.in_group(corrections, names[at]))
+    }
+
+  proved require is_ready_to_split(chart, formula, inputs, corrections)
+  claim have_the_same_bars(chart, old chart) and lists_members(chart, formula, inputs, corrections)
+  claim never panics except ["deep recursion"]
+
+  proof changes.steps_are_named(corrections)
+  proof changes.merged_steps_can_stand_in(inputs, corrections, steps)
+  for done, edit step in chart.steps {
+    invariant have_the_same_bars(chart, old chart)
+    invariant every i in done..chart.steps.size { identical(chart.steps[i], (old chart).steps[i]) }
+    invariant every i in 0..done {
+      every at in 0..names.size {
+        if names[at] == chart.steps[i].correction {
+          Parts { formula, inputs, corrections, at }.are_listed_in(chart.steps[i])
+        }
+      }
+    }
+
+    at = steps.find_where(merged => merged.name == step.correction)
+      else panic("it's one of the steps")
+    if members[at].is_empty() { continue }
+    Group { formula, inputs, steps, at, members: members[at], corrections }.list_members(edit step)
   }
 }
 

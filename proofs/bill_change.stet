@@ -48,8 +48,26 @@ proof fn ends_are_the_two_bills(restatement: Restatement) {
   claim invoices[invoices.size - 1]
     == exact_invoice(formula, corrected(inputs, restatement.corrections))
 
-  changes.full_combination_has_all(steps_of(restatement.corrections))
+  sorted = by_name(restatement.corrections)
+  names = steps_of(restatement.corrections)
+  changes.full_combination_has_all(names)
+  changes.steps_are_named(restatement.corrections)
+  filter_none(sorted, correction => chosen(names, 0).has(correction.step()))
+  filter_all(sorted, correction => names.has(correction.step()))
+  prove identical(corrections_in(restatement, invoices.size - 1), sorted)
   pricing.unread_inputs_are_ignored(formula, values_of(restatement, 0), pricing.Values.of(inputs))
+  prove every input: Text {
+    changes.corrected_units(inputs, restatement.corrections, input)
+      == changes.corrected_units(inputs, sorted, input)
+  } by {
+    changes.values_ignore_order(restatement.corrections, sorted, inputs, input)
+  }
+
+  pricing.unread_inputs_are_ignored(
+    formula,
+    corrected(inputs, sorted),
+    corrected(inputs, restatement.corrections),
+  )
 }
 
 proof fn harmless_corrections_get_nothing(chart: Waterfall, restatement: Restatement) {
@@ -115,6 +133,9 @@ proof fn harmless_changes_no_price(
 
   claim exact_invoice(restatement.formula, after) == exact_invoice(restatement.formula, before)
 
+  changes.soundness_ignores_order(by_name(restatement.corrections), restatement.corrections, inputs)
+  changes.steps_are_named(restatement.corrections)
+  changes.choosing_one_more(names, applied, at)
   prove every input: Text {
     if inputs.has(input) and any line in restatement.formula { line.reads(input) } {
       after.get(input) == before.get(input)
@@ -122,7 +143,7 @@ proof fn harmless_changes_no_price(
   } by {
     changes.idle_in_every_combination(
       inputs,
-      restatement.corrections,
+      by_name(restatement.corrections),
       names[at],
       chosen(names, applied),
       chosen(names, applied | (1 << at)),
@@ -131,4 +152,135 @@ proof fn harmless_changes_no_price(
   }
 
   pricing.unread_inputs_are_ignored(restatement.formula, after, before)
+}
+
+// True if the merged steps can stand in for the restatement's corrections.
+spec fn has_steps(restatement: Restatement, steps: [Correction]) -> Bool {
+  has_sound_corrections(restatement)
+    and identical(steps_of(by_name(restatement.corrections)), steps_of(restatement.corrections))
+    and changes.can_stand_in(steps, by_name(restatement.corrections), restatement.inputs)
+}
+
+spec fn are_priced_alike(formula: [Line], a: pricing.Values, b: pricing.Values) -> Bool {
+  exact_invoice(formula, a) == exact_invoice(formula, b)
+    and pricing.is_priceable(formula, a) == pricing.is_priceable(formula, b)
+    and pricing.has_modest_amounts(formula, a) == pricing.has_modest_amounts(formula, b)
+}
+
+proof fn steps_are_priced_as_their_corrections(restatement: Restatement, steps: [Correction]) {
+  spec formula = restatement.formula
+  spec inputs = restatement.inputs
+
+  require has_steps(restatement, steps)
+
+  claim all_are_priceable(formula, inputs, steps) == is_sound(restatement)
+  claim if is_modest(restatement) { all_are_modest(formula, inputs, steps) }
+  claim every applied in 0..1 << steps.size {
+    exact_invoice(formula, values_with(inputs, steps, applied))
+      == exact_invoices(restatement)[applied]
+  }
+
+  prove every applied in 0..1 << steps.size {
+    are_priced_alike(formula, values_with(inputs, steps, applied), values_of(restatement, applied))
+  } by {
+    pricing.unread_inputs_are_ignored(
+      formula,
+      values_with(inputs, steps, applied),
+      values_of(restatement, applied),
+    )
+  }
+
+  prove every applied in 0..1 << steps.size {
+    changes.have_26_digits(inputs, chosen(steps, applied))
+      == changes.have_26_digits(inputs, corrections_in(restatement, applied))
+  }
+}
+
+// All that's claimed of a waterfall's steps and lines.
+spec fn has_right_steps(chart: Waterfall, restatement: Restatement) -> Bool {
+  names = steps_of(restatement.corrections)
+  invoices = exact_invoices(restatement)
+  chart.adds_up()
+    and chart.is_in_order()
+    and is_permutation(chart.steps.map(step => step.correction), names)
+    and prices_both_bills(chart, restatement)
+    and spans(chart, invoices)
+    and shares_fairly(chart, names, invoices)
+}
+
+spec fn differ_only_in_members(a: Step, b: Step) -> Bool {
+  identical(a, Step { ..b, members: a.members, not_split: a.not_split })
+}
+
+spec fn have_the_same_bars(a: Waterfall, b: Waterfall) -> Bool {
+  identical(a, Waterfall { ..b, steps: a.steps })
+    and a.steps.size == b.steps.size
+    and every at in 0..a.steps.size { differ_only_in_members(a.steps[at], b.steps[at]) }
+}
+
+proof fn members_move_no_bar(after: Waterfall, before: Waterfall, restatement: Restatement) {
+  require have_the_same_bars(after, before), has_right_steps(before, restatement)
+  claim has_right_steps(after, restatement)
+
+  prove after.steps.map(step => step.correction) == before.steps.map(step => step.correction)
+  prove every at in 0..=after.steps.size {
+    after.steps[..at].sum(step => step.cents) == before.steps[..at].sum(step => step.cents)
+  }
+
+  prove every line in 0..after.lines.size {
+    after.steps.sum(step => step.cents_of(line)) == before.steps.sum(step => step.cents_of(line))
+  }
+
+  prove after.adds_up()
+}
+
+// True if each step is within a cent of its share, in the terms that splitting it needs.
+spec fn is_ready_to_split(
+  chart: Waterfall,
+  formula: [Line],
+  inputs: Inputs,
+  corrections: [Correction],
+) -> Bool {
+  names = steps_of(corrections)
+  names.size <= max_corrections and every step in chart.steps {
+    step.has_no_members() and names.has(step.correction) and every at in 0..names.size {
+      if names[at] == step.correction {
+        Parts { formula, inputs, corrections, at }.has_step_of(step.cents)
+      }
+    }
+  }
+}
+
+proof fn fair_steps_are_ready_to_split(chart: Waterfall, restatement: Restatement) {
+  spec corrections = by_name(restatement.corrections)
+
+  require has_right_steps(chart, restatement), every step in chart.steps { step.has_no_members() }
+  require identical(steps_of(corrections), steps_of(restatement.corrections))
+
+  claim is_ready_to_split(chart, restatement.formula, restatement.inputs, corrections)
+
+  names = steps_of(corrections)
+  invoices = exact_invoices(restatement)
+  prove every at in 0..names.size {
+    identical(
+      Parts {
+        formula: restatement.formula,
+        inputs: restatement.inputs,
+        corrections,
+        at,
+      }.whole_totals(),
+      total_prices(invoices),
+    )
+  } by {
+    parts = Parts { formula: restatement.formula, inputs: restatement.inputs, corrections, at }
+    prove every applied in 0..invoices.size {
+      parts.whole_totals()[applied] == invoices[applied].sum()
+    } by {
+      prove identical(parts.whole(applied), corrections_in(restatement, applied))
+    }
+  }
+
+  prove every step in chart.steps { names.has(step.correction) } by {
+    prove chart.steps.map(one => one.correction).has(step.correction)
+  }
 }

@@ -12,6 +12,9 @@ import ./shapley { Count, parts_per_cent }
 // How far a rounded share is above the exact one, in parts of a cent.
 pub type Excess = Int where -parts_per_cent < it < parts_per_cent
 
+// The sum of a correction's excesses, which can outgrow an Int on the longest list of lines.
+type Drift = i128 where -(1 << 80) <= it <= 1 << 80
+
 // A gap between two drifts that only a long invoice can have. Narrower ones are left to the search
 // for chains, which is slower, but serves the correction with the best claim to a cent first.
 const wide_gap = 20 * parts_per_cent
@@ -21,7 +24,7 @@ data Link { line: Int, giver: Int }
 
 // For each correction, the highest drift of any that can pass it a cent, or else its own drift.
 // `lengths` is how many links each chain had when it was found, which shows that none is a circle.
-data Chains { highest: List<i128>, links: List<Link?>, lengths: ProofOnly<List<Length>> }
+data Chains { highest: List<Drift>, links: List<Link?>, lengths: ProofOnly<List<Length>> }
 
 spec data Length { links: Int }
 
@@ -82,6 +85,11 @@ fn pass_directly(edit lines: List<List<Excess>>, count: Count) -> Bool {
   for at in 0..lines.size {
     invariant all_cancel(lines, count) and differ_by_whole_cents(lines, old lines)
     invariant drifts.size == count and every i in 0..count { drifts[i] == drift(lines, i) }
+    invariant if has_passed {
+      squared_drifts(lines, count) < squares
+    } else {
+      identical(lines, old lines)
+    }
 
     giver = best_giver(lines[at], drifts) else continue
     receiver = best_receiver(lines[at], drifts) else continue
@@ -89,13 +97,24 @@ fn pass_directly(edit lines: List<List<Excess>>, count: Count) -> Bool {
 
     spec before = lines
     pass_cent(edit lines[at], giver, receiver)
-    drifts[giver] -= parts_per_cent
-    drifts[receiver] += parts_per_cent
+    record_pass(edit drifts, giver, receiver)
     has_passed = true
     proof passing_lowers_the_squares(before, lines, count, giver, receiver)
   }
 
   has_passed
+}
+
+// This is apart from its caller because the prover fails on the two together.
+fn record_pass(edit drifts: List<Drift>, giver: Int, receiver: Int) {
+  proved require 0 <= giver < drifts.size, 0 <= receiver < drifts.size
+  proved require drifts[giver] - drifts[receiver] > wide_gap
+  claim drifts.size == old drifts.size
+  claim every i in 0..drifts.size { drifts[i] == (old drifts)[i] + gain(i, giver, receiver) }
+  claim never panics
+
+  drifts[giver] -= parts_per_cent
+  drifts[receiver] += parts_per_cent
 }
 
 // Passes a cent down the chain that ends at `last`. Returns the correction at its start.
@@ -125,7 +144,7 @@ fn pass_along(edit lines: List<List<Excess>>, chains: Chains, last: Int) -> Int 
   receiver
 }
 
-fn measure_drifts(lines: [List<Excess>], count: Count) -> List<i128> {
+fn measure_drifts(lines: [List<Excess>], count: Count) -> List<Drift> {
   proved require all_cancel(lines, count)
   claim result.size == count
   claim every correction in 0..count { result[correction] == drift(lines, correction) }
@@ -152,7 +171,7 @@ spec fn is_explored(line: [Excess], highest: [Int]) -> Bool {
   }
 }
 
-fn find_chains(lines: [List<Excess>], drifts: [i128]) -> Chains {
+fn find_chains(lines: [List<Excess>], drifts: [Drift]) -> Chains {
   proved require all_cancel(lines, drifts.size)
   claim result.highest.size == drifts.size
   claim every i in 0..drifts.size { result.highest[i] >= drifts[i] }
@@ -220,7 +239,7 @@ fn Chains.extend(edit self, at: Int, line: [Excess]) -> Bool {
 
 // Of the shares that were rounded up, finds the one whose chain starts at the highest drift. The
 // later share gives up its cent in a tie, since the earlier one wins ties elsewhere.
-fn best_giver(line: [Excess], highest: [i128]) -> Int? {
+fn best_giver(line: [Excess], highest: [Drift]) -> Int? {
   proved require line.size == highest.size
   claim if result is some(giver) { 0 <= giver < line.size and line[giver] > 0 }
   claim every i in 0..line.size {
@@ -237,7 +256,7 @@ fn best_giver(line: [Excess], highest: [i128]) -> Int? {
 }
 
 // Of the shares that were rounded down, finds the first with the lowest drift.
-fn best_receiver(line: [Excess], drifts: [i128]) -> Int? {
+fn best_receiver(line: [Excess], drifts: [Drift]) -> Int? {
   proved require line.size == drifts.size
   claim if result is some(receiver) { 0 <= receiver < line.size and line[receiver] < 0 }
 

@@ -23,8 +23,11 @@ pub spec fn corrected_units(inputs: Inputs, corrections: [Correction], input: Te
 }
 
 spec fn set_to(corrections: [Correction], input: Text) -> Int? {
-  at = try corrections.find_where(correction => correction.set.has(input))
-  corrections[at].applied_to(input, 0)
+  corrections[try first_setter(corrections, input)].applied_to(input, 0)
+}
+
+spec fn first_setter(corrections: [Correction], input: Text) -> Int? {
+  corrections.find_where(correction => correction.set.has(input))
 }
 
 spec fn added_to(corrections: [Correction], input: Text) -> Int {
@@ -40,14 +43,28 @@ pub spec fn Correction.step(self) -> Text { @group else @name }
 
 // The names of the steps, sorted. A group is one step, and so is each correction that's in none.
 pub spec fn steps_of(corrections: [Correction]) -> [Text] {
-  grouped = corrections.filter(correction => correction.group is not none)
-  alone = corrections.filter(correction => correction.group is none)
-  (grouped.map(member => member.step()).sorted().deduped() + alone.map(one => one.step())).sorted()
+  claim result.size <= corrections.size
+
+  if corrections.size > Size.max_items() { return [] }  // No real list is that long.
+  prove group_names(corrections).size + lone_names(corrections).size == corrections.size
+  (group_names(corrections).sorted().deduped() + lone_names(corrections)).sorted()
+}
+
+spec fn group_names(corrections: [Correction]) -> [Text] {
+  corrections.filter(correction => correction.group is not none).map(member => member.step())
+}
+
+spec fn lone_names(corrections: [Correction]) -> [Text] {
+  corrections.filter(correction => correction.group is none).map(member => member.step())
 }
 
 // All the corrections of the named steps.
 pub spec fn in_steps(corrections: [Correction], steps: [Text]) -> [Correction] {
   corrections.filter(correction => steps.has(correction.step()))
+}
+
+pub spec fn in_group(corrections: [Correction], group: Text) -> [Correction] {
+  corrections.filter(correction => correction.group == group)
 }
 
 // The items that are in a combination.
@@ -62,12 +79,21 @@ spec fn includes(applied: Combination, at: Int) -> Bool {
 }
 
 pub spec fn are_sound(corrections: [Correction], inputs: Inputs) -> Bool {
-  corrections.all_distinct(correction => correction.name)
+  has_sound_names(corrections)
     and (every correction in corrections { correction.changes_only(inputs) })
+    and go_together(corrections)
+}
+
+spec fn go_together(corrections: [Correction]) -> Bool {
+  every a in corrections {
+    every b in corrections { a.goes_with(b) }
+  }
+}
+
+pub spec fn has_sound_names(corrections: [Correction]) -> Bool {
+  corrections.size <= Size.max_items()
+    and corrections.all_distinct(correction => correction.name)
     and has_sound_group_names(corrections)
-    and (every a in corrections {
-      every b in corrections { a.goes_with(b) }
-    })
 }
 
 spec fn has_sound_group_names(corrections: [Correction]) -> Bool {
@@ -85,7 +111,7 @@ pub spec fn are_independent(corrections: [Correction], inputs: Inputs) -> Bool {
 
 spec fn Correction.changes(self, input: Text) -> Bool { @set.has(input) or @add.has(input) }
 
-spec fn Correction.changes_only(self, inputs: Inputs) -> Bool {
+pub spec fn Correction.changes_only(self, inputs: Inputs) -> Bool {
   every input: Text {
     if @changes(input) { inputs.has(input) }
   }
@@ -112,8 +138,12 @@ spec fn Correction.agrees_on(self, other: Correction, input: Text) -> Bool {
 spec fn Correction.goes_with(self, other: Correction) -> Bool {
   every input: Text {
     @agrees_on(other, input)
-      or (@group is not none and @group == other.group and @set.has(input) != other.set.has(input))
+      or (@is_grouped_with(other) and @set.has(input) != other.set.has(input))
   }
+}
+
+spec fn Correction.is_grouped_with(self, other: Correction) -> Bool {
+  @group is not none and @group == other.group
 }
 
 // What one correction makes of an input's value.
@@ -132,6 +162,19 @@ pub spec fn have_26_digits(inputs: Inputs, corrections: [Correction]) -> Bool {
   every input: Text {
     number.has_26_digits(corrected_units(inputs, corrections, input))
   }
+}
+
+// True if what the members set an input to, and add to it, comes to no more than 26 digits.
+pub spec fn can_merge(members: [Correction]) -> Bool {
+  every input: Text { number.has_26_digits(merged_units(members, input)) }
+}
+
+spec fn merged_units(members: [Correction], input: Text) -> Int {
+  (set_to(members, input) else 0) + added_to(members, input)
+}
+
+pub spec fn groups_can_merge(corrections: [Correction]) -> Bool {
+  every name in steps_of(corrections) { can_merge(in_group(corrections, name)) }
 }
 
 // True if the correction, by itself, leaves the input as it was.

@@ -1,6 +1,6 @@
 // Corrections to a formula's inputs, and which of them can be combined.
 
-part correction_rules, groups, proofs/corrections
+part correction_rules, groups, proofs/corrections, proofs/groups
 
 import json { Json }
 import ./formula { Inputs, Values }
@@ -35,12 +35,25 @@ Problem is Shown {
   }
 }
 
-// Returns the first name that's the same as an earlier one.
-pub fn first_repeat(names: [Text]) -> Text? {
+// The first name that's the same as an earlier one.
+pub spec fn first_repeat(names: [Text]) -> Text? {
   claim (result is none) == names.all_distinct(name => name)
 
+  names[try range_list(0, names.size).find_where(at => is_repeat(names, at))]
+}
+
+spec fn is_repeat(names: [Text], at: Int) -> Bool {
+  0 <= at < names.size and names[..at].has(names[at])
+}
+
+fn find_repeat(names: [Text]) -> Text? {
+  claim result == first_repeat(names)
+
   var seen = Set<Str>()
-  for name in names {
+  for at, name in names {
+    invariant every earlier: Text { seen.has(earlier) == names[..at].has(earlier) }
+    invariant every i in 0..at { not is_repeat(names, i) }
+
     if not seen.add(name) { return name }
   }
 
@@ -57,12 +70,14 @@ pub fn check(corrections: [Correction], inputs: Inputs) fails Problem {
 
   // Names go first. Sorting leaves two of one name as they were listed, so any other mistake that
   // was found before this one would depend on the list's order.
-  if first_repeat(corrections.map(correction => correction.name)) is some(name) {
+  if find_repeat(corrections.map(correction => correction.name)) is some(name) {
     fail :repeated_name(name)
   }
 
   check_group_names(corrections)
-  for correction in corrections {
+  for at, correction in corrections {
+    invariant every i in 0..at { corrections[i].changes_only(inputs) }
+
     check_known(correction.name, correction.set, inputs)
     check_known(correction.name, correction.add, inputs)
   }
@@ -71,12 +86,17 @@ pub fn check(corrections: [Correction], inputs: Inputs) fails Problem {
 
   // Clashes go last, since a request to group is no help with any other mistake.
   setters = first_setters(corrections)
+  proof pairs_go_together(corrections)
   check_contradictions(corrections, setters)
   check_clashes(corrections, setters)
 }
 
 // A misspelled input would otherwise show up as a correction that changed nothing.
 fn check_known(correction: Str, changes: Inputs, inputs: Inputs) fails Problem {
+  claim succeeds == every input: Text {
+    if changes.has(input) { inputs.has(input) }
+  }
+
   for input, _ in changes {
     if not inputs.has(input) { fail :unknown_input(correction, input) }
   }
@@ -87,18 +107,42 @@ fn check_known(correction: Str, changes: Inputs, inputs: Inputs) fails Problem {
 type Positions = Map<Str, Int>
 
 fn first_setters(corrections: [Correction]) -> Positions {
+  claim are_first_setters(result, corrections)
+
   var setters = Positions()
   for at, correction in corrections {
+    invariant are_first_setters(setters, corrections[..at])
+
     setters.reserve(max(correction.set.size - setters.size, 0))
-    for input, _ in correction.set { _ = setters.get_or_insert(input, at) }
+    for input, _ in correction.set {
+      invariant every name: Text {
+        setters.get(name)
+          == (first_setter(corrections[..at], name)
+            else if correction.set.has(name) and not _rest.has(name) { at } else { none })
+      }
+
+      _ = setters.get_or_insert(input, at)
+    }
   }
 
   setters
 }
 
 fn check_contradictions(corrections: [Correction], setters: Positions) fails Problem {
+  proved require are_first_setters(setters, corrections)
+  claim succeeds == every correction in corrections { correction.sets_as_the_first(corrections) }
+  claim never panics
+
   for at, correction in corrections {
+    invariant every i in 0..at { corrections[i].sets_as_the_first(corrections) }
+
     for input, value in correction.set {
+      invariant every name: Text {
+        if correction.set.has(name) and not _rest.has(name) {
+          set_to(corrections, name) == correction.applied_to(name, 0)
+        }
+      }
+
       setter = setters[input]
       if setter == at { continue }
       first = corrections[setter]
@@ -117,9 +161,53 @@ fn check_contradictions(corrections: [Correction], setters: Positions) fails Pro
 // Those that set an input and those that only add to it all have to be in one group. They are if
 // each that adds is in the group of one that sets, and each that sets is in that of one that adds.
 fn check_clashes(corrections: [Correction], setters: Positions) fails Problem {
+  proved require are_first_setters(setters, corrections)
+  claim succeeds == has_no_clash(corrections)
+  claim never panics
+
+  adders = check_adders(corrections, setters)
+  for at, correction in corrections {
+    invariant every i in 0..at { corrections[i].is_with_the_adders(corrections, adders) }
+
+    for input, _ in correction.set {
+      adder = adders.get(input) else continue
+      check_grouped(correction, corrections[adder], input)
+    }
+  }
+}
+
+// Returns a correction that only adds to an input, for each input that another one sets.
+fn check_adders(corrections: [Correction], setters: Positions) -> Positions fails Problem {
+  proved require are_first_setters(setters, corrections)
+  claim if has_no_clash(corrections) { succeeds }
+  claim if succeeds { are_adders(result, corrections) }
+  claim if succeeds {
+    every correction in corrections { correction.is_with_the_setters(corrections, setters, result) }
+  }
+
+  claim never panics
+
   var adders = Positions()
   for at, correction in corrections {
+    invariant are_adders(adders, corrections)
+    invariant every i in 0..at {
+      corrections[i].is_with_the_setters(corrections, setters, adders)
+    }
+
     for input, change in correction.add {
+      invariant are_adders(adders, corrections)
+      invariant every i in 0..at {
+        corrections[i].is_with_the_setters(corrections, setters, adders)
+      }
+
+      invariant every name: Text {
+        if not _rest.has(name)
+            and correction.only_adds(name) != 0
+            and setters.get(name) is some(setter) {
+          adders.has(name) and correction.is_grouped_with(corrections[setter])
+        }
+      }
+
       setter = setters.get(input) else continue
       if correction.set.has(input) or change == Number.whole(0) { continue }
       check_grouped(corrections[setter], correction, input)
@@ -127,12 +215,7 @@ fn check_clashes(corrections: [Correction], setters: Positions) fails Problem {
     }
   }
 
-  for correction in corrections {
-    for input, _ in correction.set {
-      adder = adders.get(input) else continue
-      check_grouped(correction, corrections[adder], input)
-    }
-  }
+  adders
 }
 
 fn check_grouped(a: Correction, b: Correction, input: Str) fails Problem {

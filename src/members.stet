@@ -1,10 +1,14 @@
 // Splits a group's step among its members, by pricing each part of the group beside each
 // combination of the other steps.
 
-import ./corrections as changes { Correction }
-import ./formula as pricing { Inputs, Line }
+part member_rules, proofs/members
+
+import ./corrections as changes { Correction, chosen, corrected, in_group, in_steps, steps_of }
+import ./formula as pricing { Inputs, Line, exact_invoice }
+import ./number
 import ./owen
-import ./shapley { Position }
+import ./rounding
+import ./shapley { Combination, Position }
 import ./waterfall { Member, NotSplit, Step }
 
 // A group, and the bill that it corrects. `steps` has every step merged, and this one is at `at`.
@@ -14,10 +18,16 @@ pub data Group {
   steps: [Correction],
   at: Position,
   members: [Correction],  // These are sorted by name.
+  corrections: ProofOnly<List<Correction>>,
 }
 
 // Lists the members under the group's step, with their shares if it can be split.
 pub fn Group.list_members(self, edit step: Step) {
+  proved require @is_sound(), @parts().has_step_of(step.cents), step.has_no_members()
+  claim identical(step, Step { ..old step, members: step.members, not_split: step.not_split })
+  claim @parts().are_listed_in(step)
+  claim never panics except ["deep recursion"]
+
   cents = @split(step.cents) catch reason {
     step.members = @members.map(member => Member { correction: member.name })
     step.not_split = reason
@@ -26,34 +36,138 @@ pub fn Group.list_members(self, edit step: Step) {
 
   step.members =
     List.filled_by(@members.size, at => Member { correction: @members[at].name, cents: cents[at] })
-
-  step.members.sort_by(member => -i128(member.cents else never))
+  spec unsorted = step.members
+  step.members.sort_by(member => -i128(member.cents else 0))  // They all have cents here.
+  prove unsorted.map(member => member.correction) == @members.map(member => member.name)
+  prove unsorted.sum(member => member.cents else 0) == cents.sum()
+  proof permutation_map(step.members, unsorted, member => member.correction)
+  prove @parts().are_split_in(step)
 }
 
 // Returns each member's share of the step.
 fn Group.split(self, step_cents: Int) -> List<Int> fails NotSplit {
+  spec parts = @parts()
+  proved require @is_sound(), parts.has_step_of(step_cents)
+  claim (fails :too_many) == parts.are_too_many()
+  claim if not parts.are_too_many() and parts.are_priceable() and parts.are_modest() { succeeds }
+  claim if succeeds {
+    parts.are_priceable()
+      and result.size == @members.size
+      and result.sum() == step_cents
+      and every member, cents in result { parts.is_fair(member, cents) }
+  }
+
+  claim never panics except ["deep recursion"]
+
   if @members.size + @steps.size - 1 > shapley.max_count { fail :too_many }
+
+  prices = @price_all()
+  proof totals_span_the_step(parts)
+  rounded = owen.to_cents(owen.shares(prices, @steps.size, @at, @members.size), step_cents)
+  prove every member in 0..rounded.size {
+    parts.is_fair(member, rounded[member])
+      and if parts.are_modest() { Int.min_value() <= rounded[member] <= Int.max_value() }
+  } by {
+    close_shares_are_fair(parts, member, rounded[member])
+  }
+
+  fit_all(rounded)
+}
+
+fn Group.price_all(self) -> List<List<Int>> fails NotSplit {
+  spec parts = @parts()
+  proved require @is_sound(), @members.size <= shapley.max_count
+  claim never fails :too_many
+  claim if succeeds { parts.are_priceable() and identical(result, parts.totals()) }
+  claim if parts.are_priceable() and parts.are_modest() { succeeds }
+  claim never panics
+
+  prove if parts.are_modest() { changes.always_fit(@steps, @inputs) } by {
+    prove every others in 0..1 << @steps.size {
+      changes.have_26_digits(@inputs, chosen(@steps, others))
+        == changes.have_26_digits(@inputs, parts.whole(others))
+    }
+  }
 
   var prices = List<List<Int>>()
   for others in 0..1 << @steps.size {
+    invariant prices.size == others and every i in 0..others {
+      identical(prices[i], parts.totals()[i])
+        and if parts.lacks_the_group(i) { parts.row_is_priceable(i) }
+    }
+
     prices.push(if others & (1 << @at) == 0 { @price_parts(others) } else { [] })
   }
 
-  exact = owen.shares(prices, @steps.size, @at, @members.size)
-  owen.to_cents(exact, step_cents).map(cents => fit(cents))
+  prices
 }
 
 // Returns the bill's total for each combination of the members, with these other steps applied.
-fn Group.price_parts(self, others: shapley.Combination) -> List<Int> fails NotSplit {
+fn Group.price_parts(self, others: Combination) -> List<Int> fails NotSplit {
+  spec parts = @parts()
+  proved require @is_sound(), @members.size <= shapley.max_count, parts.lacks_the_group(others)
+  claim never fails :too_many
+  claim if succeeds {
+    parts.row_is_priceable(others) and identical(result, parts.row(others))
+  }
+
+  claim if changes.always_fit(@steps, @inputs)
+      and parts.row_is_priceable(others)
+      and every picks in 0..1 << @members.size { parts.is_modest_part(others, picks) } {
+    succeeds
+  }
+
+  claim never panics
+
   start = changes.apply_combination(@steps, others, @inputs) catch _ { fail :unpriceable }
+  prove parts.has_inputs(others, start)
   var totals = List<Int>()
-  for applied in 0..1 << @members.size {
-    values = changes.apply_members(@members, applied, start) catch _ { fail :unpriceable }
-    invoice = pricing.price(@formula, values) catch _ { fail :unpriceable }
-    totals.push(fit(waterfall.total(invoice)))
+  for picks in 0..1 << @members.size {
+    invariant totals.size == picks and every i in 0..picks {
+      totals[i] == parts.row(others)[i] and pricing.is_priceable(@formula, parts.values(others, i))
+    }
+
+    totals.push(@price_part(proof_only(others), start, picks))
   }
 
   totals
+}
+
+// `start` has the inputs with the other steps applied.
+fn Group.price_part(self, others: ProofOnly<Combination>, start: Inputs, picks: Combination) -> Int
+    fails NotSplit {
+  spec parts = @parts()
+  spec exact = parts.values(others, picks)
+  proved require @is_sound(), @members.size <= shapley.max_count
+  proved require parts.lacks_the_group(others), parts.has_inputs(others, start)
+  claim never fails :too_many
+  claim if succeeds {
+    pricing.is_priceable(@formula, exact) and result == exact_invoice(@formula, exact).sum()
+  }
+
+  claim if pricing.is_priceable(@formula, exact) and parts.is_modest_part(others, picks) {
+    succeeds
+  }
+
+  claim never panics
+
+  proof members_follow_the_start(parts, others, picks, start)
+  values = changes.apply_members(@members, picks, start) catch _ { fail :unpriceable }
+  proof pricing.unread_inputs_are_ignored(@formula, pricing.Values.of(values), exact)
+  invoice = pricing.price(@formula, values) catch _ { fail :unpriceable }
+  fit(waterfall.total(invoice))
+}
+
+fn fit_all(shares: [i128]) -> List<Int> fails NotSplit {
+  claim never fails :too_many
+  claim succeeds == every cents in shares { Int.min_value() <= cents <= Int.max_value() }
+  claim if succeeds {
+    result.size == shares.size
+      and result.sum() == shares.sum()
+      and every at, cents in result { cents == shares[at] }
+  }
+
+  shares.map(cents => fit(cents))
 }
 
 fn fit(cents: i128) -> Int fails NotSplit { Int.of(cents) else fail :unpriceable }

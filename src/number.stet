@@ -94,15 +94,19 @@ internal fn Number.minus(self, other: Number) -> Number {
   Number { units: @units.checked_sub(other.units) else fail Overflow {} }
 }
 
+const half: i128 = 1 << 64
+
 // Adds the high and low halves apart, so that a running total can't overflow if the sum fits.
 pub fn sum(terms: [Number]) -> Number {
   claim if succeeds { result.units == terms.sum(term => term.units) }
   claim if has_26_digits(terms.sum(term => term.units)) { succeeds }
   claim never panics
 
-  half: i128 = 1 << 64
   var high = i128(0), low = i128(0)
-  for term in terms {
+  for at, term in terms {
+    invariant high * half + low == terms[..at].sum(earlier => earlier.units)
+    invariant -at * half <= high <= at * half and 0 <= low <= at * half
+
     high += term.units.floor_div(half)
     low += term.units.floor_mod(half)
   }

@@ -25,13 +25,25 @@ const factorials: [Int; 15] = [
 
 // The fraction of all orders, out of `parts_per_cent`, in which a correction comes after `ahead`
 // particular others and before the other `behind`.
-pub fn weight(ahead: Count, behind: Count) -> Int {
+fn weight(ahead: Count, behind: Count) -> Int {
   require ahead + behind < max_count
   claim result == exact_weight(ahead, behind)
   claim 1 <= result <= parts_per_cent
   claim never panics
 
   parts_per_cent * factorials[ahead] * factorials[behind] / factorials[ahead + behind + 1]
+}
+
+// The same, for a correction that comes just after one combination of the others.
+pub fn weight_of(count: Count, correction: Position, applied: Combination) -> Int {
+  proved require correction < count, applied < 1 << count, applied & (1 << correction) == 0
+  claim result == chance(count, correction, applied)
+  claim 1 <= result <= parts_per_cent
+  claim never panics
+
+  ahead = u16(applied).count_ones()
+  prove ahead < count by bits
+  weight(ahead, count - 1 - ahead)
 }
 
 spec fn factorial(n: Int) -> Int {
@@ -58,10 +70,15 @@ pub spec fn chance(count: Count, correction: Position, applied: Int) -> Int {
   exact_weight(size_of(applied), count - 1 - size_of(applied))
 }
 
-spec fn weighted_effect(prices: [Int], count: Count, correction: Position, applied: Int) -> Int {
-  if not (0 <= applied < 1 << count) or applied & (1 << correction) != 0 { return 0 }
+pub spec fn weighted_effect(
+  prices: [Int],
+  count: Count,
+  correction: Position,
+  applied: Int,
+) -> Int {
+  if not (0 <= applied < 1 << count) { return 0 }
   added = price_of(prices, applied | (1 << correction)) - price_of(prices, applied)
-  added * exact_weight(size_of(applied), count - 1 - size_of(applied))
+  added * chance(count, correction, applied)
 }
 
 // The textbook definition, in parts of a cent: the sum, over each combination S that lacks the
@@ -112,6 +129,31 @@ pub proof fn value_is_within_the_swing(
   effect_is_within_the_swing(prices, correction, count, 0, 0, 0, most)
 }
 
+// The chances are the effects of a correction that always adds a cent, so they can't come to more
+// than its swing.
+pub proof fn chances_are_bounded(count: Count, correction: Position) {
+  require correction < count
+
+  spec all = range_list(0, 1 << count)
+  claim every applied in all { chance(count, correction, applied) >= 0 }
+  claim all.sum(applied => chance(count, correction, applied)) <= 2 * parts_per_cent
+
+  prices = all.map(applied => if applied & (1 << correction) == 0 { 0 } else { 1 })
+  value_is_within_the_swing(prices, count, correction, 1)
+  prove every applied in 0..1 << count {
+    weighted_effect(prices, count, correction, applied) == chance(count, correction, applied)
+  } by {
+    prove 0 <= applied | (1 << correction) < 1 << count
+    prove (applied | (1 << correction)) & (1 << correction) != 0
+  }
+
+  sum_same(
+    all,
+    applied => weighted_effect(prices, count, correction, applied),
+    applied => chance(count, correction, applied),
+  )
+}
+
 // A share of 64-bit prices leaves plenty of room in an i128.
 pub spec fn is_share(parts: Int) -> Bool { -(1 << 92) <= parts <= 1 << 92 }
 
@@ -130,6 +172,7 @@ pub fn shares(prices: [Int], count: Count) -> List<i128> {
     invariant found.sum() == total_effect(prices, correction, count, 0, 0, 0)
 
     proof effect_is_the_textbook_sum(prices, count, correction, count, 0, 0, 0)
+    proof value_is_within_the_swing(prices, count, correction, 1 << 63)
     found.push(effect(prices, correction, count, 0, 0, 0))
   }
 

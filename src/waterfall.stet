@@ -70,8 +70,12 @@ pub spec fn Waterfall.is_in_order(self) -> Bool {
 
 pub spec fn Step.cents_of(self, line: Int) -> Int { @lines.get(line)?.cents else 0 }
 
+pub spec fn Step.has_no_members(self) -> Bool { @members.is_empty() and @not_split is none }
+
 spec fn Step.is_labeled(self, names: [Text]) -> Bool {
-  @lines.size == names.size and every line, share in @lines { share.line == names[line] }
+  @has_no_members()
+    and @lines.size == names.size
+    and every line, share in @lines { share.line == names[line] }
 }
 
 pub spec fn line_prices(invoices: [Invoice], line: Int) -> [Int] {
@@ -102,6 +106,10 @@ pub fn build(corrections: [Text], lines: [Text], invoices: [Invoice]) -> Waterfa
   claim terminates
   claim if every invoice in invoices { is_modest(invoice) } { succeeds }
   claim if succeeds { result.adds_up() and result.is_in_order() }
+  claim if succeeds {
+    every step in result.steps { step.has_no_members() }
+  }
+
   claim if succeeds {
     result.original_cents == invoices[0].sum()
       and result.restated_cents == invoices[invoices.size - 1].sum()

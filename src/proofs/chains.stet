@@ -76,7 +76,7 @@ spec fn Chains.relinks(self, before: Chains, at: Int, line: [Excess], i: Int) ->
 }
 
 // How much further the search could raise `highest`.
-spec fn headroom(highest: [Int]) -> Int { highest.sum(drift => i128.max_value() - drift) }
+spec fn headroom(highest: [Int]) -> Int { highest.sum(drift => (1 << 80) - drift) }
 
 spec fn squared_drifts(lines: [List<Excess>], count: Int) -> Int {
   claim result >= 0

@@ -2,6 +2,61 @@
 
 part of corrections
 
+spec fn are_first_setters(setters: Positions, corrections: [Correction]) -> Bool {
+  every input: Text { setters.get(input) == first_setter(corrections, input) }
+}
+
+spec fn are_adders(adders: Positions, corrections: [Correction]) -> Bool {
+  every input: Text {
+    if adders.get(input) is some(at) {
+      0 <= at < corrections.size and corrections[at].only_adds(input) != 0
+    }
+  }
+}
+
+spec fn Correction.sets_as_the_first(self, corrections: [Correction]) -> Bool {
+  every input: Text {
+    if @set.has(input) { set_to(corrections, input) == @applied_to(input, 0) }
+  }
+}
+
+spec fn Correction.is_with_the_setters(
+  self,
+  corrections: [Correction],
+  setters: Positions,
+  adders: Positions,
+) -> Bool {
+  every input: Text {
+    if @only_adds(input) != 0 and setters.get(input) is some(at) {
+      adders.has(input) and corrections.get(at) is some(setter) and @is_grouped_with(setter)
+    }
+  }
+}
+
+spec fn Correction.is_with_the_adders(self, corrections: [Correction], adders: Positions) -> Bool {
+  every input: Text {
+    if @set.has(input) and adders.get(input) is some(at) {
+      corrections.get(at) is some(adder) and @is_grouped_with(adder)
+    }
+  }
+}
+
+spec fn has_no_clash(corrections: [Correction]) -> Bool {
+  every setter in corrections {
+    every adder in corrections {
+      every input: Text {
+        if setter.set.has(input) and adder.only_adds(input) != 0 { setter.is_grouped_with(adder) }
+      }
+    }
+  }
+}
+
+proof fn pairs_go_together(corrections: [Correction]) {
+  claim go_together(corrections)
+    == (has_no_clash(corrections)
+      and every correction in corrections { correction.sets_as_the_first(corrections) })
+}
+
 proof fn one_more(inputs: Inputs, earlier: [Correction], next: Correction, input: Text) {
   require every correction in earlier { next.agrees_with(correction) }
   claim corrected_units(inputs, earlier + [next], input)
@@ -90,9 +145,34 @@ pub proof fn soundness_ignores_order(a: [Correction], b: [Correction], inputs: I
   claim are_sound(a, inputs) == are_sound(b, inputs)
 }
 
+pub proof fn steps_ignore_order(a: [Correction], b: [Correction]) {
+  require is_permutation(a, b), a.size <= Size.max_items()
+  claim identical(steps_of(a), steps_of(b))
+
+  permutation_filter(a, b, correction => correction.group is not none)
+  permutation_filter(a, b, correction => correction.group is none)
+  permutation_map(
+    a.filter(correction => correction.group is not none),
+    b.filter(correction => correction.group is not none),
+    member => member.step(),
+  )
+  permutation_map(
+    a.filter(correction => correction.group is none),
+    b.filter(correction => correction.group is none),
+    member => member.step(),
+  )
+  prove group_names(a).size <= a.size and group_names(b).size <= b.size
+  permutation_sorted(group_names(a).sorted(), group_names(b).sorted(), (x, y) => x < y)
+  groups = group_names(a).sorted().deduped()
+  prove is_permutation(groups + lone_names(a), groups + lone_names(b))
+  prove is_permutation(steps_of(a), groups + lone_names(a))
+  prove is_permutation(steps_of(b), groups + lone_names(b))
+  permutation_sorted(steps_of(a), steps_of(b), (x, y) => x < y)
+}
+
 // Sound corrections that set one input all leave it alike, so it doesn't matter which is first.
 pub proof fn values_ignore_order(a: [Correction], b: [Correction], inputs: Inputs, input: Text) {
-  require is_permutation(a, b), can_combine(a)
+  require is_permutation(a, b), go_together(a)
   claim corrected_units(inputs, a, input) == corrected_units(inputs, b, input)
 }
 
@@ -113,4 +193,29 @@ pub proof fn idle_in_every_combination(
   require every name: Text { name == idle or with_idle.has(name) == without.has(name) }
   claim corrected_units(inputs, in_steps(corrections, with_idle), input)
     == corrected_units(inputs, in_steps(corrections, without), input)
+
+  filter_sum(
+    corrections,
+    correction => with_idle.has(correction.step()),
+    correction => correction.only_adds(input),
+  )
+  filter_sum(
+    corrections,
+    correction => without.has(correction.step()),
+    correction => correction.only_adds(input),
+  )
+  sum_same(
+    corrections,
+    one => if with_idle.has(one.step()) { one.only_adds(input) } else { 0 },
+    one => if without.has(one.step()) { one.only_adds(input) } else { 0 },
+  )
+  prove added_to(in_steps(corrections, with_idle), input)
+    == added_to(in_steps(corrections, without), input)
+  setting_of_steps(corrections, with_idle, input)
+  setting_of_steps(corrections, without, input)
+}
+
+pub proof fn unknown_input_is_unchanged(inputs: Inputs, corrections: [Correction], input: Text) {
+  require every correction in corrections { correction.changes_only(inputs) }
+  claim if not inputs.has(input) { corrected_units(inputs, corrections, input) == 0 }
 }
