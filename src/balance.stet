@@ -83,13 +83,7 @@ fn pass_directly(edit lines: List<List<Excess>>, count: Count) -> Bool {
 
   var drifts = measure_drifts(lines, count), has_passed = false
   for at in 0..lines.size {
-    invariant all_cancel(lines, count) and differ_by_whole_cents(lines, old lines)
     invariant drifts.size == count and every i in 0..count { drifts[i] == drift(lines, i) }
-    invariant if has_passed {
-      squared_drifts(lines, count) < squares
-    } else {
-      identical(lines, old lines)
-    }
 
     giver = best_giver(lines[at], drifts) else continue
     receiver = best_receiver(lines[at], drifts) else continue
@@ -218,13 +212,6 @@ fn Chains.extend(edit self, at: Int, line: [Excess]) -> Bool {
   offer = @highest[giver]
   var has_grown = false
   for receiver, excess in line {
-    invariant @has_size(line.size) and @keeps(old self, giver)
-    invariant if has_grown {
-      headroom(@highest) < headroom(old @highest)
-    } else {
-      @highest == old @highest
-    }
-
     if excess < 0 and @highest[receiver] < offer {
       @highest[receiver] = offer
       @links[receiver] = Link { line: at, giver }

@@ -75,9 +75,7 @@ pub fn check(corrections: [Correction], inputs: Inputs) fails Problem {
   }
 
   check_group_names(corrections)
-  for at, correction in corrections {
-    invariant every i in 0..at { corrections[i].changes_only(inputs) }
-
+  for correction in corrections {
     check_known(correction.name, correction.set, inputs)
     check_known(correction.name, correction.add, inputs)
   }
@@ -195,7 +193,6 @@ fn check_adders(corrections: [Correction], setters: Positions) -> Positions fail
     }
 
     for input, change in correction.add {
-      invariant are_adders(adders, corrections)
       invariant every i in 0..at {
         corrections[i].is_with_the_setters(corrections, setters, adders)
       }

@@ -39,8 +39,6 @@ pub fn merge_groups(take corrections: List<Correction>, names: [Text]) -> List<C
   claim if groups_can_merge(old corrections) { succeeds }
   claim never panics
 
-  proof steps_are_named(corrections)
-
   // A bill with no groups is spared a copy of its changes.
   if corrections.map(correction => correction.name) == names {
     proof each_is_its_own_step(corrections)

@@ -108,15 +108,7 @@ fn add_weighted(edit sums: List<i128>, shares: [i128], weight: Int) {
     sum == (old sums)[at] + weight * shares[at] and -(1 << 111) <= sum - (old sums)[at] <= 1 << 111
   }
 
-  for at, share in shares {
-    invariant sums.size == shares.size
-      and sums.sum() == (old sums).sum() + weight * shares[..at].sum()
-    invariant every i in 0..sums.size {
-      sums[i] == (old sums)[i] + if i < at { weight * shares[i] } else { 0 }
-    }
-
-    sums[at] += share * weight
-  }
+  for at, share in shares { sums[at] += share * weight }
 }
 
 // Rounds every share down, and gives what's left of the step, a cent each, to those that lost the
@@ -131,7 +123,6 @@ pub fn to_cents(exact: [i128], step_cents: Int) -> List<i128> {
   var cents = List<i128>(), remainders = List<i128>(), sum = i128(0)
   for at, share in exact {
     invariant cents.size == at and remainders.size == at
-    invariant cents.sum() * parts_per_cent + remainders.sum() == exact[..at].sum()
     invariant remainders.sum() >= 0
       and sum == cents.sum()
       and -at * (1 << 92) <= sum <= at * (1 << 92)
@@ -147,6 +138,8 @@ pub fn to_cents(exact: [i128], step_cents: Int) -> List<i128> {
   while sum < step_cents {
     invariant cents.size == exact.size and remainders.size == exact.size
     invariant sum == cents.sum() and sum <= step_cents
+
+    // So while a cent is left some remainder is positive, and a whole share never gets one.
     invariant sum * parts_per_cent + remainders.sum() == exact.sum()
     invariant every i in 0..exact.size {
       cents[i] * parts_per_cent + remainders[i] == exact[i]

@@ -42,7 +42,6 @@ pub fn weight_of(count: Count, correction: Position, applied: Combination) -> In
   claim never panics
 
   ahead = u16(applied).count_ones()
-  prove ahead < count by bits
   weight(ahead, count - 1 - ahead)
 }
 
@@ -146,12 +145,6 @@ pub proof fn chances_are_bounded(count: Count, correction: Position) {
     prove 0 <= applied | (1 << correction) < 1 << count
     prove (applied | (1 << correction)) & (1 << correction) != 0
   }
-
-  sum_same(
-    all,
-    applied => weighted_effect(prices, count, correction, applied),
-    applied => chance(count, correction, applied),
-  )
 }
 
 // A share of 64-bit prices leaves plenty of room in an i128.

@@ -209,8 +209,6 @@ pub proof fn idle_in_every_combination(
     one => if with_idle.has(one.step()) { one.only_adds(input) } else { 0 },
     one => if without.has(one.step()) { one.only_adds(input) } else { 0 },
   )
-  prove added_to(in_steps(corrections, with_idle), input)
-    == added_to(in_steps(corrections, without), input)
   setting_of_steps(corrections, with_idle, input)
   setting_of_steps(corrections, without, input)
 }

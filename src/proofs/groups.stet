@@ -74,10 +74,8 @@ proof fn lone_step(corrections: [Correction], at: Int) {
 
   steps_are_named(corrections)
   name = corrections[at].name
-  prove corrections[at].group is none
   filter_none(corrections[..at], correction => [name].has(correction.step()))
   filter_none(corrections[at + 1..], correction => [name].has(correction.step()))
-  prove identical(corrections, corrections[..at] + [corrections[at]] + corrections[at + 1..])
   prove identical(in_steps(corrections, [name]), [corrections[at]])
 }
 
@@ -96,12 +94,6 @@ proof fn each_is_its_own_step(corrections: [Correction]) {
 pub proof fn group_step(corrections: [Correction], name: Text) {
   require every correction in corrections { correction.name != name }
   claim identical(in_steps(corrections, [name]), in_group(corrections, name))
-
-  filter_same(
-    corrections,
-    correction => [name].has(correction.step()),
-    correction => correction.group == name,
-  )
 }
 
 // Some steps set an input if any of their corrections does, and then to what all such agree on.
@@ -129,7 +121,6 @@ proof fn others_add_nothing(corrections: [Correction], steps: [Text], others: [T
     added_to(in_steps(corrections, others), input) == 0
   }
 
-  setting_of_steps(corrections, steps, input)
   if corrections.find_where(one => steps.has(one.step()) and one.set.has(input)) is some(at) {
     prove every other in in_steps(corrections, others) { other.only_adds(input) == 0 } by {
       prove corrections[at].goes_with(other) and not corrections[at].is_grouped_with(other)
@@ -211,7 +202,6 @@ pub proof fn members_can_follow(
   steps_can_follow(corrections, earlier, [group], input)
   setting_of_steps(corrections, [group], input)
   prove can_follow(ahead, members, input)
-  prove set_to(ahead + members, input) == (set_to(ahead, input) else set_to(members, input))
 }
 
 proof fn merged_pair_agrees(corrections: [Correction], a: Correction, b: Correction) {
@@ -234,10 +224,8 @@ proof fn merged_steps_are_independent(
   require are_sound(corrections, inputs), are_merged(steps, corrections)
   claim are_independent(steps, inputs)
 
-  steps_are_named(corrections)
   prove every at in 0..steps.size { steps[at].changes_only(inputs) } by {
     prove every member in in_steps(corrections, [steps[at].name]) { member.changes_only(inputs) }
-    prove steps[at].stands_for(in_steps(corrections, [steps[at].name]))
   }
 
   prove every at in 0..steps.size {
@@ -271,10 +259,6 @@ pub proof fn choosing_one_more(names: [Text], applied: Combination, at: Position
 
   chosen_items(names, applied)
   chosen_items(names, applied | (1 << at))
-  prove includes(applied, at) == (applied & (1 << at) != 0)
-  prove every i in 0..names.size {
-    includes(applied | (1 << at), i) == (i == at or includes(applied, i))
-  }
 }
 
 proof fn first_steps_match(
@@ -295,9 +279,7 @@ proof fn first_steps_match(
 
   decreases count
 
-  if count == 0 {
-    filter_none(corrections, one => chosen(names[..0], applied).has(one.step()))
-  } else {
+  if count > 0 {
     last = count - 1
     earlier = chosen(names[..last], applied)
     first_steps_match(inputs, corrections, steps, applied, input, last)

@@ -76,11 +76,6 @@ pub proof fn modest_prices_have_modest_shares(
   sum_scaled(all, -most, i => chance(steps, group, i), i => -most * chance(steps, group, i))
   sum_le(
     all,
-    i => weighted_share(prices, steps, group, members, member, i),
-    i => most * chance(steps, group, i),
-  )
-  sum_le(
-    all,
     i => -most * chance(steps, group, i),
     i => weighted_share(prices, steps, group, members, member, i),
   )
