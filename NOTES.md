@@ -52,5 +52,6 @@ None.
   before any other mistake in the corrections.
 - A number with more than 12 places is refused, and never rounded. So is a charge of more than about
   170 trillion dollars for a quantity, before its cap, and any figure that needs over 64 bits of cents.
+  So is a group whose additions to one input come to more than a number can hold.
 - The JSON's cents are plain numbers, which JavaScript rounds above about 90 trillion dollars.
 - The table leaves out the lines that a step has no share of. The JSON has them all.

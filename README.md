@@ -1,9 +1,9 @@
 # Why the Bill Changed
 
 A Stet library, with a small command, that explains why a restated invoice differs from the
-original. Give it a pricing formula, the original inputs and up to 12 corrections. It prices every
-combination of the corrections, gives each its average added effect (its Shapley value), and returns
-the steps of a waterfall chart, broken down by invoice line.
+original. Give it a pricing formula, the original inputs and up to 12 corrections, or groups of them.
+It prices every combination of those, gives each its average added effect (its Shapley value), and
+returns the steps of a waterfall chart, broken down by invoice line and by each group's members.
 
 ## The command
 
@@ -34,13 +34,16 @@ The seat recount gets zero because the line's minimum hides it in every combinat
 | Field | Holds |
 |-|-|
 | `original_cents`, `restated_cents`, `difference_cents` | The two totals, and the change |
-| `steps` | Each correction's bar, from the largest increase to the largest decrease: `correction`, `cents`, `from_cents`, `to_cents`, and `lines`, with a `line` and `cents` for every invoice line |
+| `steps` | The bar of each correction or group, from the largest increase to the largest decrease: `correction`, which is its name, `cents`, `from_cents`, `to_cents`, and `lines`, with a `line` and `cents` for every invoice line |
+| A step's `members` | A group's members in the same order, each with `correction` and `cents`. It's empty for any other step |
+| A step's `not_split` | `too_many` or `unpriceable`, if it's a group that isn't split. Its members then run by name, and have no `cents`. Other steps leave this out |
 | `lines` | Each invoice line: `line`, `original_cents` and `restated_cents` |
 
 With no file, it reads standard input. It exits with 1 if the restatement is refused, 2 if the input
 can't be read, and 3 if the output was lost. Time and memory grow in step with the number of lines,
-and double with each correction. With 12 corrections, 20 lines take about 30 ms, and each 1,000 lines
-take under a second and about 33 MB.
+and double with each step. With 12 steps, 20 lines take about 30 ms, and each 1,000 lines take under
+a second and about 33 MB. Splitting a group prices the bill up to 16,384 more times. At worst, with 12
+groups of three, 20 lines take about 0.3 s, and each 1,000 lines about 15 s.
 
 ## The input
 [examples/march.json](examples/march.json) shows the three parts.
@@ -60,8 +63,43 @@ and a `cap`. Amounts are in dollars, and any number can be an input's name inste
 | `{"minimum_spend": {"of": ["Seats"], "amount": 500}}` | Whatever those lines fall short by |
 | `{"spend_cap": {"of": ["Seats"], "amount": 500}}` | A credit for whatever they exceed it by |
 
-**`corrections`** each have a `name`, and can `set` inputs and `add` to them. To group corrections,
-put their changes in one, as in `{"name": "Contract", "set": {"call_price": 0.0009, "seats": 9}}`.
+**`corrections`** each have a `name`, can `set` inputs and `add` to them, and may have a `group`.
+
+## Groups
+Corrections with the same `group` are one step, under that name, and count once toward the limit of
+12. [examples/march_grouped.json](examples/march_grouped.json) puts two of the above in a group:
+
+```json
+{ "name": "Duplicate events", "group": "Usage", "add": { "calls": -550000 } },
+{ "name": "Contract price", "group": "Usage", "set": { "call_price": 0.0009 } },
+```
+
+```
+                              Change     Total
+Original bill                         1,244.88
+New tax rate                   +6.25  1,251.13
+  Tax                          +6.25
+Seat recount                    0.00  1,251.13
+Usage                        -325.69    925.44
+  of which Contract price     -27.14
+  of which Duplicate events  -298.55
+  API calls                  -325.00
+  Commitment                  +25.00
+  Tax                         -25.69
+Restated bill                -319.44    925.44
+```
+
+The steps are those that you'd get by merging each group by hand, so grouping can change the other
+steps too. A member's share is its average added effect on the total, over every order that keeps
+each group together (its Owen value).
+
+In a group, a member that sets an input goes before those that only add to it. In different steps,
+two such corrections are refused. Two that set an input and end at different values always are.
+
+A group can have any number of members, but they're listed with no amounts, and a row says why, if:
+- they and the other steps number more than 14 together (`too_many`), or else
+- some of them, with or without other steps, give a bill that can't be priced or is too large
+  (`unpriceable`).
 
 ## The library
 Add this folder to your project with `stet add DIR acme/bill_change`. `explain` takes a
@@ -94,32 +132,44 @@ fn main() {
 
 ## What's proved, and what's tested
 The proofs are about `explain`. They judge it by rules that are written apart from the code, in exact
-arithmetic: [src/formula_rules.stet](src/formula_rules.stet) for what a formula charges, and
-[src/correction_rules.stet](src/correction_rules.stet) for what corrections do.
+arithmetic: [src/formula_rules.stet](src/formula_rules.stet) for what a formula charges,
+[src/correction_rules.stet](src/correction_rules.stet) for what corrections and groups do, and
+[src/member_rules.stet](src/member_rules.stet) for what members get.
 
 These are proved of every waterfall that it returns:
 - The original bill is the formula's price for the original inputs, line by line. The restated bill is
   its price with every correction applied.
-- Each correction has one step. The steps add up to the exact difference in cents, and run from the
-  largest increase to the largest decrease. Each bar starts where the one before it ended.
+- Each group has one step, and so does each correction that's in none. The steps add up to the exact
+  difference in cents, and run from the largest increase to the largest decrease. Each bar starts
+  where the one before it ended.
 - A step's lines add up to the step, and a line's shares add up to that line's change.
 - Each step, and each of its lines, is less than a cent from the exact Shapley value.
-- A correction that changes the total in no combination has a step of zero. One that changes a line
-  in no combination has no share of that line.
-- A correction gets zero on every line if it has no changes, only changes inputs that no line reads,
-  or leaves the inputs as they were.
+- A step that changes the total in no combination is zero. One that changes a line in no combination
+  has no share of that line.
+- A step is zero on every line if each of its corrections has no changes, only changes inputs that no
+  line reads, or leaves the inputs as they were.
+- A group's step lists each of its members once, and any other step lists none.
+- A split group's members add up to its step exactly, and run from the largest increase to the largest
+  decrease. Each is less than a cent from its exact Owen value, and is zero if it changes the total in
+  no combination.
+- A group is `too_many` just when its members and the other steps number more than 14. Any other is
+  `unpriceable` if some combination of its members and the other steps can't be priced, and is split
+  if they all can and none is very large, as below. If it isn't split, no member has an amount.
 
 These are proved of every call:
-- Listing the corrections in another order gives the same waterfall, or the same refusal.
-- A restatement is refused as having too many corrections just when it has more than 12.
-- It's refused if its corrections repeat a name or change an unknown input, if two of them would leave
-  an input differently depending on which went first, or if some combination can't be priced.
-- Any other is explained, or refused as too large. That can only happen if, in some combination, an
-  input has over 26 digits before the point, or an amount is over 100 trillion dollars. The amounts
-  are the charges before their caps, the limits, the subtotals and the bill, and in a bill or a
-  graduated charge, credits count as charges.
+- Listing the corrections in another order gives the same waterfall, members included, or the same
+  refusal.
+- A restatement is refused as having too many steps just when it has more than 12, with their number.
+- It's refused if its corrections repeat a name or change an unknown input, if a group's name is empty
+  or a correction's, or if some combination of whole steps can't be priced. It's also refused if two
+  corrections would leave an input differently depending on which went first, unless they're in one
+  group and just one of them sets it.
+- Any other is explained, or refused as too large. That can only happen if some combination of whole
+  steps is very large: an input, or what a group adds to one, has over 26 digits before the point, or
+  an amount is over 100 trillion dollars. The amounts are the charges before their caps, the limits,
+  the subtotals and the bill, and in a bill or a graduated charge, credits count as charges.
 - The call ends, and doesn't panic. That leaves out running out of memory, or of stack in one
-  recursion that's 13 calls deep.
+  recursion that's 15 calls deep.
 
 It's also proved that graduated tiers count each unit once, that a `minimum_spend` charge is never a
 credit, and that a `spend_cap` is never a charge, before any minimum or cap of their own line.
@@ -127,8 +177,10 @@ credit, and that a `spend_cap` is never a charge, before any minimum or cap of t
 These are only tested:
 - That the written rules are the ones described above. [tests/model.tests](tests/model.tests) compares
   the library with a separate slow model, which applies up to five corrections in every order, on
-  random formulas with every kind of charge.
+  random formulas with every kind of charge, with and without groups.
+- That the steps and their lines match those of merging each group by hand, down to who gets an odd
+  cent. The same file compares the two.
 - Which mistake, bill, line and corrections a refusal names, and its wording.
-- Which correction gets an odd cent, and the order of steps of the same size.
+- Which step or member gets an odd cent, and the order of steps or members of the same size.
 - Reading and writing numbers and JSON, and all of the command.
-- That a very large bill is explained in good time ([test/growth.sh](test/growth.sh)).
+- That a very large bill or group is explained in good time ([test/growth.sh](test/growth.sh)).
