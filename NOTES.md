@@ -1,7 +1,11 @@
 # Notes
 
 ## Open questions about the spec
-None.
+**Should `--hide-zero` hide a step at 0.00 that moves money between lines?** Under a commitment, two
+more seats can be Seats +30.00 and Commitment -30.00. The ticket leaves out every step at 0.00, but
+without this one the steps wouldn't add up to those lines' changes, which breaks rule 2. So it stays,
+as an empty bar, except as the first of the other rules says. To hide it too, either rule 2 has to
+give way, or the output needs a place for the hidden steps' lines.
 
 ## Rules that must always hold
 1. The steps add up to the exact difference between the two bills, in cents.
@@ -21,8 +25,15 @@ None.
 9. A split group's members add up to its step exactly.
 10. The steps and their lines are, to the cent, those of merging each group by hand into one
     correction of that name.
+11. Every step is either shown or named as hidden, and just once.
+12. Hiding steps changes neither bill, nor the figures, lines, members or order of the steps that are
+    shown. Rules 1 and 2 hold of the steps that are shown.
 
 ## Other rules
+- `--hide-zero` hides every step at 0.00 if together they come to zero on each line. Otherwise it
+  hides just those that are zero on every line. A line's share counts even if it's one odd cent.
+- A group is hidden or shown by its step, and never by its members' shares. A hidden step still counts
+  toward the limits of 12 and 14.
 - Each line is rounded to cents once, with half a cent going away from zero. A line that refers to
   others uses their rounded amounts. Minimums, caps and spending limits are rounded the same way.
 - An odd cent on a line goes to the largest remainder, and in a tie to the name that sorts first. It
