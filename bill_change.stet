@@ -69,7 +69,8 @@ pub Refusal is Shown {
 
 // Splits the difference between the original and the restated bill among the steps. Each gets its
 // average added effect over every order in which they could be applied. A group's step is then
-// split among its members.
+// split among its members. To leave out the steps that come to nothing, call the result's
+// `hide_zero`.
 pub fn explain(restatement: Restatement) -> Waterfall fails Refusal {
   spec step_names = steps_of(restatement.corrections)
   claim (fails :too_many_corrections(_)) == (step_names.size > 12)

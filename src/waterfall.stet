@@ -1,6 +1,6 @@
 // Turns the invoices of all the combinations of corrections into the steps of a waterfall chart.
 
-part proofs/waterfall
+part hiding, proofs/waterfall
 
 import json { Json }
 import ./number { modest_cents }
@@ -16,6 +16,7 @@ pub data Waterfall {
   difference_cents: Int,
   steps: List<Step>,  // These run from the largest increase to the largest decrease.
   lines: List<LineChange>,
+  hidden: List<Text> = [],  // These name the steps that were left out, in the order of their names.
 }
 
 // One bar of the chart. It has a share of each of the waterfall's lines, in the same order.

@@ -52,3 +52,16 @@ test "a figure that doesn't fit in 64 bits is refused, and one that just fits is
   expect build(["a"], ["x"], [[-1], [most]]) fails TooLarge {}
   expect build([], ["x", "y"], [[most, 1]]) fails TooLarge {}
 }
+
+test "moves that add up to more than 64 bits are still hidden if they cancel" {
+  far = Int.max_value() / 3 * 2
+  moves = [-far, -far, far, far]
+  var chart = build(["a", "b", "c", "d"], ["x", "y"], List.filled(16, [0, 0]))
+  for at, edit step in chart.steps {
+    step.lines[0].cents = moves[at]
+    step.lines[1].cents = -moves[at]
+  }
+
+  chart.hide_zero()
+  expect chart.steps == [] and chart.hidden == ["a", "b", "c", "d"]
+}

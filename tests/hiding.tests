@@ -1,0 +1,130 @@
+// Hiding the steps that come to nothing, as a caller of the library sees it.
+
+import json
+import /bill_change { Correction, Inputs, Line, Member, Number, Restatement, Waterfall, explain }
+
+const march: [u8] = embed "../examples/march.json"
+
+fn one(input: Str, value: Int) -> Inputs { Map.of_pairs([(copy input, Number.whole(value))]) }
+
+fn adds_seats(name: Str, count: Int, group: Text? = none) -> Correction {
+  Correction { name, add: one("seats", count), group }
+}
+
+fn new_price(price: Int) -> Correction {
+  Correction { name: "New price", set: one("price", price) }
+}
+
+// Ten seats at 15 each. `limit` is JSON for any more fields of their line.
+fn seat_bill(corrections: [Correction], limit: Str = "") -> Restatement {
+  line =
+    `[{"name":"Seats","charge":{"per_unit":{"quantity":"seats","price":"price"}}` + limit + "}]"
+  Restatement {
+    formula: json.decode_strict<List<Line>>(line),
+    inputs: json.decode_strict<Inputs>(`{"seats":10,"price":15}`),
+    corrections: copy corrections,
+  }
+}
+
+// A second line makes up whatever the seats fall short of 500 by.
+fn committed_bill(corrections: [Correction]) -> Restatement {
+  var bill = seat_bill(corrections)
+  line = `{"name":"Commitment","charge":{"minimum_spend":{"of":["Seats"],"amount":500}}}`
+  bill.formula.push(json.decode_strict<Line>(line))
+  bill
+}
+
+fn with_zero_hidden(restatement: Restatement) -> Waterfall {
+  var chart = explain(restatement)
+  chart.hide_zero()
+  chart
+}
+
+fn bars(chart: Waterfall) -> List<(Text, Int)> {
+  chart.steps.map(step => (step.correction, step.cents))
+}
+
+test "a step at zero is left out and named, and nothing else changes" {
+  restatement = json.decode_strict<Restatement>(march)
+  full = explain(restatement)
+  expect full.hidden == [] and full.steps.size == 4
+  expect with_zero_hidden(restatement) == Waterfall {
+    ..full,
+    steps: [full.steps[0], full.steps[2], full.steps[3]],
+    hidden: ["Seat recount"],
+  }
+}
+
+test "steps that cancel each other both stay" {
+  bill = seat_bill([adds_seats("Recount", 5), new_price(10)])
+  chart = with_zero_hidden(bill)
+  expect (chart.original_cents, chart.restated_cents) == (15_000, 15_000)
+  expect bars(chart) == [("Recount", 6250), ("New price", -6250)] and chart.hidden == []
+  expect chart == explain(bill)
+}
+
+test "every step can be hidden, and they're named in the order of their names" {
+  chart = with_zero_hidden(seat_bill([adds_seats("Recount", 2), new_price(12)], `,"minimum":500`))
+  expect (chart.original_cents, chart.restated_cents) == (50_000, 50_000)
+  expect chart.steps == [] and chart.hidden == ["New price", "Recount"]
+}
+
+test "a step of one cent stays, and one that was rounded to zero goes" {
+  chart = with_zero_hidden(seat_bill([adds_seats("B", 1), adds_seats("A", 1)], `,"cap":150.01`))
+  expect bars(chart) == [("A", 1)] and chart.hidden == ["B"]
+  credit = with_zero_hidden(seat_bill([adds_seats("A", -1)], `,"minimum":149.99`))
+  expect bars(credit) == [("A", -1)] and credit.hidden == []
+}
+
+test "a group at zero goes under its own name, whatever its members' shares are" {
+  headcount = [adds_seats("Joiners", 2, "Headcount"), adds_seats("Leavers", -2, "Headcount")]
+  chart = with_zero_hidden(seat_bill(headcount + [new_price(12)]))
+  expect bars(chart) == [("New price", -3000)] and chart.hidden == ["Headcount"]
+  expect (chart.steps[0].from_cents, chart.steps[0].to_cents) == (15_000, 12_000)
+}
+
+test "a group that stays lists every member, even one at zero" {
+  headcount = [adds_seats("Joiners", 2, "Headcount"), adds_seats("Audit", 0, "Headcount")]
+  chart = with_zero_hidden(seat_bill(headcount))
+  expect bars(chart) == [("Headcount", 3000)] and chart.hidden == []
+  expect chart.steps[0].members
+    == [Member { correction: "Joiners", cents: 3000 }, Member { correction: "Audit", cents: 0 }]
+}
+
+test "a group that isn't split goes if it's at zero" {
+  bill = seat_bill(List.filled_by(15, at => adds_seats("{at}", at - 7, "Churn")))
+  expect explain(bill).steps[0].not_split == :too_many
+  chart = with_zero_hidden(bill)
+  expect chart.steps == [] and chart.hidden == ["Churn"]
+}
+
+test "a hidden step still counts toward the limit of 14" {
+  joiners = List.filled_by(14, at => adds_seats("{at}", 1, "Joiners"))
+  chart = with_zero_hidden(seat_bill(joiners + [adds_seats("Audit", 0)]))
+  expect bars(chart) == [("Joiners", 21_000)] and chart.hidden == ["Audit"]
+  expect chart.steps[0].not_split == :too_many
+}
+
+test "a step at zero that moves money between lines stays, so that those lines add up" {
+  chart = with_zero_hidden(committed_bill([adds_seats("Recount", 2), adds_seats("Audit", 0)]))
+  expect bars(chart) == [("Recount", 0)] and chart.hidden == ["Audit"]
+  expect chart.steps[0].lines.map(share => share.cents) == [3000, -3000]
+  expect chart.lines.map(line => line.restated_cents - line.original_cents) == [3000, -3000]
+}
+
+test "steps at zero whose moves cancel all go, since the lines add up without them" {
+  chart = with_zero_hidden(committed_bill([adds_seats("Leavers", -2), adds_seats("Joiners", 2)]))
+  expect chart.steps == [] and chart.hidden == ["Joiners", "Leavers"]
+}
+
+test "if only some of the moves cancel, they all stay" {
+  moves = [adds_seats("Joiners", 2), adds_seats("Leavers", -2), adds_seats("Recount", 2)]
+  expect with_zero_hidden(committed_bill(moves)) == explain(committed_bill(moves))
+}
+
+test "hiding again changes nothing" {
+  var chart = with_zero_hidden(committed_bill([adds_seats("Recount", 2), adds_seats("Audit", 0)]))
+  once = copy chart
+  chart.hide_zero()
+  expect chart == once
+}
