@@ -1,4 +1,4 @@
-// why-bill [--json] [FILE]
+// why-bill [--json] [--hide-zero] [FILE]
 //
 // Reads a restatement as JSON, and prints its waterfall.
 
@@ -14,6 +14,8 @@ import ./report
 data Options {
   file: cli.FileOrDash?,
   json: Bool,  // print JSON for a dashboard, in place of a table
+  // leave out the steps at 0.00, and name them, unless a line needs them to add up
+  hide_zero: Bool,
 }
 
 Options is cli.Cli { file as "FILE" }
@@ -34,7 +36,8 @@ fn main() -> u8 {
     return report_error(2, e.public_message())
   }
 
-  chart = bill_change.explain(restatement) catch refusal { return report_error(1, "{refusal}") }
+  var chart = bill_change.explain(restatement) catch refusal { return report_error(1, "{refusal}") }
+  if options.hide_zero { chart.hide_zero() }
   output = if options.json { json.pretty(json.encode(chart)) + "\n" } else { report.format(chart) }
   io.with_stdout(print => print(output)) catch e {
     return report_error(3, "the output is incomplete: {e.text()}")

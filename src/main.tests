@@ -123,10 +123,88 @@ test "--json gives each step its members, and leaves out what doesn't apply" wit
 }
 
 test "a waterfall that was written before there were groups can still be read" {
-  step = json.decode_strict<Waterfall>(
+  chart = json.decode_strict<Waterfall>(
     `{"original_cents":0,"restated_cents":0,"difference_cents":0,"lines":[],"steps":[{"correction":"a","cents":0,"from_cents":0,"to_cents":0,"lines":[]}]}`
-  ).steps[0]
-  expect step.members == [] and step.not_split is none
+  )
+  step = chart.steps[0]
+  expect step.members == [] and step.not_split is none and chart.hidden == []
+}
+
+const hidden_table = """
+                            Change     Total
+  Original bill                     1,244.88
+  New tax rate               +6.30  1,251.18
+    Tax                      +6.30
+  Contract price            -27.17  1,224.01
+    API calls               -37.50
+    Commitment              +12.50
+    Tax                      -2.17
+  Duplicate events         -298.57    925.44
+    API calls              -287.50
+    Commitment              +12.50
+    Tax                     -23.57
+  Restated bill            -319.44    925.44
+  No change: Seat recount
+  """
+
+test "--hide-zero names a step at zero under the table, or in the JSON" with scenarios {
+  with_tool(() => {
+    expect run_command("--hide-zero march.json") == CommandResult { stdout: "{hidden_table}\n" }
+    chart = json.decode_strict<Waterfall>(run_command("--json --hide-zero march.json").stdout)
+    expect chart.steps.map(step => step.correction)
+      == ["New tax rate", "Contract price", "Duplicate events"]
+    expect chart.hidden == ["Seat recount"]
+  })
+}
+
+// Ten seats at 15 each. `limit` is JSON for any more fields of their line.
+fn seat_bill(corrections: Str, limit: Str = "") -> Text {
+  `{"formula":[{"name":"Seats","charge":{"per_unit":{"quantity":"seats","price":"price"}}`
+    + limit
+    + `}],"inputs":{"seats":10,"price":15},"corrections":[`
+    + corrections
+    + "]}"
+}
+
+test "with nothing to hide, the table is the same and the JSON has an empty list" with scenarios {
+  with_tool(() => {
+    bill = seat_bill(`{"name":"Recount","add":{"seats":5}},{"name":"New price","set":{"price":10}}`)
+    plain = run_command("", bill)
+    expect plain.exit_code == 0 and run_command("--hide-zero", bill) == plain
+    expect run_command("--hide-zero --json", bill).stdout.contains(`"hidden": []`)
+  })
+}
+
+const all_hidden_table = """
+                        Change   Total
+  Original bill                 500.00
+  Restated bill           0.00  500.00
+  No change: New price
+  No change: Recount
+  """
+
+test "a bill whose steps are all hidden is still printed" with scenarios {
+  with_tool(() => {
+    bill = seat_bill(
+      `{"name":"Recount","add":{"seats":2}},{"name":"New price","set":{"price":12}}`,
+      `,"minimum":500`,
+    )
+    expect run_command("--hide-zero", bill) == CommandResult { stdout: "{all_hidden_table}\n" }
+    printed = run_command("--hide-zero --json", bill)
+    expect printed.exit_code == 0 and printed.stdout.contains(`"steps": []`)
+    expect json.decode_strict<Waterfall>(printed.stdout).hidden == ["New price", "Recount"]
+  })
+}
+
+test "steps that would be hidden still count toward the limit of 12" with scenarios {
+  with_tool(() => {
+    idle = List.filled_by(12, at => ",\{\"name\":\"{at}\",\"add\":\{\"seats\":0}}").join("")
+    bill = seat_bill(`{"name":"Joiner","add":{"seats":1}}` + idle)
+    expect run_command(each("--hide-zero", "--hide-zero --json"), bill) == refused(
+      1,
+      `13 steps are too many to share out exactly; group related ones, by giving their corrections the same "group", so that there are at most 12`,
+    )
+  })
 }
 
 test "a refusal exits with 1, and says what to do" with scenarios {

@@ -5,6 +5,7 @@ import unicode
 import /bill_change { NotSplit, Waterfall }
 
 // Under each step are its members, if it's a group, and then the lines that it has a share of.
+// Hidden steps are named at the end.
 pub fn format(chart: Waterfall) -> Text {
   var rows: List<List<Text>> = [
     ["", "Change", "Total"],
@@ -24,6 +25,7 @@ pub fn format(chart: Waterfall) -> Text {
   }
 
   rows.push(["Restated bill", change(chart.difference_cents), dollars(chart.restated_cents)])
+  for name in chart.hidden { rows.push(["No change: {name}"]) }
   unicode.format_table(rows, [:left, :right, :right])
 }
 
