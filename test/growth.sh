@@ -3,8 +3,11 @@
 # would take minutes if the time grew with the square of its size.
 set -eu
 
+# Takes what to call the bill, and then any options.
 explain() {
-  (ulimit -t 20 && exec "$PROGRAM" bill.json > table) || { echo "failed or too slow: $1"; exit 1; }
+  what=$1
+  shift
+  (ulimit -t 20 && exec "$PROGRAM" "$@" bill.json > table) || { echo "failed or too slow: $what"; exit 1; }
 }
 
 # An itemized bill, on which the price and the usage were both corrected. Each line has an odd cent.
@@ -17,6 +20,13 @@ awk 'BEGIN {
 }' > bill.json
 explain "an itemized bill"
 test "$(grep -c '^[a-z]*  *+2,250\.00 ' table)" = 2
+
+# The same bill, with a correction that changes nothing. Hiding that step looks at every line.
+sed 's/"corrections":\[/&{"name":"audit"},/' bill.json > audited.json
+mv audited.json bill.json
+explain "an itemized bill with a hidden step" --hide-zero
+test "$(grep -c '^[a-z]*  *+2,250\.00 ' table)" = 2
+test "$(grep audit table)" = "No change: audit"
 
 # Writes a bill that is large in one way. Correction j takes the input xj from 0 to 0.1, so a line that
 # multiplies two of those inputs has a cent that can't be split.

@@ -4,7 +4,7 @@
 
 import json
 import random { Rng }
-import /bill_change { Bill, Member, Refusal, Restatement, Step }
+import /bill_change { Bill, Member, Refusal, Restatement, Step, Waterfall }
 
 // Every number is in thousandths. Quantities and the bounds of tiers are whole quarters.
 const quarter = 250
@@ -523,4 +523,76 @@ test "the random groups reach each refusal, and are both split and not" {
   }
 
   expect GroupOutcome.all.all(outcome => (outcomes.get(outcome) else 0) >= 10)
+}
+
+// Hiding. The model tries the chart without its steps at zero, and looks at whether it still adds
+// up.
+
+fn without(chart: Waterfall, names: [Text]) -> Waterfall {
+  steps = chart.steps.filter(step => not names.has(step.correction))
+  Waterfall { ..chart, steps, hidden: names.sorted() }
+}
+
+fn lines_add_up(chart: Waterfall) -> Bool {
+  var levels = chart.lines.map(line => line.original_cents)
+  for step in chart.steps {
+    for line, share in step.lines { levels[line] += share.cents }
+  }
+
+  levels == chart.lines.map(line => line.restated_cents)
+}
+
+// Half the cases get a commitment over all their lines, so that steps only move money between
+// lines. Half of those get a correction that undoes what the first one adds.
+fn draw_committed(edit rng: Rng) -> Grouped {
+  var grouped = draw_grouped(edit rng)
+  if rng.below(2) == 0 { return grouped }
+
+  edit case = grouped.case
+  case.rows.push(Row {
+    ..draw_row(edit rng, 0),
+    kind: :minimum_spend,
+    amount: :fixed(rng.below(100_000)),
+    of: List.filled_by(case.rows.size, at => at),
+  })
+
+  if case.fixes.size >= 2 and rng.below(2) == 0 {
+    undo = Map.of_pairs(case.fixes[0].add.map((input, change) => (input, -change)))
+    case.fixes[1] = Fix { set: Map(), add: undo }
+    grouped.groups[..2].fill(none)
+  }
+
+  grouped
+}
+
+type Hiding = refused | nothing_to_hide | idle_steps_go | moves_go | moves_stay
+
+fn compare_hidden(grouped: Grouped) -> Hiding {
+  full = bill_change.explain(grouped.restatement()) catch _ { return :refused }
+  zero = full.steps.filter(step => step.cents == 0).map(step => step.correction)
+  idle = full.steps
+    .filter(step => step.lines.all(share => share.cents == 0))
+    .map(step => step.correction)
+  can_all_go = lines_add_up(without(full, zero))
+
+  var chart = copy full
+  chart.hide_zero()
+  expect chart == without(full, if can_all_go { zero } else { idle })
+  expect lines_add_up(chart)
+
+  if zero.is_empty() { return :nothing_to_hide }
+  if zero == idle { return :idle_steps_go }
+  if can_all_go { :moves_go } else { :moves_stay }
+}
+
+test "any bill hides the steps that the model says" (seed: u64) {
+  var rng = random.new(seed)
+  _ = compare_hidden(draw_committed(edit rng))
+}
+
+test "the random bills hide steps, and have moves between lines that both go and stay" {
+  var rng = random.new(1), outcomes = Map<Hiding, Int>()
+  for _ in 0..2000 { outcomes.increment(compare_hidden(draw_committed(edit rng))) }
+
+  expect Hiding.all.all(outcome => (outcomes.get(outcome) else 0) >= 10)
 }
