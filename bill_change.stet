@@ -86,6 +86,7 @@ pub fn explain(restatement: Restatement) -> Waterfall fails Refusal {
   claim if succeeds { result.adds_up() and result.is_in_order() }
   claim if succeeds {
     is_permutation(result.steps.map(step => step.correction), step_names)
+      and result.hidden.is_empty()
   }
 
   claim if succeeds { prices_both_bills(result, restatement) }

@@ -1,6 +1,6 @@
 // Turns the invoices of all the combinations of corrections into the steps of a waterfall chart.
 
-part hiding, proofs/waterfall
+part hiding, proofs/hiding, proofs/waterfall
 
 import json { Json }
 import ./number { modest_cents }
@@ -108,7 +108,7 @@ pub fn build(corrections: [Text], lines: [Text], invoices: [Invoice]) -> Waterfa
   claim if every invoice in invoices { is_modest(invoice) } { succeeds }
   claim if succeeds { result.adds_up() and result.is_in_order() }
   claim if succeeds {
-    every step in result.steps { step.has_no_members() }
+    result.hidden.is_empty() and every step in result.steps { step.has_no_members() }
   }
 
   claim if succeeds {
