@@ -54,9 +54,7 @@ fn zero_steps_cancel(steps: [Step], line_count: Size) -> Bool {
 
   for line in 0..line_count {
     moved = steps.sum(step => if step.cents == 0 { i128(step.lines[line].cents) } else { 0 })
-    prove moved == steps.filter(step => step.cents == 0).sum(step => step.cents_of(line)) by {
-      filter_sum(steps, step => step.cents == 0, step => step.cents_of(line))
-    }
+    prove moved == steps.filter(step => step.cents == 0).sum(step => step.cents_of(line))
 
     if moved != 0 { return false }
   }

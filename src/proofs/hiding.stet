@@ -15,7 +15,6 @@ proof fn no_name_is_lost(chart: Waterfall, moves_cancel: Bool) {
     step => not step.can_hide(moves_cancel),
     step => step.can_hide(moves_cancel),
   )
-  permutation_map(shown + gone, chart.steps, step => step.correction)
   prove (shown + gone).map(step => step.correction)
     == shown.map(step => step.correction) + gone.map(step => step.correction)
 }
