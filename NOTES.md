@@ -4,8 +4,8 @@
 **Should `--hide-zero` hide a step at 0.00 that moves money between lines?** Under a commitment, two
 more seats can be Seats +30.00 and Commitment -30.00. The ticket leaves out every step at 0.00, but
 without this one the steps wouldn't add up to those lines' changes, which breaks rule 2. So it stays,
-as an empty bar, except as the first of the other rules says. To hide it too, either rule 2 has to
-give way, or the output needs a place for the hidden steps' lines.
+as an empty bar, unless the moves of all the steps at 0.00 cancel. To hide it too, either rule 2 has
+to give way, or the output needs a place for the hidden steps' lines.
 
 ## Rules that must always hold
 1. The steps add up to the exact difference between the two bills, in cents.

@@ -38,6 +38,7 @@ The seat recount gets zero because the line's minimum hides it in every combinat
 | A step's `members` | A group's members in the same order, each with `correction` and `cents`. It's empty for any other step |
 | A step's `not_split` | `too_many` or `unpriceable`, if it's a group that isn't split. Its members then run by name, and have no `cents`. Other steps leave this out |
 | `lines` | Each invoice line: `line`, `original_cents` and `restated_cents` |
+| `hidden` | The names of the steps that `--hide-zero` left out, in the order of their names. It's empty without that option |
 
 With no file, it reads standard input. It exits with 1 if the restatement is refused, 2 if the input
 can't be read, and 3 if the output was lost. Time and memory grow in step with the number of lines,
@@ -101,10 +102,39 @@ A group can have any number of members, but they're listed with no amounts, and 
 - some of them, with or without other steps, give a bill that can't be priced or is too large
   (`unpriceable`).
 
+## Hiding the steps that come to nothing
+`--hide-zero` leaves out the steps at 0.00, and names them under the table, or in the JSON's `hidden`.
+
+    tmp/main --hide-zero examples/march.json
+
+```
+                          Change     Total
+Original bill                     1,244.88
+New tax rate               +6.30  1,251.18
+  Tax                      +6.30
+Contract price            -27.17  1,224.01
+  API calls               -37.50
+  Commitment              +12.50
+  Tax                      -2.17
+Duplicate events         -298.57    925.44
+  API calls              -287.50
+  Commitment              +12.50
+  Tax                     -23.57
+Restated bill            -319.44    925.44
+No change: Seat recount
+```
+
+A group goes or stays as a whole. Hidden steps still count toward the limits of 12 and 14.
+
+A step at 0.00 stays if it moves money between lines, such as Seats +30.00 and Commitment -30.00,
+since those lines wouldn't add up without it. But if the moves of all the steps at 0.00 cancel on
+every line, they all go.
+
 ## The library
 Add this folder to your project with `stet add DIR acme/bill_change`. `explain` takes a
 `Restatement`, which you can build or read from the JSON above, and returns a `Waterfall` or fails
-with a `Refusal`. [bill_change.stet](bill_change.stet) lists the types.
+with a `Refusal`. [bill_change.stet](bill_change.stet) lists the types. To do as `--hide-zero` does,
+keep the waterfall in a `var`, and call `chart.hide_zero()`.
 
 Read JSON with `json.decode_strict<Restatement>(text)`, as the command does. Plain `json.decode`
 skips a field that it doesn't know, so a misspelled `cap` or `set` would give a wrong bill.
@@ -131,8 +161,8 @@ fn main() {
 ```
 
 ## What's proved, and what's tested
-The proofs are about `explain`. They judge it by rules that are written apart from the code, in exact
-arithmetic: [src/formula_rules.stet](src/formula_rules.stet) for what a formula charges,
+Most of the proofs are about `explain`. They judge it by rules that are written apart from the code, in
+exact arithmetic: [src/formula_rules.stet](src/formula_rules.stet) for what a formula charges,
 [src/correction_rules.stet](src/correction_rules.stet) for what corrections and groups do, and
 [src/member_rules.stet](src/member_rules.stet) for what members get.
 
@@ -171,13 +201,23 @@ These are proved of every call:
 - The call ends, and doesn't panic. That leaves out running out of memory, or of stack in one
   recursion that's 15 calls deep.
 
+These are proved of `hide_zero`, on any waterfall that `explain` returns:
+- Every step is either shown or named in `hidden`, and just once. Those names are in order.
+- A step is hidden just when it's zero, and either it's zero on every line, or the steps at zero
+  together are.
+- The steps that are shown are unchanged, members included, and in the same order. So are the two
+  bills and their lines.
+- The steps that are shown still add up to the difference, and to each line's change, and each bar
+  starts where the one before it ended.
+- The call ends, and doesn't panic, unless memory runs out.
+
 It's also proved that graduated tiers count each unit once, that a `minimum_spend` charge is never a
 credit, and that a `spend_cap` is never a charge, before any minimum or cap of their own line.
 
 These are only tested:
 - That the written rules are the ones described above. [tests/model.tests](tests/model.tests) compares
   the library with a separate slow model, which applies up to five corrections in every order, on
-  random formulas with every kind of charge, with and without groups.
+  random formulas with every kind of charge, with and without groups and hidden steps.
 - That the steps and their lines match those of merging each group by hand, down to who gets an odd
   cent. The same file compares the two.
 - Which mistake, bill, line and corrections a refusal names, and its wording.
