@@ -166,7 +166,13 @@ exact arithmetic: [src/formula_rules.stet](src/formula_rules.stet) for what a fo
 [src/correction_rules.stet](src/correction_rules.stet) for what corrections and groups do, and
 [src/member_rules.stet](src/member_rules.stet) for what members get.
 
-These are proved of every waterfall that it returns:
+Below, a bill *can't be priced* if its formula has a mistake for those inputs, such as an unknown
+name, a quantity that no tier covers, or a minimum above its cap. A bill is *very large* if:
+- an input, or what a group adds to one, has over 26 digits before the point, or
+- any amount is over 100 trillion dollars: a charge before its cap, a minimum, a cap, a spending limit,
+  a subtotal or the total. Credits count as charges when sizing the total or a graduated charge.
+
+These are proved of every waterfall that `explain` returns:
 - The original bill is the formula's price for the original inputs, line by line. The restated bill is
   its price with every correction applied.
 - Each group has one step, and so does each correction that's in none. The steps add up to the exact
@@ -182,11 +188,12 @@ These are proved of every waterfall that it returns:
 - A split group's members add up to its step exactly, and run from the largest increase to the largest
   decrease. Each is less than a cent from its exact Owen value, and is zero if it changes the total in
   no combination.
-- A group is `too_many` just when its members and the other steps number more than 14. Any other is
-  `unpriceable` if some combination of its members and the other steps can't be priced, and is split
-  if they all can and none is very large, as below. If it isn't split, no member has an amount.
+- A group is `too_many` just when its members and the other steps number more than 14.
+- Any other group is `unpriceable` if some combination of its members and the other steps can't be
+  priced. If they all can, and none is very large, the group is split.
+- In a group that isn't split, no member has an amount.
 
-These are proved of every call:
+These are proved of every call to `explain`:
 - Listing the corrections in another order gives the same waterfall, members included, or the same
   refusal.
 - A restatement is refused as having too many steps just when it has more than 12, with their number.
@@ -194,17 +201,16 @@ These are proved of every call:
   or a correction's, or if some combination of whole steps can't be priced. It's also refused if two
   corrections would leave an input differently depending on which went first, unless they're in one
   group and just one of them sets it.
-- Any other is explained, or refused as too large. That can only happen if some combination of whole
-  steps is very large: an input, or what a group adds to one, has over 26 digits before the point, or
-  an amount is over 100 trillion dollars. The amounts are the charges before their caps, the limits,
-  the subtotals and the bill, and in a bill or a graduated charge, credits count as charges.
+- Any other restatement is explained, unless some combination of whole steps gives a very large bill.
+  Then it may be refused as too large.
 - The call ends, and doesn't panic. That leaves out running out of memory, or of stack in one
   recursion that's 15 calls deep.
 
 These are proved of `hide_zero`, on any waterfall that `explain` returns:
-- Every step is either shown or named in `hidden`, and just once. Those names are in order.
-- A step is hidden just when it's zero, and either it's zero on every line, or the steps at zero
-  together are.
+- Every step is either shown or named in `hidden`, and just once. Those names are sorted byte by
+  byte, so "Zebra" comes before "apple".
+- Only steps at 0.00 are hidden. If together they change no line, they all are. Otherwise just those
+  that are zero on every line are hidden, and the rest stay.
 - The steps that are shown are unchanged, members included, and in the same order. So are the two
   bills and their lines.
 - The steps that are shown still add up to the difference, and to each line's change, and each bar
@@ -223,4 +229,6 @@ These are only tested:
 - Which mistake, bill, line and corrections a refusal names, and its wording.
 - Which step or member gets an odd cent, and the order of steps or members of the same size.
 - Reading and writing numbers and JSON, and all of the command.
-- That a very large bill or group is explained in good time ([test/growth.sh](test/growth.sh)).
+- That 150,000 lines, inputs or members are explained in good time, with up to five steps
+  ([test/growth.sh](test/growth.sh)). With 12 steps, the largest bill that the scripts run has 1,200
+  lines and 12 inputs.
