@@ -60,3 +60,38 @@ The seat bill is one line, Seats, which is 10 seats at 15.
    the 10 seats give a bill of -90.00, with no warning. A tiered line would refuse that.
 5. **Names are compared byte by byte.** `hidden` runs Fix 10, Fix 2, Zebra, apple, Éclair. A group
    "Café" that's spelled once with a combining accent becomes two steps that look the same.
+
+## 2027-01-07, a second review, of commit b69e97b
+No new bug was found. The code hasn't changed, so the bug and the questions above are still open.
+
+### What was tried
+- 1,500 bills built from known shares, 400 of them with 9 to 12 steps. Every step, line and member was
+  right. Adding a correction that does nothing, or reordering the JSON's keys, moved no cent.
+- 15,000 damaged copies of the March example. None gave a panic or broken JSON.
+- Inputs named like numbers, numbers in quotes, two charges on a line, a line twice in one `of`, a key
+  repeated by an escape, a byte order mark, UTF-16, and names with joiners or direction marks.
+- Links, a folder, a slow pipe, closed input and output, odd file names, and misspelled options.
+- Doing what a refusal asks, and hiding steps in a waterfall that the caller has edited.
+- Time and memory in other shapes: 10,000 tiers, 12 groups of 10,000, groups of one, members that change
+  every line, running subtotals, and 100,000 lines with odd cents at up to 10 steps. None took a minute.
+
+### For the owner to decide
+1. **One refusal asks for a group, but grouping the corrections that it names never helps.** Take 100
+   calls in one graduated tier at 1.00. Dup A and Dup B each add -60, and Late events adds 50. The
+   refusal is `with only "Dup A" and "Dup B" applied: no tier covers the quantity -20; group the
+   corrections that only make sense together`. NOTES.md says that it asks for those to be grouped. But
+   their group gives the same bill, and is refused in the same way. What works is to group Late events
+   with Dup B, and the message doesn't mention Late events.
+2. **The order of the formula's lines can move a step by a cent,** which NOTES.md says only of names.
+   Take flat lines of `a` and of `b`, each followed by its own tax of `r` percent, with all three at 0.
+   A sets `a` to -1, B sets `b` to 1, and C sets `r` to 5. A is -1.03 and B is +1.03. With `b`'s two
+   lines first, they're -1.02 and +1.02. Both are within a cent of the exact shares.
+3. **A correction that's entered twice, under two names, changes the other steps.** On the seat bill,
+   set the seats to 12 and the price to 12. The price's step is -33.00. With a second correction that
+   also sets the seats to 12, it's -34.00, with no warning. That is its Shapley value.
+4. **`hide_zero` panics if the caller has trimmed a step's lines.** Explain the March example, drop the
+   shares of 0.00 as the table does, and then call it. That breaks its `require`, but neither its comment
+   nor README.md says to hide first.
+5. **README.md's costs can be low by up to half.** It gives about 33 MB for each 1,000 lines at 12
+   steps, but 4,100 lines took 261 MB, and 10,000 took 526 MB. It gives about 15 s "at worst" for 1,000
+   lines with 12 groups of three, but they took 22 s when every member changed every line's quantity.
