@@ -63,8 +63,10 @@ Problem is Shown {
 // The cents of each line that has been priced so far.
 type Above = Map<Str, Int>
 
-// Returns what each line charges, in cents.
+// Returns what each line charges, in cents. Each of thousands of combinations has its own copy of
+// the inputs, so callers have to leave out those that no line reads.
 pub fn price(formula: [Line], inputs: Inputs) -> List<Int> fails BadLine {
+  proved require are_all_read(inputs, formula)
   spec values = Values.of(inputs)
   claim if succeeds {
     is_priceable(formula, values) and result == exact_invoice(formula, values)

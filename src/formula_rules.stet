@@ -42,6 +42,16 @@ spec fn Line.reads_alike(self, a: Values, b: Values) -> Bool {
   }
 }
 
+pub spec fn are_all_read(inputs: Inputs, formula: [Line]) -> Bool {
+  every name: Text {
+    if inputs.has(name) { is_read(name, formula) }
+  }
+}
+
+pub spec fn is_read(name: Text, formula: [Line]) -> Bool {
+  any line in formula { line.reads(name) }
+}
+
 // True if the line names the input anywhere.
 pub spec fn Line.reads(self, name: Text) -> Bool {
   is_input(@minimum, name) or is_input(@cap, name) or match @charge {

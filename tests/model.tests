@@ -4,7 +4,7 @@
 
 import json
 import random { Rng }
-import /bill_change { Bill, Member, Refusal, Restatement, Step, Waterfall }
+import /bill_change { Bill, Member, Number, Refusal, Restatement, Step, Waterfall }
 
 // Every number is in thousandths. Quantities and the bounds of tiers are whole quarters.
 const quarter = 250
@@ -523,6 +523,24 @@ test "the random groups reach each refusal, and are both split and not" {
   }
 
   expect GroupOutcome.all.all(outcome => (outcomes.get(outcome) else 0) >= 10)
+}
+
+test "inputs that no line reads change no figure or refusal, whoever changes them" (seed: u64) {
+  var rng = random.new(seed)
+  plain = draw_grouped(edit rng).restatement()
+  var padded = copy plain
+  for name in ["kept", "set", "added"] { padded.inputs[name] = Number.whole(rng.below(9)) }
+  for edit correction in padded.corrections {
+    if rng.below(2) == 0 { correction.set["set"] = Number.whole(9) }
+    if rng.below(2) == 0 { correction.add["added"] = Number.whole(rng.below(9)) }
+  }
+
+  chart = bill_change.explain(plain) catch refusal {
+    expect refusal_of(padded) == refusal
+    return
+  }
+
+  expect bill_change.explain(padded) == chart
 }
 
 // Hiding. The model tries the chart without its steps at zero, and looks at whether it still adds
