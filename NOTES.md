@@ -28,6 +28,7 @@ to give way, or the output needs a place for the hidden steps' lines.
 11. Every step is either shown or named as hidden, and just once.
 12. Hiding steps changes neither bill, nor the figures, lines, members or order of the steps that are
     shown. Rules 1 and 2 hold of the steps that are shown.
+13. Inputs that no line reads change no figure, and their cost doesn't double with each step.
 
 ## Other rules
 - `--hide-zero` hides every step at 0.00 if together they come to zero on each line. Otherwise it
@@ -63,6 +64,7 @@ to give way, or the output needs a place for the hidden steps' lines.
   before any other mistake in the corrections.
 - A number with more than 12 places is refused, and never rounded. So is a charge of more than about
   170 trillion dollars for a quantity, before its cap, and any figure that needs over 64 bits of cents.
-  So is a group whose additions to one input come to more than a number can hold.
+  So is a group whose additions to one input come to more than a number can hold. But an input
+  that no line reads may grow to any size.
 - The JSON's cents are plain numbers, which JavaScript rounds above about 90 trillion dollars.
 - The table leaves out the lines that a step has no share of. The JSON has them all.

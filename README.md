@@ -49,7 +49,8 @@ groups of three, 20 lines take about 0.3 s, and each 1,000 lines about 15 s.
 ## The input
 [examples/march.json](examples/march.json) shows the three parts.
 
-**`inputs`** are named numbers, with up to 12 decimal places.
+**`inputs`** are named numbers, with up to 12 decimal places. Those that no line reads are checked
+once and then dropped, along with any changes to them, so you can pass a whole price list.
 
 **`formula`** lists the invoice's lines. Each has a `name` and a `charge`, and may have a `minimum`
 and a `cap`. Amounts are in dollars, and any number can be an input's name instead.

@@ -107,19 +107,29 @@ pub fn explain(restatement: Restatement) -> Waterfall fails Refusal {
     lists_members(result, restatement.formula, restatement.inputs, by_name(restatement.corrections))
   }
 
-  Restatement { formula, inputs, .. } = restatement
-  corrections = by_name(restatement.corrections)
+  formula = restatement.formula
+  var corrections = by_name(restatement.corrections)
   names = changes.step_names(corrections)
   proof changes.steps_ignore_order(corrections, restatement.corrections)
   if names.size > max_corrections { fail :too_many_corrections(names.size) }
 
-  proof changes.soundness_ignores_order(corrections, restatement.corrections, inputs)
-  changes.check(corrections, inputs) catch problem { fail :bad_correction(problem) }
-  members = names.map(name => changes.members_of(corrections, name))
+  proof changes.soundness_ignores_order(corrections, restatement.corrections, restatement.inputs)
+  changes.check(corrections, restatement.inputs) catch problem { fail :bad_correction(problem) }
+
+  // Once they're checked, the inputs that no line reads have no more part to play.
+  inputs = pricing.inputs_read(formula, restatement.inputs)
   spec sorted = corrections
+  proof changes.nothing_to_trim(sorted, inputs, restatement.inputs)
+  if inputs.size < restatement.inputs.size { changes.trim(edit corrections, inputs) }
+  spec trimmed = corrections
+  proof changes.trimming_keeps_the_steps(trimmed, sorted, inputs)
+  proof changes.trimming_keeps_soundness(trimmed, sorted, inputs, restatement.inputs)
+  proof changes.trimmed_groups_can_merge(trimmed, sorted, inputs)
+
+  members = names.map(name => changes.members_of(corrections, name))
   steps = changes.merge_groups(corrections, names) catch number.Overflow(_) { fail :too_large }
-  proof changes.merged_steps_can_stand_in(inputs, sorted, steps)
-  proof steps_are_priced_as_their_corrections(restatement, steps)
+  proof changes.merged_steps_can_stand_in(inputs, trimmed, steps)
+  proof steps_are_priced_as_their_corrections(restatement, inputs, trimmed, steps)
 
   invoices = price_combinations(formula, inputs, steps)
   prove identical(invoices, exact_invoices(restatement))
@@ -128,13 +138,14 @@ pub fn explain(restatement: Restatement) -> Waterfall fails Refusal {
     fail :too_large
   }
 
-  proof changes.steps_are_named(sorted)
+  proof changes.steps_are_named(trimmed)
   prove shares_fairly(chart, names, invoices)
   proof ends_are_the_two_bills(restatement)
-  proof fair_steps_are_ready_to_split(chart, restatement)
+  proof fair_steps_are_ready_to_split(chart, restatement, inputs, trimmed)
 
   spec bars = chart
-  list_members(edit chart, formula, inputs, steps, members, proof_only(sorted))
+  list_members(edit chart, formula, inputs, steps, members, proof_only(trimmed))
+  proof unread_inputs_move_no_member(chart, restatement, inputs, trimmed)
   proof members_move_no_bar(chart, bars, restatement)
   proof fair_shares_spare_the_idle(chart, names, invoices)
   proof harmless_corrections_get_nothing(chart, restatement)
@@ -307,7 +318,7 @@ fn by_name(corrections: [Correction]) -> List<Correction> {
 fn price_combinations(formula: [Line], inputs: Inputs, corrections: [Correction]) -> List<Invoice>
     fails Refusal {
   require corrections.size <= max_corrections
-  proved require changes.are_independent(corrections, inputs)
+  proved require changes.are_independent(corrections, inputs), pricing.are_all_read(inputs, formula)
   spec is_priceable = all_are_priceable(formula, inputs, corrections)
   claim if succeeds { is_priceable }
   claim if is_priceable {
@@ -324,14 +335,15 @@ fn price_combinations(formula: [Line], inputs: Inputs, corrections: [Correction]
 
   // The two real bills go first, since grouping corrections can't mend a mistake in one of those.
   all = (1 << corrections.size) - 1
-  _ = price_combination(formula, inputs, corrections, 0)
-  _ = price_combination(formula, inputs, corrections, all)
+  var invoices: List<Invoice> = [price_combination(formula, inputs, corrections, 0)]
+  if all == 0 { return invoices }
+  restated = price_combination(formula, inputs, corrections, all)
 
-  var invoices = List<Invoice>()
-  for applied in 0..all + 1 {
+  for applied in 1..all {
     invoices.push(price_combination(formula, inputs, corrections, applied))
   }
 
+  invoices.push(restated)
   invoices
 }
 
@@ -342,6 +354,7 @@ fn price_combination(
   applied: shapley.Combination,
 ) -> Invoice fails Refusal {
   proved require corrections.size <= max_corrections, changes.are_independent(corrections, inputs)
+  proved require pricing.are_all_read(inputs, formula)
   spec exact = values_with(inputs, corrections, applied)
   spec is_priceable = pricing.is_priceable(formula, exact)
   claim never fails :too_many_corrections(_)
@@ -382,6 +395,7 @@ fn list_members(
       identical(members[at], changes.in_group(corrections, names[at]))
     }
 
+  proved require pricing.are_all_read(inputs, formula)
   proved require is_ready_to_split(chart, formula, inputs, corrections)
   claim have_the_same_bars(chart, old chart) and lists_members(chart, formula, inputs, corrections)
   claim never panics except ["deep recursion"]

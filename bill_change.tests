@@ -87,12 +87,21 @@ test "twelve corrections that swing a bill by 100 trillion dollars each way are 
 
 test "an input or a total that can't be held is refused" {
   formula = json.decode_strict<List<Line>>(
-    `[{"name":"a","charge":{"flat":"fee"}},{"name":"b","charge":{"flat":"fee"}}]`
+    `[{"name":"a","charge":{"flat":"fee"}},{"name":"b","charge":{"flat":"fee"}},`
+      + `{"name":"c","charge":{"per_unit":{"quantity":"free","price":0}}}]`
   )
-  inputs = json.decode_strict<Inputs>(`{"fee":1,"unread":9e25}`)
-  add = json.decode_strict<Inputs>(each(`{"unread":9e25}`, `{"fee":9e16}`))
+  inputs = json.decode_strict<Inputs>(`{"fee":1,"free":9e25}`)
+  add = json.decode_strict<Inputs>(each(`{"free":9e25}`, `{"fee":9e16}`))
   corrections: List<Correction> = [Correction { name: "more", add }]
   expect explain(Restatement { formula, inputs, corrections }) fails :too_large
+}
+
+test "an input that no line reads may grow to any size" {
+  huge = json.decode_strict<Inputs>(`{"unread":9e25}`)
+  group: Text? = each(none, "G")
+  corrections = ["a", "b"].map(name => Correction { name, add: huge, group })
+  chart = explain(Restatement { formula: [], inputs: huge, corrections })
+  expect chart.steps.all(step => step.cents == 0 and step.not_split is none)
 }
 
 test "a refusal names the bill that can't be priced" {

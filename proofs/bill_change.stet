@@ -154,24 +154,57 @@ proof fn harmless_changes_no_price(
   pricing.unread_inputs_are_ignored(restatement.formula, after, before)
 }
 
-// True if the merged steps can stand in for the restatement's corrections.
-spec fn has_steps(restatement: Restatement, steps: [Correction]) -> Bool {
-  has_sound_corrections(restatement)
-    and identical(steps_of(by_name(restatement.corrections)), steps_of(restatement.corrections))
-    and changes.can_stand_in(steps, by_name(restatement.corrections), restatement.inputs)
+// True if these are the restatement's inputs and corrections, less what no line reads.
+spec fn is_read_part(restatement: Restatement, inputs: Inputs, corrections: [Correction]) -> Bool {
+  pricing.are_those_read(inputs, restatement.inputs, restatement.formula)
+    and changes.are_trimmed(corrections, by_name(restatement.corrections), inputs)
+    and identical(steps_of(corrections), steps_of(restatement.corrections))
 }
 
-spec fn are_priced_alike(formula: [Line], a: pricing.Values, b: pricing.Values) -> Bool {
-  exact_invoice(formula, a) == exact_invoice(formula, b)
-    and pricing.is_priceable(formula, a) == pricing.is_priceable(formula, b)
-    and pricing.has_modest_amounts(formula, a) == pricing.has_modest_amounts(formula, b)
+proof fn read_part_is_priced_alike(
+  restatement: Restatement,
+  inputs: Inputs,
+  corrections: [Correction],
+  applied: shapley.Combination,
+) {
+  spec trimmed = in_steps(corrections, chosen(steps_of(corrections), applied))
+
+  require is_read_part(restatement, inputs, corrections)
+
+  claim pricing.are_priced_alike(
+    restatement.formula,
+    corrected(inputs, trimmed),
+    values_of(restatement, applied),
+  )
+  claim if changes.have_26_digits(restatement.inputs, corrections_in(restatement, applied)) {
+    changes.have_26_digits(inputs, trimmed)
+  }
+
+  changes.steps_are_trimmed(
+    corrections,
+    by_name(restatement.corrections),
+    inputs,
+    chosen(steps_of(corrections), applied),
+  )
+  changes.trimming_keeps_the_price(
+    restatement.formula,
+    trimmed,
+    corrections_in(restatement, applied),
+    inputs,
+    restatement.inputs,
+  )
 }
 
-proof fn steps_are_priced_as_their_corrections(restatement: Restatement, steps: [Correction]) {
+proof fn steps_are_priced_as_their_corrections(
+  restatement: Restatement,
+  inputs: Inputs,
+  corrections: [Correction],
+  steps: [Correction],
+) {
   spec formula = restatement.formula
-  spec inputs = restatement.inputs
 
-  require has_steps(restatement, steps)
+  require has_sound_corrections(restatement), is_read_part(restatement, inputs, corrections)
+  require changes.can_stand_in(steps, corrections, inputs)
 
   claim all_are_priceable(formula, inputs, steps) == is_sound(restatement)
   claim if is_modest(restatement) { all_are_modest(formula, inputs, steps) }
@@ -181,18 +214,21 @@ proof fn steps_are_priced_as_their_corrections(restatement: Restatement, steps: 
   }
 
   prove every applied in 0..1 << steps.size {
-    are_priced_alike(formula, values_with(inputs, steps, applied), values_of(restatement, applied))
-  } by {
-    pricing.unread_inputs_are_ignored(
+    pricing.are_priced_alike(
       formula,
       values_with(inputs, steps, applied),
       values_of(restatement, applied),
     )
-  }
-
-  prove every applied in 0..1 << steps.size {
-    changes.have_26_digits(inputs, chosen(steps, applied))
-      == changes.have_26_digits(inputs, corrections_in(restatement, applied))
+      and if changes.have_26_digits(restatement.inputs, corrections_in(restatement, applied)) {
+        changes.have_26_digits(inputs, chosen(steps, applied))
+      }
+  } by {
+    read_part_is_priced_alike(restatement, inputs, corrections, applied)
+    pricing.unread_inputs_are_ignored(
+      formula,
+      values_with(inputs, steps, applied),
+      corrected(inputs, in_steps(corrections, chosen(steps_of(corrections), applied))),
+    )
   }
 }
 
@@ -251,36 +287,64 @@ spec fn is_ready_to_split(
   }
 }
 
-proof fn fair_steps_are_ready_to_split(chart: Waterfall, restatement: Restatement) {
-  spec corrections = by_name(restatement.corrections)
+proof fn fair_steps_are_ready_to_split(
+  chart: Waterfall,
+  restatement: Restatement,
+  inputs: Inputs,
+  corrections: [Correction],
+) {
+  spec formula = restatement.formula
 
   require has_right_steps(chart, restatement), every step in chart.steps { step.has_no_members() }
-  require identical(steps_of(corrections), steps_of(restatement.corrections))
+  require is_read_part(restatement, inputs, corrections)
 
-  claim is_ready_to_split(chart, restatement.formula, restatement.inputs, corrections)
+  claim is_ready_to_split(chart, formula, inputs, corrections)
 
   names = steps_of(corrections)
   invoices = exact_invoices(restatement)
   prove every at in 0..names.size {
-    identical(
-      Parts {
-        formula: restatement.formula,
-        inputs: restatement.inputs,
-        corrections,
-        at,
-      }.whole_totals(),
-      total_prices(invoices),
-    )
+    identical(Parts { formula, inputs, corrections, at }.whole_totals(), total_prices(invoices))
   } by {
-    parts = Parts { formula: restatement.formula, inputs: restatement.inputs, corrections, at }
+    parts = Parts { formula, inputs, corrections, at }
     prove every applied in 0..invoices.size {
       parts.whole_totals()[applied] == invoices[applied].sum()
     } by {
-      prove identical(parts.whole(applied), corrections_in(restatement, applied))
+      read_part_is_priced_alike(restatement, inputs, corrections, applied)
     }
   }
 
   prove every step in chart.steps { names.has(step.correction) } by {
     prove chart.steps.map(one => one.correction).has(step.correction)
+  }
+}
+
+proof fn unread_inputs_move_no_member(
+  chart: Waterfall,
+  restatement: Restatement,
+  inputs: Inputs,
+  corrections: [Correction],
+) {
+  spec formula = restatement.formula
+  spec sorted = by_name(restatement.corrections)
+
+  require is_read_part(restatement, inputs, corrections)
+  require lists_members(chart, formula, inputs, corrections)
+
+  claim lists_members(chart, formula, restatement.inputs, sorted)
+
+  names = steps_of(corrections)
+  changes.trimming_keeps_the_steps(corrections, sorted, inputs)
+  prove every step in chart.steps {
+    every at in 0..names.size {
+      if names[at] == step.correction {
+        Parts { formula, inputs: restatement.inputs, corrections: sorted, at }.are_listed_in(step)
+      }
+    }
+  } by {
+    members.trimming_moves_no_member(
+      Parts { formula, inputs, corrections, at },
+      Parts { formula, inputs: restatement.inputs, corrections: sorted, at },
+      step,
+    )
   }
 }

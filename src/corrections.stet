@@ -1,9 +1,9 @@
 // Corrections to a formula's inputs, and which of them can be combined.
 
-part correction_rules, groups, proofs/corrections, proofs/groups
+part correction_rules, groups, proofs/corrections, proofs/groups, proofs/trimming
 
 import json { Json }
-import ./formula { Inputs, Values }
+import ./formula as pricing { Inputs, Line, Values }
 import ./number { Number }
 import ./shapley { Combination, Count, Position, max_count }
 
@@ -221,6 +221,23 @@ fn check_grouped(a: Correction, b: Correction, input: Str) fails Problem {
 }
 
 fn Correction.addition(self, input: Str) -> Number { @add.get(input) else Number.whole(0) }
+
+// Drops the corrections' changes to any input that isn't one of those kept.
+pub fn trim(edit corrections: List<Correction>, kept: Inputs) {
+  claim are_trimmed(corrections, old corrections, kept)
+  claim never panics
+
+  for done, edit correction in corrections {
+    invariant corrections.size == (old corrections).size
+    invariant every at in 0..done { corrections[at].is_trimmed((old corrections)[at], kept) }
+    invariant every at in done..corrections.size {
+      identical(corrections[at], (old corrections)[at])
+    }
+
+    correction.set = correction.set.filter((input, _) => kept.has(input))
+    correction.add = correction.add.filter((input, _) => kept.has(input))
+  }
+}
 
 // Returns the inputs with the corrections of one combination applied. Groups must be merged first.
 pub fn apply_combination(

@@ -60,6 +60,63 @@ Problem is Shown {
   }
 }
 
+// Returns just the inputs that some line reads.
+pub fn inputs_read(formula: [Line], inputs: Inputs) -> Inputs {
+  claim are_those_read(result, inputs, formula)
+  claim never panics
+
+  var kept = Inputs()
+  for at, line in formula {
+    invariant are_those_read(kept, inputs, formula[..at])
+
+    line.keep_inputs(inputs, edit kept)
+  }
+
+  kept
+}
+
+fn Line.keep_inputs(self, inputs: Inputs, edit kept: Inputs) {
+  claim every name: Text {
+    kept.get(name)
+      == if @reads(name) and inputs.has(name) { inputs.get(name) } else { (old kept).get(name) }
+  }
+
+  if @minimum is some(least) { least.keep_input(inputs, edit kept) }
+  if @cap is some(most) { most.keep_input(inputs, edit kept) }
+  match @charge {
+    :flat(amount) => amount.keep_input(inputs, edit kept)
+    :per_unit(usage) => {
+      usage.quantity.keep_input(inputs, edit kept)
+      usage.price.keep_input(inputs, edit kept)
+    }
+    :graduated(tiered) | :volume(tiered) => tiered.keep_inputs(inputs, edit kept)
+    :percent(percent) => percent.rate.keep_input(inputs, edit kept)
+    :minimum_spend(limit) | :spend_cap(limit) => limit.amount.keep_input(inputs, edit kept)
+  }
+}
+
+fn Tiered.keep_inputs(self, inputs: Inputs, edit kept: Inputs) {
+  @quantity.keep_input(inputs, edit kept)
+  for at, tier in @tiers {
+    invariant every name: Text {
+      is_named = is_input(@quantity, name) or any earlier in @tiers[..at] {
+        is_input(earlier.up_to, name) or is_input(earlier.price, name)
+      }
+
+      kept.get(name)
+        == if is_named and inputs.has(name) { inputs.get(name) } else { (old kept).get(name) }
+    }
+
+    if tier.up_to is some(bound) { bound.keep_input(inputs, edit kept) }
+    tier.price.keep_input(inputs, edit kept)
+  }
+}
+
+// A name that isn't an input's is left for `price` to refuse.
+fn Value.keep_input(self, inputs: Inputs, edit kept: Inputs) {
+  if self is :input(name) and inputs.get(name) is some(value) { kept[name] = value }
+}
+
 // The cents of each line that has been priced so far.
 type Above = Map<Str, Int>
 

@@ -48,6 +48,13 @@ pub spec fn are_all_read(inputs: Inputs, formula: [Line]) -> Bool {
   }
 }
 
+// True if `kept` has each of the inputs that some line reads, and no others.
+pub spec fn are_those_read(kept: Inputs, inputs: Inputs, formula: [Line]) -> Bool {
+  every name: Text {
+    kept.get(name) == if is_read(name, formula) { inputs.get(name) } else { none }
+  }
+}
+
 pub spec fn is_read(name: Text, formula: [Line]) -> Bool {
   any line in formula { line.reads(name) }
 }

@@ -123,18 +123,22 @@ test "a combination of whole steps that can't be priced is refused, by the steps
   )
 }
 
-// Members of the group G that each add a huge amount to an input, or take it away.
-fn huge_swings(signs: [Str]) -> List<Correction> {
-  List.filled_by(signs.size, at => Correction {
-    name: "{at}",
-    add: json.decode_strict<Inputs>("\{\"unread\":{signs[at]}9e25}"),
-    group: "G",
-  })
+// Members of the group G each add a huge number of free units, or take it away.
+fn huge_swings(signs: [Str]) -> Restatement {
+  bill(
+    `{"name":"Free","charge":{"per_unit":{"quantity":"units","price":0}}}`,
+    `{"units":0}`,
+    List.filled_by(signs.size, at => Correction {
+      name: "{at}",
+      add: json.decode_strict<Inputs>("\{\"units\":{signs[at]}9e25}"),
+      group: "G",
+    }),
+  )
 }
 
 test "only what a whole group adds has to fit in a number" {
-  expect steps(seat_bill(huge_swings(["", "", "-", "-"]))) == [("G", 0)]
-  expect explain(seat_bill(huge_swings(["", ""]))) fails :too_large
+  expect steps(huge_swings(["", "", "-", "-"])) == [("G", 0)]
+  expect explain(huge_swings(["", ""])) fails :too_large
 }
 
 // Members
@@ -226,7 +230,7 @@ fn fee_bill(lines: [Str], fee: Int, changes: [Int]) -> Restatement {
 test "nor is it if they make an input, a line or the total too large" {
   huge = 60_000_000_000_000_000  // In cents, this fits in 64 bits, and twice this doesn't.
   restatement = each(
-    seat_bill(huge_swings(["", "", "-", "-"])),
+    huge_swings(["", "", "-", "-"]),
     fee_bill(["a"], 0, [2 * huge, -2 * huge]),
     fee_bill(["a", "b"], 0, [huge, -huge]),
   )

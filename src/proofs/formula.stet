@@ -9,6 +9,12 @@ spec fn has_all(names: [Text], above: Above) -> Bool {
   every name in names { above.has(name) }
 }
 
+pub spec fn are_priced_alike(formula: [Line], a: Values, b: Values) -> Bool {
+  exact_invoice(formula, a) == exact_invoice(formula, b)
+    and is_priceable(formula, a) == is_priceable(formula, b)
+    and has_modest_amounts(formula, a) == has_modest_amounts(formula, b)
+}
+
 // Only the inputs that some line reads make any difference to a bill.
 pub proof fn unread_inputs_are_ignored(formula: [Line], a: Values, b: Values) {
   require every line in formula { line.reads_alike(a, b) }

@@ -9,6 +9,7 @@ pub spec fn Group.parts(self) -> Parts {
 // True if the group is one of a sound bill's, and has that bill's steps.
 pub spec fn Group.is_sound(self) -> Bool {
   @parts().is_a_group()
+    and pricing.are_all_read(@inputs, @formula)
     and changes.can_stand_in(@steps, @corrections, @inputs)
     and identical(@members, @parts().members())
 }
@@ -183,4 +184,87 @@ proof fn close_shares_are_fair(parts: Parts, member: Position, cents: Int) {
       member,
     )
   }
+}
+
+// True if this is the same step of the same bill, less the inputs that no line reads.
+pub spec fn Parts.is_trimmed(self, full: Parts) -> Bool {
+  identical(@formula, full.formula)
+    and @at == full.at
+    and @at < @names().size
+    and pricing.are_those_read(@inputs, full.inputs, @formula)
+    and changes.are_trimmed(@corrections, full.corrections, @inputs)
+}
+
+proof fn trimming_keeps_the_members(parts: Parts, full: Parts) {
+  require parts.is_trimmed(full)
+  claim identical(parts.names(), full.names())
+  claim changes.are_trimmed(parts.members(), full.members(), parts.inputs)
+
+  changes.trimming_keeps_the_steps(parts.corrections, full.corrections, parts.inputs)
+  changes.group_is_trimmed(
+    parts.corrections,
+    full.corrections,
+    parts.inputs,
+    parts.names()[parts.at],
+  )
+}
+
+spec fn Parts.prices_as(self, full: Parts, others: Int, picks: Int) -> Bool {
+  pricing.are_priced_alike(@formula, @values(others, picks), full.values(others, picks))
+    and (if full.is_modest_part(others, picks) { @is_modest_part(others, picks) })
+    and if changes.have_26_digits(full.inputs, full.whole(others)) {
+      changes.have_26_digits(@inputs, @whole(others))
+    }
+}
+
+proof fn trimmed_part_is_priced_alike(parts: Parts, full: Parts, others: Int, picks: Int) {
+  require parts.is_trimmed(full)
+  claim parts.prices_as(full, others, picks)
+
+  kept = parts.inputs
+  trimming_keeps_the_members(parts, full)
+  changes.steps_are_trimmed(
+    parts.corrections,
+    full.corrections,
+    kept,
+    chosen(parts.names(), combination(others)),
+  )
+  changes.chosen_are_trimmed(parts.members(), full.members(), kept, combination(picks))
+  changes.trimming_keeps_the_values(parts.whole(others), full.whole(others), kept, full.inputs)
+  changes.trimming_keeps_the_values(parts.picked(picks), full.picked(picks), kept, full.inputs)
+  changes.trimming_keeps_the_price(
+    parts.formula,
+    parts.whole(others) + parts.picked(picks),
+    full.whole(others) + full.picked(picks),
+    kept,
+    full.inputs,
+  )
+}
+
+proof fn trimming_keeps_the_totals(parts: Parts, full: Parts) {
+  require parts.is_trimmed(full)
+  claim identical(parts.totals(), full.totals())
+  claim parts.are_priceable() == full.are_priceable()
+  claim if full.are_modest() { parts.are_modest() }
+
+  trimming_keeps_the_members(parts, full)
+  prove every others in 0..1 << parts.names().size {
+    every picks in 0..1 << parts.members().size { parts.prices_as(full, others, picks) }
+  } by {
+    trimmed_part_is_priced_alike(parts, full, others, picks)
+  }
+
+  prove every others in 0..1 << parts.names().size { parts.prices_as(full, others, 0) }
+  prove every others in 0..1 << parts.names().size {
+    identical(parts.row(others), full.row(others))
+  }
+}
+
+pub proof fn trimming_moves_no_member(parts: Parts, full: Parts, step: Step) {
+  require parts.is_trimmed(full), parts.are_listed_in(step)
+  claim full.are_listed_in(step)
+
+  trimming_keeps_the_members(parts, full)
+  trimming_keeps_the_totals(parts, full)
+  prove parts.members().map(member => member.name) == full.members().map(member => member.name)
 }
