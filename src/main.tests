@@ -239,6 +239,52 @@ test "a refusal exits with 1, and says what to do" with scenarios {
   })
 }
 
+// 100 calls, in one graduated tier at 1 each.
+fn calls_bill(corrections: [Text]) -> Text {
+  `{"formula":[{"name":"Calls","charge":{"graduated":{"quantity":"calls","tiers":[{"price":"price"}]}}}],`
+    + `"inputs":{"calls":100,"price":1},"corrections":[`
+    + corrections.join(",")
+    + "]}"
+}
+
+// `group` is JSON.
+fn adds_calls(name: Str, count: Int, group: Str = "null") -> Text {
+  "\{\"name\":\"{name}\",\"group\":{group},\"add\":\{\"calls\":{count}}}"
+}
+
+// Dup B and Late events are in the group.
+fn duplicates(group: Str) -> Text {
+  calls_bill([
+    adds_calls("Dup A", -60),
+    adds_calls("Dup B", -60, group),
+    adds_calls("Late events", 50, group),
+    `{"name":"New price","set":{"price":2}}`,
+  ])
+}
+
+test "a bill with only some of the steps asks for a group with the one that mends it"
+    with scenarios {
+  with_tool(() => {
+    expect run_command("", duplicates("null")) == refused(
+      1,
+      `line "Calls", with only "Dup A" and "Dup B" applied: no tier covers the quantity -20; group one of the applied steps with "Late events"`,
+    )
+    chart = json.decode_strict<Waterfall>(run_command("--json", duplicates(`"Events"`)).stdout)
+    expect (chart.original_cents, chart.restated_cents) == (10_000, 6000)
+  })
+}
+
+test "if no step mends it alone, all the others are named" with scenarios {
+  with_tool(() => {
+    bill =
+      calls_bill([adds_calls("Purge", -150), adds_calls("Late B", 30), adds_calls("Late A", 30)])
+    expect run_command("", bill) == refused(
+      1,
+      `line "Calls", with only "Purge" applied: no tier covers the quantity -50; group one of the applied steps with "Late A" or "Late B"`,
+    )
+  })
+}
+
 test "input that can't be read exits with 2" with scenarios {
   with_tool(() => {
     expect run_command("x") == refused(2, `"x": no such file or folder`)
