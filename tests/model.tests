@@ -312,6 +312,24 @@ fn Case.check_blame(self, bill: Bill, line: Int) {
   expect bill is not :partial(_) or @can_price(@rows.size, all)
 }
 
+// The other corrections that each let the bill be priced, when added alone to those applied.
+fn Case.menders(self, applied: [Int]) -> List<Int> {
+  @others(applied).filter(other => @can_price(@rows.size, applied + [other]))
+}
+
+fn Case.others(self, applied: [Int]) -> List<Int> {
+  List.filled_by(@fixes.size, at => at).filter(at => not applied.has(at))
+}
+
+fn Case.check_advice(self, refusal: Refusal) {
+  :bad_line(:partial(names), _, _) = refusal else return
+  applied = names.map(name => position(name))
+  menders = @menders(applied)
+  expected = if menders.is_empty() { @others(applied) } else { menders }
+  choices = expected.map(at => "\"{at}\"").join(" or ")
+  expect "{refusal}".ends_with("; group one of the applied steps with {choices}")
+}
+
 type Outcome = explained | contradiction | clash | unpriceable
 
 fn compare(case: Case) -> Outcome {
@@ -334,6 +352,7 @@ fn compare(case: Case) -> Outcome {
   effects = case.effects() catch _ {
     :bad_line(bill, line, _) = refusal_of(restatement) else panic("no bad line was reported")
     case.check_blame(bill, position(line))
+    case.check_advice(refusal_of(restatement))
     return :unpriceable
   }
 
@@ -376,6 +395,31 @@ test "the random bills reach each refusal, and corrections that move each kind o
 
   expect Outcome.all.all(outcome => (outcomes.get(outcome) else 0) >= 20)
   expect Kind.all.all(kind => (moved.get(kind) else 0) >= 20)
+}
+
+// Every correction pulls one quantity up or down, so that some often can't be priced without
+// others.
+fn draw_swings(edit rng: Rng) -> Case {
+  var case = draw_case(edit rng)
+  for edit fix in case.fixes {
+    _ = fix.set.swap_remove(0)
+    fix.add[0] = draw_number(edit rng, :quantity) - draw_number(edit rng, :quantity)
+  }
+
+  case
+}
+
+test "a bill with only some of the steps names those to group with, however many mend it" {
+  var rng = random.new(1), mended_by = Map<Int, Int>()
+  for _ in 0..2000 {
+    case = draw_swings(edit rng)
+    if compare(case) == :unpriceable
+        and refusal_of(case.restatement()) is :bad_line(:partial(names), _, _) {
+      mended_by.increment(case.menders(names.map(name => position(name))).size)
+    }
+  }
+
+  expect [0, 1, 2].all(count => (mended_by.get(count) else 0) >= 5)
 }
 
 // Groups. The library has to give the steps that it gives once the model has merged each group.
