@@ -53,8 +53,8 @@ to give way, or the output needs a place for the hidden steps' lines.
   judged correction by correction, even if a group's additions cancel.
 - A request to group two corrections comes after any other mistake in the corrections, since grouping
   can't mend those.
-- If the formula can't be priced with only some of the steps, the refusal names those, and asks for
-  them to be grouped.
+- When a refusal looks for steps to group with, one that leaves a line or an input too large counts as
+  giving a bill that can't be priced.
 - A group isn't split if its members and the other steps number more than 14 (`too_many`), or else if
   some of its members, with any of the other steps whole, give a bill that can't be priced or is too
   large (`unpriceable`). A member's share that needs over 64 bits of cents counts as too large.

@@ -98,6 +98,14 @@ each group together (its Owen value).
 In a group, a member that sets an input goes before those that only add to it. In different steps,
 two such corrections are refused. Two that set an input and end at different values always are.
 
+If the formula can't be priced with only some of the steps, the refusal says what to group:
+
+    line "Calls", with only "Dup A" and "Dup B" applied: no tier covers the quantity -20; group one of the applied steps with "Late events"
+
+It names each other step that, added alone to those applied, gives a bill that can be priced. If none
+does, it names them all. Another combination may still be refused afterwards. The library's callers get
+the same names in the refusal's `:partial(applied, group_with)`.
+
 A group can have any number of members, but they're listed with no amounts, and a row says why, if:
 - they and the other steps number more than 14 together (`too_many`), or else
 - some of them, with or without other steps, give a bill that can't be priced or is too large

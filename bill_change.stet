@@ -48,8 +48,9 @@ pub type Refusal =
   | bad_line(bill: Bill, line: Text, problem: LineProblem)
   | too_large
 
-// Which bill couldn't be priced. One with only some of the steps names them.
-pub type Bill = original | restated | partial(List<Text>)
+// Which bill couldn't be priced. One with only some of the steps names them, and the steps that one
+// of them could be grouped with. Both lists are in the order of their names.
+pub type Bill = original | restated | partial(applied: List<Text>, group_with: List<Text>)
 
 pub Refusal is Shown {
   fn text(self) -> Text {
@@ -58,9 +59,10 @@ pub Refusal is Shown {
       :bad_correction(problem) => "{problem}"
       :bad_line(:original, line, problem) => "line \"{line}\" of the original bill: {problem}"
       :bad_line(:restated, line, problem) => "line \"{line}\" of the restated bill: {problem}"
-      :bad_line(:partial(names), line, problem) => {
+      :bad_line(:partial(names, group_with), line, problem) => {
         applied = names.map(name => "\"{name}\"").join(" and ")
-        "line \"{line}\", with only {applied} applied: {problem}; group the corrections that only make sense together"
+        choices = group_with.map(name => "\"{name}\"").join(" or ")
+        "line \"{line}\", with only {applied} applied: {problem}; group one of the applied steps with {choices}"
       }
       :too_large => "the bill's amounts are too large to count in cents"
     }
@@ -375,7 +377,7 @@ fn price_combination(
 
   proof pricing.unread_inputs_are_ignored(formula, pricing.Values.of(values), exact)
   pricing.price(formula, values) catch bad {
-    fail :bad_line(name_bill(corrections, applied), bad.line, bad.problem)
+    fail :bad_line(name_bill(formula, inputs, corrections, applied), bad.line, bad.problem)
   }
 }
 
@@ -420,19 +422,40 @@ fn list_members(
   }
 }
 
-fn name_bill(corrections: [Correction], applied: shapley.Combination) -> Bill {
+// A bill with only some of the steps suggests each other step that mends it alone, or else them
+// all.
+fn name_bill(
+  formula: [Line],
+  inputs: Inputs,
+  corrections: [Correction],
+  applied: shapley.Combination,
+) -> Bill {
   require corrections.size <= max_corrections
+  proved require changes.are_independent(corrections, inputs), pricing.are_all_read(inputs, formula)
 
-  var names = List<Text>()
+  var names = List<Text>(), others = List<shapley.Position>()
   for at, correction in corrections {
-    if applied & (1 << at) != 0 { names.push(correction.name) }
+    if applied & (1 << at) != 0 { names.push(correction.name) } else { others.push(at) }
   }
 
-  if names.is_empty() {
-    :original
-  } else if names.size == corrections.size {
-    :restated
-  } else {
-    :partial(names)
-  }
+  if names.is_empty() { return :original }
+  if others.is_empty() { return :restated }
+
+  menders = others.filter(at => can_price(formula, inputs, corrections, applied | (1 << at)))
+  group_with = if menders.is_empty() { others } else { menders }
+  :partial(names, group_with.map(at => corrections[at].name))
+}
+
+fn can_price(
+  formula: [Line],
+  inputs: Inputs,
+  corrections: [Correction],
+  applied: shapley.Combination,
+) -> Bool {
+  proved require corrections.size <= max_corrections, changes.are_independent(corrections, inputs)
+  proved require pricing.are_all_read(inputs, formula)
+
+  values = changes.apply_combination(corrections, applied, inputs) catch _ { return false }
+  _ = pricing.price(formula, values) catch _ { return false }
+  true
 }

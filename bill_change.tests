@@ -108,7 +108,7 @@ test "a refusal names the bill that can't be priced" {
   fewer = Correction { name: "fewer", add: one("calls", -2_000_000) }
   more = Correction { name: "more", add: one("calls", 2_000_000) }
   expect explain(Restatement { ..march(), corrections: [fewer, more] }) fails :bad_line(
-    :partial(["fewer"]),
+    :partial(["fewer"], ["more"]),
     "API calls",
     :outside_tiers(_),
   )
@@ -121,6 +121,21 @@ test "a refusal names the bill that can't be priced" {
     :original,
     "API calls",
     :unknown_input("calls"),
+  )
+}
+
+test "a step that leaves the bill too large isn't one to group with" {
+  formula = json.decode_strict<List<Line>>(`[{"name":"Fee","charge":{"flat":"fee"}}]`)
+  huge = 100_000_000_000_000_000  // In cents, this doesn't fit in 64 bits.
+  corrections = [("a", huge), ("b", 1), ("c", -huge)].map(((name, by)) => Correction {
+    name,
+    add: one("fee", by),
+  })
+
+  expect explain(Restatement { formula, inputs: one("fee", 0), corrections }) fails :bad_line(
+    :partial(["a"], ["c"]),
+    "Fee",
+    :too_large,
   )
 }
 

@@ -228,7 +228,7 @@ test "a refusal exits with 1, and says what to do" with scenarios {
     )
       == refused(
         1,
-        `line "API calls", with only "Duplicate events" and "a" applied: no tier covers the quantity -150000; group the corrections that only make sense together`,
+        `line "API calls", with only "Duplicate events" and "a" applied: no tier covers the quantity -150000; group one of the applied steps with "b"`,
       )
     expect run_edited(`"Seat recount",`, `"Seat recount", "group": "",`)
       == refused(1, `the group of "Seat recount" has an empty name`)

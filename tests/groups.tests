@@ -116,8 +116,10 @@ fn call_bill(corrections: [Correction]) -> Restatement {
 
 test "a combination of whole steps that can't be priced is refused, by the steps' names" {
   reversals = [adds("First", "calls", -75, "Reversals"), adds("Second", "calls", -75, "Reversals")]
-  expect explain(call_bill(reversals + [adds("Rebill", "calls", 170)])) fails :bad_line(
-    :partial(["Reversals"]),
+  group: Text? = each(none, "Replay")
+  rebill = group else "Rebill"
+  expect explain(call_bill(reversals + [adds("Rebill", "calls", 170, group)])) fails :bad_line(
+    :partial(["Reversals"], [rebill]),
     "Calls",
     :outside_tiers(_),
   )

@@ -304,12 +304,12 @@ fn Case.check_blame(self, bill: Bill, line: Int) {
   order: List<Int> = match bill {
     :original => []
     :restated => all
-    :partial(names) => names.map(name => position(name))
+    :partial(names, _) => names.map(name => position(name))
   }
 
   expect @can_price(line, order) and not @can_price(line + 1, order)
   expect bill is :original or @can_price(@rows.size, [])
-  expect bill is not :partial(_) or @can_price(@rows.size, all)
+  expect bill is not :partial(_, _) or @can_price(@rows.size, all)
 }
 
 // The other corrections that each let the bill be priced, when added alone to those applied.
@@ -322,10 +322,11 @@ fn Case.others(self, applied: [Int]) -> List<Int> {
 }
 
 fn Case.check_advice(self, refusal: Refusal) {
-  :bad_line(:partial(names), _, _) = refusal else return
+  :bad_line(:partial(names, group_with), _, _) = refusal else return
   applied = names.map(name => position(name))
   menders = @menders(applied)
   expected = if menders.is_empty() { @others(applied) } else { menders }
+  expect group_with.map(name => position(name)) == expected
   choices = expected.map(at => "\"{at}\"").join(" or ")
   expect "{refusal}".ends_with("; group one of the applied steps with {choices}")
 }
@@ -397,29 +398,29 @@ test "the random bills reach each refusal, and corrections that move each kind o
   expect Kind.all.all(kind => (moved.get(kind) else 0) >= 20)
 }
 
-// Every correction pulls one quantity up or down, so that some often can't be priced without
-// others.
+// Five corrections pull a tiered line's quantity up or down, so that some often can't be priced
+// without others.
 fn draw_swings(edit rng: Rng) -> Case {
-  var case = draw_case(edit rng)
-  for edit fix in case.fixes {
-    _ = fix.set.swap_remove(0)
-    fix.add[0] = draw_number(edit rng, :quantity) - draw_number(edit rng, :quantity)
-  }
+  row = Row { ..draw_row(edit rng, 0), kind: :graduated, quantity: :input(0) }
+  fixes = List.filled_by(5, _ => Fix {
+    set: Map(),
+    add: Map.of_pairs([(0, (rng.below(41) - 20) * quarter)]),
+  })
 
-  case
+  Case { ..draw_case(edit rng), rows: [row], fixes }
 }
 
 test "a bill with only some of the steps names those to group with, however many mend it" {
   var rng = random.new(1), mended_by = Map<Int, Int>()
-  for _ in 0..2000 {
+  for _ in 0..1000 {
     case = draw_swings(edit rng)
     if compare(case) == :unpriceable
-        and refusal_of(case.restatement()) is :bad_line(:partial(names), _, _) {
+        and refusal_of(case.restatement()) is :bad_line(:partial(names, _), _, _) {
       mended_by.increment(case.menders(names.map(name => position(name))).size)
     }
   }
 
-  expect [0, 1, 2].all(count => (mended_by.get(count) else 0) >= 5)
+  for count in 0..=2 { expect (mended_by.get(count) else 0) >= 5 }
 }
 
 // Groups. The library has to give the steps that it gives once the model has merged each group.
