@@ -128,3 +128,47 @@ test "hiding again changes nothing" {
   chart.hide_zero()
   expect chart == once
 }
+
+// The waterfall, once a dashboard has dropped the shares of 0.00 as the table does.
+fn without_zero_shares(restatement: Restatement) -> Waterfall {
+  var chart = explain(restatement)
+  for edit step in chart.steps { step.lines.retain(share => share.cents != 0) }
+  chart
+}
+
+test "a share that's missing counts as zero, and the steps that stay are as they were left" {
+  var chart = without_zero_shares(json.decode_strict<Restatement>(march))
+  chart.hide_zero()
+  expect chart.hidden == ["Seat recount"]
+  expect bars(chart)
+    == [("New tax rate", 630), ("Contract price", -2717), ("Duplicate events", -29_857)]
+  expect chart.steps.map(step => step.lines.size) == [1, 3, 3]
+}
+
+// The commitment covers both the seats and 50 of storage.
+fn storage_bill(corrections: [Correction]) -> Restatement {
+  var bill = seat_bill(corrections)
+  bill.inputs["storage"] = Number.whole(50)
+  bill.formula += json.decode_strict<List<Line>>(
+    `[{"name":"Storage","charge":{"flat":"storage"}},`
+      + `{"name":"Commitment","charge":{"minimum_spend":{"of":["Seats","Storage"],"amount":500}}}]`
+  )
+  bill
+}
+
+test "a share belongs to the line that it names, wherever it's listed" {
+  recount = adds_seats("Recount", 2)
+  var chart = without_zero_shares(storage_bill([
+    recount,
+    Correction { name: "Refund", add: one("storage", -30) },
+  ]))
+  chart.hide_zero()
+  expect bars(chart) == [("Recount", 0), ("Refund", 0)] and chart.hidden == []
+  moves = chart.steps.map(step => step.lines.map(share => (share.line, share.cents)))
+  expect moves[0] == [("Seats", 3000), ("Commitment", -3000)]
+  expect moves[1] == [("Storage", -3000), ("Commitment", 3000)]
+
+  chart = without_zero_shares(storage_bill([recount, adds_seats("Refund", -2)]))
+  chart.hide_zero()
+  expect chart.steps == [] and chart.hidden == ["Recount", "Refund"]
+}
