@@ -5,7 +5,6 @@ part of waterfall
 // Leaves out the steps that come to zero, and names them in `hidden`. So that each line still adds
 // up, those that move money between lines stay, unless their moves all cancel.
 pub fn Waterfall.hide_zero(edit self) {
-  require @steps.all(step => step.lines.size == @lines.size)
   claim never panics
   claim terminates
   claim identical(self, Waterfall { ..old self, steps: @steps, hidden: @hidden })
@@ -35,10 +34,20 @@ spec fn Waterfall.steps_to_show(self) -> [Step] { @steps.filter(step => not @can
 
 // True if the step is zero, and so is each of its lines, either alone or with the other such steps.
 spec fn Waterfall.can_do_without(self, step: Step) -> Bool {
-  zero_steps = @steps.filter(other => other.cents == 0)
-  step.cents == 0
-    and ((every share in step.lines { share.cents == 0 })
-      or every line in 0..@lines.size { zero_steps.sum(other => other.cents_of(line)) == 0 })
+  step.cents == 0 and (change_no_line(step.lines) or change_no_line(zero_steps_shares(@steps)))
+}
+
+spec fn zero_steps_shares(steps: [Step]) -> [LineShare] {
+  steps.filter(step => step.cents == 0).flat_map(step => step.lines)
+}
+
+// A share belongs to the line that it names, so one that's missing counts as zero.
+spec fn change_no_line(shares: [LineShare]) -> Bool {
+  every line: Text { change_to(line, shares) == 0 }
+}
+
+spec fn change_to(line: Text, shares: [LineShare]) -> Int {
+  shares.sum(share => if share.line == line { share.cents } else { 0 })
 }
 
 fn Step.can_hide(self, moves_cancel: Bool) -> Bool {

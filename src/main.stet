@@ -38,7 +38,6 @@ fn main() -> u8 {
 
   var chart = bill_change.explain(restatement) catch refusal { return report_error(1, "{refusal}") }
 
-  // allow(slow-guard): it checks the size of at most 12 steps, once
   if options.hide_zero { chart.hide_zero() }
   output = if options.json { json.pretty(json.encode(chart)) + "\n" } else { report.format(chart) }
   io.with_stdout(print => print(output)) catch e {

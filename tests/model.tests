@@ -653,6 +653,27 @@ test "any bill hides the steps that the model says" (seed: u64) {
   _ = compare_hidden(draw_committed(edit rng))
 }
 
+// Drops some shares of zero and some of the chart's lines, and shuffles the shares that are left.
+fn tidy(edit chart: Waterfall, edit rng: Rng) {
+  chart.lines.retain(_ => rng.below(4) > 0)
+  for edit step in chart.steps {
+    step.lines.retain(share => share.cents != 0 or rng.below(2) == 0)
+    rng.shuffle(edit step.lines)
+  }
+}
+
+test "the same steps are hidden once a caller has tidied the shares" (seed: u64) {
+  var rng = random.new(seed)
+  var chart = bill_change.explain(draw_committed(edit rng).restatement()) catch _ { return }
+  var tidied = copy chart
+  tidy(edit tidied, edit rng)
+
+  chart.hide_zero()
+  expected = without(tidied, chart.hidden)
+  tidied.hide_zero()
+  expect tidied == expected
+}
+
 test "the random bills hide steps, and have moves between lines that both go and stay" {
   var rng = random.new(1), outcomes = Map<Hiding, Int>()
   for _ in 0..2000 { outcomes.increment(compare_hidden(draw_committed(edit rng))) }
