@@ -29,6 +29,7 @@ to give way, or the output needs a place for the hidden steps' lines.
 12. Hiding steps changes neither bill, nor the figures, lines, members or order of the steps that are
     shown. Rules 1 and 2 hold of the steps that are shown.
 13. Inputs that no line reads change no figure, and their cost doesn't double with each step.
+14. Hiding steps never crashes, whatever a caller has done to the waterfall.
 
 ## Other rules
 - `--hide-zero` hides every step at 0.00 if together they come to zero on each line. Otherwise it

@@ -143,7 +143,8 @@ every line, they all go.
 Add this folder to your project with `stet add DIR acme/bill_change`. `explain` takes a
 `Restatement`, which you can build or read from the JSON above, and returns a `Waterfall` or fails
 with a `Refusal`. [bill_change.stet](bill_change.stet) lists the types. To do as `--hide-zero` does,
-keep the waterfall in a `var`, and call `chart.hide_zero()`.
+keep the waterfall in a `var`, and call `chart.hide_zero()`. You may edit it first: a share belongs to
+the line that it names, and one that's missing counts as 0.00.
 
 Read JSON with `json.decode_strict<Restatement>(text)`, as the command does. Plain `json.decode`
 skips a field that it doesn't know, so a misspelled `cap` or `set` would give a wrong bill.
@@ -215,15 +216,15 @@ These are proved of every call to `explain`:
 - The call ends, and doesn't panic. That leaves out running out of memory, or of stack in one
   recursion that's 15 calls deep.
 
-These are proved of `hide_zero`, on any waterfall that `explain` returns:
+These are proved of `hide_zero`, on any waterfall, however it was edited:
 - Every step is either shown or named in `hidden`, and just once. Those names are sorted byte by
   byte, so "Zebra" comes before "apple".
 - Only steps at 0.00 are hidden. If together they change no line, they all are. Otherwise just those
   that are zero on every line are hidden, and the rest stay.
 - The steps that are shown are unchanged, members included, and in the same order. So are the two
   bills and their lines.
-- The steps that are shown still add up to the difference, and to each line's change, and each bar
-  starts where the one before it ended.
+- If the waterfall is as `explain` returned it, the steps that are shown still add up to the
+  difference, and to each line's change, and each bar starts where the one before it ended.
 - The call ends, and doesn't panic, unless memory runs out.
 
 It's also proved that graduated tiers count each unit once, that a `minimum_spend` charge is never a

@@ -85,7 +85,10 @@ pub fn explain(restatement: Restatement) -> Waterfall fails Refusal {
   claim if is_sound(restatement) and is_modest(restatement) { succeeds }
   claim never panics except ["deep recursion"]
   claim terminates
-  claim if succeeds { result.adds_up() and result.is_in_order() }
+  claim if succeeds {
+    result.adds_up() and result.is_in_order() and result.has_distinct_lines()
+  }
+
   claim if succeeds {
     is_permutation(result.steps.map(step => step.correction), step_names)
       and result.hidden.is_empty()

@@ -3,28 +3,36 @@
 part of waterfall
 
 // Leaves out the steps that come to zero, and names them in `hidden`. So that each line still adds
-// up, those that move money between lines stay, unless their moves all cancel.
+// up, those that move money between lines stay, unless their moves all cancel. The waterfall may
+// have been edited: a share belongs to the line that it names, and one that's missing counts as
+// zero.
 pub fn Waterfall.hide_zero(edit self) {
   claim never panics
   claim terminates
   claim identical(self, Waterfall { ..old self, steps: @steps, hidden: @hidden })
   claim identical(@steps, (old self).steps_to_show())
   claim is_permutation(@step_names(), (old self).step_names()) and @hidden.is_sorted()
-  claim if (old self).adds_up() { @adds_up() }
+  claim if (old self).adds_up() and @has_distinct_lines() { @adds_up() }
   claim if (old self).is_in_order() { @is_in_order() }
 
-  moves_cancel = zero_steps_cancel(@steps, @lines.size)
-  proof filter_same(
-    @steps,
-    step => not step.can_hide(moves_cancel),
-    step => not @can_do_without(step),
-  )
-  proof no_name_is_lost(self, moves_cancel)
-  @hidden.append(@steps.filter(step => step.can_hide(moves_cancel)).map(step => step.correction))
+  moves_cancel = zero_steps_cancel(@steps)
+  steps = replace(edit @steps, [])
+  for at, step in take steps {
+    spec done = (old @steps)[..at]
+
+    invariant identical(@steps, done.filter(one => not (old self).can_do_without(one)))
+    invariant identical(
+      @hidden,
+      old @hidden + done.filter(one => (old self).can_do_without(one)).map(one => one.correction),
+    )
+
+    if step.can_hide(moves_cancel) { @hidden.push(step.correction) } else { @steps.push(step) }
+  }
+
   @hidden.sort()
-  @steps.retain(step => not step.can_hide(moves_cancel))
+  proof no_name_is_lost(old self)
   proof shown_steps_add_up(self, old self)
-  proof shown_steps_are_in_order(old @steps, moves_cancel)
+  proof shown_steps_are_in_order(old self, old @steps)
 }
 
 // The names of all the steps, whether they're shown or hidden.
@@ -34,14 +42,17 @@ spec fn Waterfall.steps_to_show(self) -> [Step] { @steps.filter(step => not @can
 
 // True if the step is zero, and so is each of its lines, either alone or with the other such steps.
 spec fn Waterfall.can_do_without(self, step: Step) -> Bool {
-  step.cents == 0 and (change_no_line(step.lines) or change_no_line(zero_steps_shares(@steps)))
+  step.cents == 0 and (change_no_line(step.lines) or zero_steps_change_no_line(@steps))
 }
 
-spec fn zero_steps_shares(steps: [Step]) -> [LineShare] {
-  steps.filter(step => step.cents == 0).flat_map(step => step.lines)
+spec fn zero_steps_change_no_line(steps: [Step]) -> Bool {
+  every line: Text { zero_steps_change_to(line, steps) == 0 }
 }
 
-// A share belongs to the line that it names, so one that's missing counts as zero.
+spec fn zero_steps_change_to(line: Text, steps: [Step]) -> Int {
+  steps.filter(step => step.cents == 0).sum(step => change_to(line, step.lines))
+}
+
 spec fn change_no_line(shares: [LineShare]) -> Bool {
   every line: Text { change_to(line, shares) == 0 }
 }
@@ -51,22 +62,41 @@ spec fn change_to(line: Text, shares: [LineShare]) -> Int {
 }
 
 fn Step.can_hide(self, moves_cancel: Bool) -> Bool {
-  @cents == 0 and (moves_cancel or @lines.all(share => share.cents == 0))
+  @cents == 0 and (moves_cancel or shares_cancel(@lines))
 }
 
 // True if the steps that come to zero, taken together, change no line.
-fn zero_steps_cancel(steps: [Step], line_count: Size) -> Bool {
-  proved require every step in steps { step.lines.size == line_count }
-  claim result == every line in 0..line_count {
-    steps.filter(step => step.cents == 0).sum(step => step.cents_of(line)) == 0
+fn zero_steps_cancel(steps: [Step]) -> Bool {
+  claim result == zero_steps_change_no_line(steps)
+
+  shares = steps.flat_map(step => if step.cents == 0 { step.lines } else { [] })
+  prove every line: Text { change_to(line, shares) == zero_steps_change_to(line, steps) } by {
+    pooled_shares_add_up(steps, line)
   }
 
-  for line in 0..line_count {
-    moved = steps.sum(step => if step.cents == 0 { i128(step.lines[line].cents) } else { 0 })
-    prove moved == steps.filter(step => step.cents == 0).sum(step => step.cents_of(line))
+  shares_cancel(shares)
+}
 
-    if moved != 0 { return false }
+// True if the shares come to zero on each line.
+fn shares_cancel(shares: [LineShare]) -> Bool {
+  claim result == change_no_line(shares)
+  claim never panics
+
+  // The first line that's moved usually settles it, which spares a long bill the table below.
+  first = shares.first_where(share => share.cents != 0) else return true
+  first_change = shares.sum(share => if share.line == first.line { i128(share.cents) } else { 0 })
+  prove first_change == change_to(first.line, shares)
+  if first_change != 0 { return false }
+
+  var moved = Map<Str, i128>()
+  for at, share in shares {
+    invariant every line: Text { (moved.get(line) else 0) == change_to(line, shares[..at]) }
+    invariant every line: Text {
+      at * Int.min_value() <= (moved.get(line) else 0) <= at * Int.max_value()
+    }
+
+    if share.cents != 0 { moved.get_or_insert(share.line, 0) += share.cents }
   }
 
-  true
+  moved.all((_, cents) => cents == 0)
 }

@@ -65,6 +65,8 @@ pub spec fn Waterfall.adds_up(self) -> Bool {
     }
 }
 
+pub spec fn Waterfall.has_distinct_lines(self) -> Bool { @lines.all_distinct(line => line.line) }
+
 pub spec fn Waterfall.is_in_order(self) -> Bool {
   every at in 1..@steps.size { @steps[at - 1].cents >= @steps[at].cents }
 }

@@ -172,3 +172,10 @@ test "a share belongs to the line that it names, wherever it's listed" {
   chart.hide_zero()
   expect chart.steps == [] and chart.hidden == ["Recount", "Refund"]
 }
+
+test "any waterfall can be hidden, and loses no step" (drawn: Waterfall) {
+  var chart = copy drawn
+  chart.hide_zero()
+  expect chart.steps.size + chart.hidden.size == drawn.steps.size + drawn.hidden.size
+  expect chart.steps.all(step => drawn.steps.has(step))
+}
