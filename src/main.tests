@@ -239,6 +239,19 @@ test "a refusal exits with 1, and says what to do" with scenarios {
   })
 }
 
+test "a correction or a line with an empty name is refused" with scenarios {
+  with_tool(() => {
+    unnamed = `{"name":"","add":{"seats":2}` + each("", `,"group":"Headcount"`) + "}"
+    expect run_command("", seat_bill(unnamed)) == refused(1, "a correction has an empty name")
+    expect run_command("", seat_bill("{unnamed},{unnamed}"))
+      == refused(1, `two corrections are named ""`)
+
+    named = seat_bill(`{"name":"Recount","add":{"seats":2}}`)
+    expect run_command("", named.replace("Seats", "")) == refused(1, "a line has an empty name")
+    expect run_command("", named.replace("Seats", " ").replace("Recount", " ")).exit_code == 0
+  })
+}
+
 // 100 calls, in one graduated tier at 1 each.
 fn calls_bill(corrections: [Text]) -> Text {
   `{"formula":[{"name":"Calls","charge":{"graduated":{"quantity":"calls","tiers":[{"price":"price"}]}}}],`
