@@ -94,6 +94,7 @@ pub fn explain(restatement: Restatement) -> Waterfall fails Refusal {
       and result.hidden.is_empty()
   }
 
+  claim if succeeds { result.names_everything() }
   claim if succeeds { prices_both_bills(result, restatement) }
   claim if succeeds {
     every name in step_names {

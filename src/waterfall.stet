@@ -67,6 +67,15 @@ pub spec fn Waterfall.adds_up(self) -> Bool {
 
 pub spec fn Waterfall.has_distinct_lines(self) -> Bool { @lines.all_distinct(line => line.line) }
 
+// True if no step, member or line has an empty name.
+pub spec fn Waterfall.names_everything(self) -> Bool {
+  (every line in @lines { line.line.size > 0 }) and every step in @steps {
+    step.correction.size > 0
+      and (every member in step.members { member.correction.size > 0 })
+      and every share in step.lines { share.line.size > 0 }
+  }
+}
+
 pub spec fn Waterfall.is_in_order(self) -> Bool {
   every at in 1..@steps.size { @steps[at - 1].cents >= @steps[at].cents }
 }
