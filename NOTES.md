@@ -30,6 +30,7 @@ to give way, or the output needs a place for the hidden steps' lines.
     shown. Rules 1 and 2 hold of the steps that are shown.
 13. Inputs that no line reads change no figure, and their cost doesn't double with each step.
 14. Hiding steps never crashes, whatever a caller has done to the waterfall.
+15. No step, member or line of an explained bill has an empty name.
 
 ## Other rules
 - `--hide-zero` hides every step at 0.00 if together they come to zero on each line. Otherwise it
@@ -59,10 +60,11 @@ to give way, or the output needs a place for the hidden steps' lines.
 - A group isn't split if its members and the other steps number more than 14 (`too_many`), or else if
   some of its members, with any of the other steps whole, give a bill that can't be priced or is too
   large (`unpriceable`). A member's share that needs over 64 bits of cents counts as too large.
-- A group's name can't be empty, or be the name of a correction. A group may have just one member.
+- A group's name can't be the name of a correction. A group may have just one member.
 - Lines need different names, and so do corrections. A name that refers to no input or earlier line
   is refused, and the command refuses an unknown field in the JSON. A repeated name is reported
-  before any other mistake in the corrections.
+  before any other mistake in the corrections, and an empty one next. A line's empty name is reported
+  with the formula's other mistakes, after those in the corrections.
 - A number with more than 12 places is refused, and never rounded. So is a charge of more than about
   170 trillion dollars for a quantity, before its cap, and any figure that needs over 64 bits of cents.
   So is a group whose additions to one input come to more than a number can hold. But an input

@@ -67,6 +67,8 @@ and a `cap`. Amounts are in dollars, and any number can be an input's name inste
 
 **`corrections`** each have a `name`, can `set` inputs and `add` to them, and may have a `group`.
 
+A line, a correction or a group with an empty name is refused. A name of just spaces is accepted.
+
 ## Groups
 Corrections with the same `group` are one step, under that name, and count once toward the limit of
 12. [examples/march_grouped.json](examples/march_grouped.json) puts two of the above in a group:

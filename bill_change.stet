@@ -57,6 +57,7 @@ pub Refusal is Shown {
     match self {
       :too_many_corrections(count) => "{count} steps are too many to share out exactly; group related ones, by giving their corrections the same \"group\", so that there are at most {max_corrections}"
       :bad_correction(problem) => "{problem}"
+      :bad_line(_, _, :empty_name) => "{LineProblem.empty_name}"
       :bad_line(:original, line, problem) => "line \"{line}\" of the original bill: {problem}"
       :bad_line(:restated, line, problem) => "line \"{line}\" of the restated bill: {problem}"
       :bad_line(:partial(names, group_with), line, problem) => {
@@ -155,6 +156,7 @@ pub fn explain(restatement: Restatement) -> Waterfall fails Refusal {
   proof members_move_no_bar(chart, bars, restatement)
   proof fair_shares_spare_the_idle(chart, names, invoices)
   proof harmless_corrections_get_nothing(chart, restatement)
+  proof nothing_is_unnamed(chart, restatement)
   chart
 }
 

@@ -66,6 +66,15 @@ test "a repeated name is refused in either order, whatever else is wrong" {
   expect explain(Restatement { ..march(), corrections }) fails :bad_correction(:repeated_name("a"))
 }
 
+test "an empty name is reported after too many steps and a repeated name, and before the rest" {
+  unnamed: List<Correction> = [Correction { name: "", set: one("seets", 9) }]
+  crowded = Restatement { ..march(), corrections: unnamed + extra_seats(12) }
+  expect explain(crowded) fails :too_many_corrections(13)
+  repeated = Restatement { ..march(), corrections: unnamed + extra_seats(1) + extra_seats(1) }
+  expect explain(repeated) fails :bad_correction(:repeated_name("seat 0"))
+  expect explain(Restatement { ..march(), corrections: unnamed }) fails :bad_correction(:empty_name)
+}
+
 test "twelve corrections are explained, and thirteen are refused" {
   expect explain(Restatement { ..march(), corrections: extra_seats(12) }).steps.size == 12
   count = each(13, 64)

@@ -348,3 +348,30 @@ proof fn unread_inputs_move_no_member(
     )
   }
 }
+
+proof fn nothing_is_unnamed(chart: Waterfall, restatement: Restatement) {
+  spec formula = restatement.formula
+  spec inputs = restatement.inputs
+  spec corrections = by_name(restatement.corrections)
+
+  require is_sound(restatement), has_right_steps(chart, restatement)
+  require lists_members(chart, formula, inputs, corrections)
+
+  claim chart.names_everything()
+
+  names = steps_of(corrections)
+  changes.steps_ignore_order(corrections, restatement.corrections)
+  changes.soundness_ignores_order(corrections, restatement.corrections, inputs)
+  changes.steps_are_named(corrections)
+  prove pricing.is_priceable(formula, values_of(restatement, 0))
+  prove every line in chart.lines { line.line.size > 0 }
+  prove every step in chart.steps {
+    step.correction.size > 0 and every member in step.members { member.correction.size > 0 }
+  } by {
+    prove chart.steps.map(one => one.correction).has(step.correction)
+    prove names.has(step.correction)
+    if names.find(step.correction) is some(at) {
+      members.members_are_named(Parts { formula, inputs, corrections, at }, step)
+    }
+  }
+}

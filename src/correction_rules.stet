@@ -93,6 +93,7 @@ spec fn go_together(corrections: [Correction]) -> Bool {
 pub spec fn has_sound_names(corrections: [Correction]) -> Bool {
   corrections.size <= Size.max_items()
     and corrections.all_distinct(correction => correction.name)
+    and (every correction in corrections { correction.name.size > 0 })
     and has_sound_group_names(corrections)
 }
 

@@ -15,6 +15,7 @@ pub Correction is Json
 
 pub type Problem =
   | repeated_name(Text)
+  | empty_name
   | empty_group_name(correction: Text)
   | group_named_like_correction(Text)
   | unknown_input(correction: Text, input: Text)
@@ -25,6 +26,7 @@ Problem is Shown {
   fn text(self) -> Text {
     match self {
       :repeated_name(name) => "two corrections are named \"{name}\""
+      :empty_name => "a correction has an empty name"
       :empty_group_name(correction) => "the group of \"{correction}\" has an empty name"
       :group_named_like_correction(name) => "a group and a correction are both named \"{name}\""
       :unknown_input(correction, input) =>
@@ -74,6 +76,7 @@ pub fn check(corrections: [Correction], inputs: Inputs) fails Problem {
     fail :repeated_name(name)
   }
 
+  if corrections.any(correction => correction.name.is_empty()) { fail :empty_name }
   check_group_names(corrections)
   for correction in corrections {
     check_known(correction.name, correction.set, inputs)

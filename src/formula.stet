@@ -38,6 +38,7 @@ pub Line is Json
 pub data BadLine { line: Text, problem: Problem }
 
 pub type Problem =
+  | empty_name
   | repeated_name
   | unknown_input(Text)
   | unknown_line(Text)
@@ -49,6 +50,7 @@ pub type Problem =
 Problem is Shown {
   fn text(self) -> Text {
     match self {
+      :empty_name => "a line has an empty name"
       :repeated_name => "an earlier line has the same name"
       :unknown_input(name) => "there's no input named \"{name}\""
       :unknown_line(name) => "no line above it is named \"{name}\""
@@ -144,6 +146,7 @@ pub fn price(formula: [Line], inputs: Inputs) -> List<Int> fails BadLine {
     invariant every name: Text { above.get(name) == cents_of(name, formula[..at], invoice) }
 
     prove total_of(line.charge.sources(), above) == line.spent(formula[..at], invoice)
+    if line.name.is_empty() { fail BadLine { line: line.name, problem: :empty_name } }
     if above.has(line.name) { fail BadLine { line: line.name, problem: :repeated_name } }
     cents = line.price(inputs, above) catch e {
       problem: Problem = match e {

@@ -167,7 +167,8 @@ spec fn is_known(value: Value?, values: Values) -> Bool {
 }
 
 spec fn Line.can_follow(self, above: [Line]) -> Bool {
-  not above.any(line => line.name == @name)
+  @name.size > 0
+    and not above.any(line => line.name == @name)
     and every name in @charge.sources() { above.any(line => line.name == name) }
 }
 

@@ -268,3 +268,13 @@ pub proof fn trimming_moves_no_member(parts: Parts, full: Parts, step: Step) {
   trimming_keeps_the_totals(parts, full)
   prove parts.members().map(member => member.name) == full.members().map(member => member.name)
 }
+
+pub proof fn members_are_named(parts: Parts, step: Step) {
+  require changes.has_sound_names(parts.corrections), parts.are_listed_in(step)
+  claim every member in step.members { member.correction.size > 0 }
+
+  names = parts.members().map(member => member.name)
+  listed = step.members.map(member => member.correction)
+  prove every name in names { name.size > 0 }
+  prove every name in listed { names.has(name) }
+}
