@@ -65,6 +65,13 @@ and a `cap`. Amounts are in dollars, and any number can be an input's name inste
 | `{"minimum_spend": {"of": ["Seats"], "amount": 500}}` | Whatever those lines fall short by |
 | `{"spend_cap": {"of": ["Seats"], "amount": 500}}` | A credit for whatever they exceed it by |
 
+A `cap` is the highest that a line can be, and a `minimum` is the lowest, sign included. A discount is
+negative, so a `cap` of 20 doesn't limit it. Write "half off, up to 20" with a `minimum` of -20:
+
+```json
+{ "name": "Discount", "charge": { "percent": { "of": ["Seats"], "rate": -50 } }, "minimum": -20 }
+```
+
 **`corrections`** each have a `name`, can `set` inputs and `add` to them, and may have a `group`.
 
 A line, a correction or a group with an empty name is refused. A name of just spaces is accepted.

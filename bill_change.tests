@@ -52,6 +52,19 @@ test "a correction that only moves money between lines gets zero, and shows the 
   expect step.cents == 0 and step.lines.map(share => share.cents) == [0, 3000, -3000, 0]
 }
 
+test "a discount is limited by a negative minimum, and not by a cap" {
+  (limit, bills) = each((`"minimum":-20`, (13_000, 16_000)), (`"cap":20`, (7500, 9000)))
+  formula = json.decode_strict<List<Line>>(
+    `[{"name":"Seats","charge":{"per_unit":{"quantity":"seats","price":15}}},`
+      + `{"name":"Discount","charge":{"percent":{"of":["Seats"],"rate":-50}},`
+      + limit
+      + "}]"
+  )
+  corrections: List<Correction> = [Correction { name: "Recount", add: one("seats", 2) }]
+  chart = explain(Restatement { formula, inputs: one("seats", 10), corrections })
+  expect (chart.original_cents, chart.restated_cents) == bills
+}
+
 test "the order of the corrections doesn't even decide a tie" (seed: u64) {
   listed = Restatement { ..march(), corrections: extra_seats(7) }
   var shuffled = copy listed, rng = random.new(seed)

@@ -10,7 +10,8 @@ pub type Inputs = Map<Text, Number>
 // A fixed number, or the name of an input. Corrections can only change inputs.
 pub type Value = number(Number) | input(Text)
 
-// One line of the invoice. Its amounts are in dollars.
+// One line of the invoice. Its amounts are in dollars. `cap` is the highest that it can be, and
+// `minimum` the lowest, sign included, so a discount is limited by a negative minimum.
 pub data Line { name: Text, charge: Charge, minimum: Value? = none, cap: Value? = none }
 
 pub type Charge =
