@@ -1,11 +1,7 @@
 # Notes
 
 ## Open questions about the spec
-**Should `--hide-zero` hide a step at 0.00 that moves money between lines?** Under a commitment, two
-more seats can be Seats +30.00 and Commitment -30.00. The ticket leaves out every step at 0.00, but
-without this one the steps wouldn't add up to those lines' changes, which breaks rule 2. So it stays,
-as an empty bar, unless the moves of all the steps at 0.00 cancel. To hide it too, either rule 2 has
-to give way, or the output needs a place for the hidden steps' lines.
+None.
 
 ## Rules that must always hold
 1. The steps add up to the exact difference between the two bills, in cents.
@@ -42,10 +38,13 @@ to give way, or the output needs a place for the hidden steps' lines.
 - An odd cent on a line goes to the largest remainder, and in a tie to the name that sorts first. It
   then moves to another step if that brings the steps closer to their exact shares.
 - Members' shares are rounded down, and what's left of the step goes, a cent each, to the largest
-  remainders, with ties to the name that sorts first. So renaming a correction can move a cent.
+  remainders, with ties to the name that sorts first.
+- So names, and the order of the lines, may move an odd cent, and so change what's hidden.
+- Names are compared byte by byte. A correction that's entered under two names is two corrections.
 - Steps of the same size are shown in the order of their names.
 - A tier includes its `up_to`. Bounds may be equal but may not fall, and only the last tier may have
-  none. A quantity that's negative or beyond the last tier is refused. `per_unit` takes any quantity.
+  none. A quantity that's negative or beyond the last tier is refused. `per_unit` takes any quantity,
+  even a negative one.
 - A minimum above its line's cap is refused.
 - A correction applies its `set` before its `add`. Two that both set an input have to end at the same
   value, even if no line reads it, or they're refused with a request to remove one.
