@@ -361,7 +361,6 @@ proof fn nothing_is_unnamed(chart: Waterfall, restatement: Restatement) {
 
   names = steps_of(corrections)
   changes.steps_ignore_order(corrections, restatement.corrections)
-  changes.soundness_ignores_order(corrections, restatement.corrections, inputs)
   changes.steps_are_named(corrections)
   prove pricing.is_priceable(formula, values_of(restatement, 0))
   prove every line in chart.lines { line.line.size > 0 }
@@ -369,7 +368,6 @@ proof fn nothing_is_unnamed(chart: Waterfall, restatement: Restatement) {
     step.correction.size > 0 and every member in step.members { member.correction.size > 0 }
   } by {
     prove chart.steps.map(one => one.correction).has(step.correction)
-    prove names.has(step.correction)
     if names.find(step.correction) is some(at) {
       members.members_are_named(Parts { formula, inputs, corrections, at }, step)
     }

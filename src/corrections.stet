@@ -230,13 +230,7 @@ pub fn trim(edit corrections: List<Correction>, kept: Inputs) {
   claim are_trimmed(corrections, old corrections, kept)
   claim never panics
 
-  for done, edit correction in corrections {
-    invariant corrections.size == (old corrections).size
-    invariant every at in 0..done { corrections[at].is_trimmed((old corrections)[at], kept) }
-    invariant every at in done..corrections.size {
-      identical(corrections[at], (old corrections)[at])
-    }
-
+  for edit correction in corrections {
     correction.set = correction.set.filter((input, _) => kept.has(input))
     correction.add = correction.add.filter((input, _) => kept.has(input))
   }

@@ -69,11 +69,7 @@ pub fn inputs_read(formula: [Line], inputs: Inputs) -> Inputs {
   claim never panics
 
   var kept = Inputs()
-  for at, line in formula {
-    invariant are_those_read(kept, inputs, formula[..at])
-
-    line.keep_inputs(inputs, edit kept)
-  }
+  for line in formula { line.keep_inputs(inputs, edit kept) }
 
   kept
 }

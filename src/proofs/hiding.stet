@@ -23,8 +23,6 @@ proof fn no_name_is_lost(chart: Waterfall) {
     step => not chart.can_do_without(step),
     step => chart.can_do_without(step),
   )
-  prove (shown + gone).map(step => step.correction)
-    == shown.map(step => step.correction) + gone.map(step => step.correction)
 }
 
 proof fn shown_steps_add_up(after: Waterfall, before: Waterfall) {
@@ -62,9 +60,6 @@ proof fn lone_share_is_the_change(shares: [LineShare], at: Int) {
   require 0 <= at < shares.size
   require every other in 0..shares.size { other == at or shares[other].line != shares[at].line }
   claim change_to(shares[at].line, shares) == shares[at].cents
-
-  prove change_to(shares[at].line, shares[..at]) == 0
-  prove change_to(shares[at].line, shares[at + 1..]) == 0
 }
 
 // Among the first `count` steps, each that's shown starts where those shown before it ended.

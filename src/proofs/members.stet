@@ -274,7 +274,5 @@ pub proof fn members_are_named(parts: Parts, step: Step) {
   claim every member in step.members { member.correction.size > 0 }
 
   names = parts.members().map(member => member.name)
-  listed = step.members.map(member => member.correction)
   prove every name in names { name.size > 0 }
-  prove every name in listed { names.has(name) }
 }

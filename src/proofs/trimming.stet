@@ -51,12 +51,6 @@ pub proof fn trimming_keeps_soundness(
 ) {
   require are_trimmed(trimmed, full, kept), are_sound(full, inputs)
   claim are_sound(trimmed, kept)
-
-  prove every a in 0..full.size {
-    every b in 0..full.size { trimmed[a].goes_with(trimmed[b]) }
-  } by {
-    prove full[a].goes_with(full[b])
-  }
 }
 
 pub proof fn steps_are_trimmed(
