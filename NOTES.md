@@ -31,6 +31,7 @@ None.
 ## Other rules
 - `--hide-zero` hides every step at 0.00 if together they come to zero on each line. Otherwise it
   hides just those that are zero on every line. A line's share counts even if it's one odd cent.
+  Shares that name the same line are added up, even if the waterfall no longer lists that line.
 - A group is hidden or shown by its step, and never by its members' shares. A hidden step still counts
   toward the limits of 12 and 14.
 - Each line is rounded to cents once, with half a cent going away from zero. A line that refers to

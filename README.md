@@ -43,8 +43,9 @@ The seat recount gets zero because the line's minimum hides it in every combinat
 With no file, it reads standard input. It exits with 1 if the restatement is refused, 2 if the input
 can't be read, and 3 if the output was lost. Time and memory grow in step with the number of lines,
 and double with each step. With 12 steps, 20 lines take about 30 ms, and each 1,000 lines take under
-a second and about 33 MB. Splitting a group prices the bill up to 16,384 more times. At worst, with 12
-groups of three, 20 lines take about 0.3 s, and each 1,000 lines about 15 s.
+a second and 33 to 65 MB. Splitting a group prices the bill up to 16,384 more times. At worst, with 12
+groups of three, 20 lines take about 0.3 s, and each 1,000 lines about 20 s. Inputs that no line reads
+cost only the time to read and check them, which is about 30 ms for 100,000.
 
 ## The input
 [examples/march.json](examples/march.json) shows the three parts.
@@ -211,17 +212,19 @@ These are proved of every waterfall that `explain` returns:
 - Any other group is `unpriceable` if some combination of its members and the other steps can't be
   priced. If they all can, and none is very large, the group is split.
 - In a group that isn't split, no member has an amount.
+- No step, member or line has an empty name, and no two lines have the same one.
 
 These are proved of every call to `explain`:
 - Listing the corrections in another order gives the same waterfall, members included, or the same
   refusal.
 - A restatement is refused as having too many steps just when it has more than 12, with their number.
-- It's refused if its corrections repeat a name or change an unknown input, if a group's name is empty
-  or a correction's, or if some combination of whole steps can't be priced. It's also refused if two
-  corrections would leave an input differently depending on which went first, unless they're in one
-  group and just one of them sets it.
+- It's refused if its corrections repeat a name or change an unknown input, if a correction, a group or
+  a line has an empty name, if a group has a correction's name, or if some combination of whole steps
+  can't be priced. It's also refused if two corrections would leave an input differently depending on
+  which went first, even one that no line reads, unless they're in one group and just one of them sets it.
 - Any other restatement is explained, unless some combination of whole steps gives a very large bill.
   Then it may be refused as too large.
+- No combination is priced with an input that no line reads.
 - The call ends, and doesn't panic. That leaves out running out of memory, or of stack in one
   recursion that's 15 calls deep.
 
@@ -245,9 +248,13 @@ These are only tested:
   random formulas with every kind of charge, with and without groups and hidden steps.
 - That the steps and their lines match those of merging each group by hand, down to who gets an odd
   cent. The same file compares the two.
-- Which mistake, bill, line and corrections a refusal names, and its wording.
+- That inputs that no line reads don't even move an odd cent.
+- Which mistake, bill, line and corrections a refusal names, which steps it says to group with, and its
+  wording.
 - Which step or member gets an odd cent, and the order of steps or members of the same size.
 - Reading and writing numbers and JSON, and all of the command.
 - That 150,000 lines, inputs or members are explained in good time, with up to five steps
   ([test/growth.sh](test/growth.sh)). With 12 steps, the largest bill that the scripts run has 1,200
   lines and 12 inputs.
+- That 100,000 inputs that no line reads add little time to a bill of 12 steps or groups, whether or
+  not a correction changes them ([test/unread.sh](test/unread.sh)).
