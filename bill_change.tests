@@ -1,13 +1,8 @@
 import random
-
-const march_json: [u8] = embed "examples/march.json"
-
-fn march() -> Restatement { json.decode_strict<Restatement>(march_json) }
-
-fn one(input: Str, value: Int) -> Inputs { Map.of_pairs([(copy input, Number.whole(value))]) }
+import ./tests/bills { adds, march, one, sets }
 
 fn extra_seats(count: Int) -> List<Correction> {
-  List.filled_by(count, at => Correction { name: "seat {at}", add: one("seats", 1) })
+  List.filled_by(count, at => adds("seat {at}", "seats", 1))
 }
 
 test "a correction that the minimum hides in every combination gets zero" {
@@ -25,8 +20,8 @@ test "a correction that gives no input of the formula a new value gets zero, and
     each(
       Correction { name: "A" },
       Correction { name: "A", set: one("unread", 2), add: one("unread", 3) },
-      Correction { name: "A", add: one("calls", 0) },
-      Correction { name: "A", add: one("seats", 0) },  // Another correction sets this input.
+      adds("A", "calls", 0),
+      adds("A", "seats", 0),  // Another correction sets this input.
     )
   )
   steps = explain(restatement).steps
@@ -37,7 +32,7 @@ test "a correction that gives no input of the formula a new value gets zero, and
 
 test "two corrections that reach one value in different ways share its effect" {
   corrections: List<Correction> = [
-    Correction { name: "audit", set: one("seats", 12) },
+    sets("audit", "seats", 12),
     Correction { name: "recount", set: one("seats", 11), add: one("seats", 1) },
   ]
   steps = explain(Restatement { ..march(), corrections }).steps
@@ -47,7 +42,7 @@ test "two corrections that reach one value in different ways share its effect" {
 test "a correction that only moves money between lines gets zero, and shows the move" {
   var restatement = march()
   restatement.inputs["calls"] = Number.whole(500_000)
-  restatement.corrections = [Correction { name: "seats", set: one("seats", 12) }]
+  restatement.corrections = [sets("seats", "seats", 12)]
   [step] = explain(restatement).steps else panic("there's one correction")
   expect step.cents == 0 and step.lines.map(share => share.cents) == [0, 3000, -3000, 0]
 }
@@ -60,7 +55,7 @@ test "a discount is limited by a negative minimum, and not by a cap" {
       + limit
       + "}]"
   )
-  corrections: List<Correction> = [Correction { name: "Recount", add: one("seats", 2) }]
+  corrections: List<Correction> = [adds("Recount", "seats", 2)]
   chart = explain(Restatement { formula, inputs: one("seats", 10), corrections })
   expect (chart.original_cents, chart.restated_cents) == bills
 }
@@ -74,13 +69,13 @@ test "the order of the corrections doesn't even decide a tie" (seed: u64) {
 
 test "a repeated name is refused in either order, whatever else is wrong" {
   plain = Correction { name: "a" }
-  misspelled = Correction { name: "a", set: one("seets", 9) }
+  misspelled = sets("a", "seets", 9)
   corrections: List<Correction> = each([plain, misspelled], [misspelled, plain])
   expect explain(Restatement { ..march(), corrections }) fails :bad_correction(:repeated_name("a"))
 }
 
 test "an empty name is reported after too many steps and a repeated name, and before the rest" {
-  unnamed: List<Correction> = [Correction { name: "", set: one("seets", 9) }]
+  unnamed: List<Correction> = [sets("", "seets", 9)]
   crowded = Restatement { ..march(), corrections: unnamed + extra_seats(12) }
   expect explain(crowded) fails :too_many_corrections(13)
   repeated = Restatement { ..march(), corrections: unnamed + extra_seats(1) + extra_seats(1) }
@@ -100,7 +95,7 @@ test "twelve corrections are explained, and thirteen are refused" {
 test "twelve corrections that swing a bill by 100 trillion dollars each way are explained" {
   most = 100_000_000_000_000
   formula = json.decode_strict<List<Line>>(`[{"name":"Fee","charge":{"flat":"fee"}}]`)
-  corrections = List.filled_by(12, at => Correction { name: "{at}", set: one("fee", most) })
+  corrections = List.filled_by(12, at => sets("{at}", "fee", most))
   chart = explain(Restatement { formula, inputs: one("fee", -most), corrections })
   expect chart.difference_cents == 2 * most * 100
   expect chart.steps.map(step => step.cents)
@@ -127,8 +122,8 @@ test "an input that no line reads may grow to any size" {
 }
 
 test "a refusal names the bill that can't be priced" {
-  fewer = Correction { name: "fewer", add: one("calls", -2_000_000) }
-  more = Correction { name: "more", add: one("calls", 2_000_000) }
+  fewer = adds("fewer", "calls", -2_000_000)
+  more = adds("more", "calls", 2_000_000)
   expect explain(Restatement { ..march(), corrections: [fewer, more] }) fails :bad_line(
     :partial(["fewer"], ["more"]),
     "API calls",
@@ -149,11 +144,11 @@ test "a refusal names the bill that can't be priced" {
 test "a step that leaves the bill too large isn't one to group with" {
   formula = json.decode_strict<List<Line>>(`[{"name":"Fee","charge":{"flat":"fee"}}]`)
   huge = 100_000_000_000_000_000  // In cents, this doesn't fit in 64 bits.
-  corrections = [("a", huge), ("b", 1), ("c", -huge)].map(((name, by)) => Correction {
-    name,
-    add: one("fee", by),
-  })
-
+  corrections: List<Correction> = [
+    adds("a", "fee", huge),
+    adds("b", "fee", 1),
+    adds("c", "fee", -huge),
+  ]
   expect explain(Restatement { formula, inputs: one("fee", 0), corrections }) fails :bad_line(
     :partial(["a"], ["c"]),
     "Fee",

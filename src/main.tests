@@ -1,19 +1,23 @@
 // These tests run the real main on a simulated machine.
 import tasks
 import server/scenarios { CommandResult, run_command }
-import /bill_change { Waterfall }
+import /bill_change { Correction, Waterfall }
+import /tests/bills { adds, call_bill, march, march_json, replay_group, seat_bill, sets }
 
-const march: [u8] = embed "../examples/march.json"
-const march_grouped: [u8] = embed "../examples/march_grouped.json"
+const grouped_json: [u8] = embed "../examples/march_grouped.json"
 
 fn with_tool(scene: fn()) {
   scenarios.run(main, autostart: false, files: [("march.json", march_text())], scene)
 }
 
-fn march_text() -> Str { march.utf8() else panic("the example is UTF-8") }
+fn march_text() -> Str { march_json.utf8() else panic("the example is UTF-8") }
 
 fn run_edited(from: Str, to: Str) -> CommandResult {
   run_command("", input: march_text().replace(from, to))
+}
+
+fn run_on(bill: Restatement, options: Str = "") -> CommandResult {
+  run_command(options, input: json.encode(bill))
 }
 
 fn refused(exit_code: u8, message: Str) -> CommandResult {
@@ -48,11 +52,11 @@ test "the example is printed as a table" with scenarios {
 test "--json prints what the library returns" with scenarios {
   with_tool(() => {
     printed = json.decode_strict<Waterfall>(run_command("--json march.json").stdout)
-    expect printed == bill_change.explain(json.decode_strict<Restatement>(march))
+    expect printed == bill_change.explain(march())
   })
 }
 
-fn grouped_text() -> Str { march_grouped.utf8() else panic("the example is UTF-8") }
+fn grouped_text() -> Str { grouped_json.utf8() else panic("the example is UTF-8") }
 
 const grouped_table = """
                                 Change     Total
@@ -77,12 +81,12 @@ test "a group's members are printed under its step, even one that gets zero" wit
   })
 }
 
-const replay = """
-  \{"formula":[\{"name":"Calls","charge":\{"graduated":\{"quantity":"calls","tiers":[\{"price":1}]}}}],
-   "inputs":\{"calls":100},
-   "corrections":[\{"name":"Reversal","group":"Replay","add":\{"calls":-150}},
-                  \{"name":"Rebill","group":"Replay","add":\{"calls":170}}]}
-  """
+test "a group of null is no group" with scenarios {
+  with_tool(() => {
+    expect run_edited(`"set":`, `"group": null, "set":`)
+      == CommandResult { stdout: "{march_table}\n" }
+  })
+}
 
 const replay_table = """
                                                         Change   Total
@@ -97,9 +101,9 @@ const replay_table = """
 
 test "a group that isn't split has no amounts for its members, and says why" with scenarios {
   with_tool(() => {
-    expect run_command("", input: replay) == CommandResult { stdout: "{replay_table}\n" }
-    idle = List.filled_by(13, at => "\{\"name\":\"{at}\",\"group\":\"Replay\"},").join("")
-    crowded = run_command("", input: replay.replace(`"corrections":[`, `"corrections":[` + idle))
+    expect run_on(call_bill(replay_group())) == CommandResult { stdout: "{replay_table}\n" }
+    idle = List.filled_by(13, at => Correction { name: "{at}", group: "Replay" })
+    crowded = run_on(call_bill(idle + replay_group()))
     expect crowded.stdout.contains("Reversal\n  (not split: too many to share out exactly)\n")
   })
 }
@@ -117,7 +121,7 @@ test "--json gives each step its members, and leaves out what doesn't apply" wit
     expect usage.starts_with(
       `[{"correction":"Contractprice","cents":-2714},{"correction":"Duplicateevents","cents":-29855}]}`
     )
-    expect printed_members(replay)[0]
+    expect printed_members(json.encode(call_bill(replay_group())))[0]
       .starts_with(`[{"correction":"Rebill"},{"correction":"Reversal"}],"not_split":"unpriceable"}`)
   })
 }
@@ -157,21 +161,12 @@ test "--hide-zero names a step at zero under the table, or in the JSON" with sce
   })
 }
 
-// Ten seats at 15 each. `limit` is JSON for any more fields of their line.
-fn seat_bill(corrections: Str, limit: Str = "") -> Text {
-  `{"formula":[{"name":"Seats","charge":{"per_unit":{"quantity":"seats","price":"price"}}`
-    + limit
-    + `}],"inputs":{"seats":10,"price":15},"corrections":[`
-    + corrections
-    + "]}"
-}
-
 test "with nothing to hide, the table is the same and the JSON has an empty list" with scenarios {
   with_tool(() => {
-    bill = seat_bill(`{"name":"Recount","add":{"seats":5}},{"name":"New price","set":{"price":10}}`)
-    plain = run_command("", bill)
-    expect plain.exit_code == 0 and run_command("--hide-zero", bill) == plain
-    expect run_command("--hide-zero --json", bill).stdout.contains(`"hidden": []`)
+    bill = seat_bill([adds("Recount", "seats", 5), sets("New price", "price", 10)])
+    plain = run_on(bill)
+    expect plain.exit_code == 0 and run_on(bill, "--hide-zero") == plain
+    expect run_on(bill, "--hide-zero --json").stdout.contains(`"hidden": []`)
   })
 }
 
@@ -185,12 +180,10 @@ const all_hidden_table = """
 
 test "a bill whose steps are all hidden is still printed" with scenarios {
   with_tool(() => {
-    bill = seat_bill(
-      `{"name":"Recount","add":{"seats":2}},{"name":"New price","set":{"price":12}}`,
-      `,"minimum":500`,
-    )
-    expect run_command("--hide-zero", bill) == CommandResult { stdout: "{all_hidden_table}\n" }
-    printed = run_command("--hide-zero --json", bill)
+    bill =
+      seat_bill([adds("Recount", "seats", 2), sets("New price", "price", 12)], `,"minimum":500`)
+    expect run_on(bill, "--hide-zero") == CommandResult { stdout: "{all_hidden_table}\n" }
+    printed = run_on(bill, "--hide-zero --json")
     expect printed.exit_code == 0 and printed.stdout.contains(`"steps": []`)
     expect json.decode_strict<Waterfall>(printed.stdout).hidden == ["New price", "Recount"]
   })
@@ -198,9 +191,9 @@ test "a bill whose steps are all hidden is still printed" with scenarios {
 
 test "steps that would be hidden still count toward the limit of 12" with scenarios {
   with_tool(() => {
-    idle = List.filled_by(12, at => ",\{\"name\":\"{at}\",\"add\":\{\"seats\":0}}").join("")
-    bill = seat_bill(`{"name":"Joiner","add":{"seats":1}}` + idle)
-    expect run_command(each("--hide-zero", "--hide-zero --json"), bill) == refused(
+    idle = List.filled_by(12, at => adds("{at}", "seats", 0))
+    bill = seat_bill([adds("Joiner", "seats", 1)] + idle)
+    expect run_on(bill, each("--hide-zero", "--hide-zero --json")) == refused(
       1,
       `13 steps are too many to share out exactly; group related ones, by giving their corrections the same "group", so that there are at most 12`,
     )
@@ -241,57 +234,49 @@ test "a refusal exits with 1, and says what to do" with scenarios {
 
 test "a correction or a line with an empty name is refused" with scenarios {
   with_tool(() => {
-    unnamed = `{"name":"","add":{"seats":2}` + each("", `,"group":"Headcount"`) + "}"
-    expect run_command("", seat_bill(unnamed)) == refused(1, "a correction has an empty name")
-    expect run_command("", seat_bill("{unnamed},{unnamed}"))
-      == refused(1, `two corrections are named ""`)
+    unnamed = adds("", "seats", 2, each(none, "Headcount"))
+    expect run_on(seat_bill([unnamed])) == refused(1, "a correction has an empty name")
+    expect run_on(seat_bill([unnamed, unnamed])) == refused(1, `two corrections are named ""`)
 
-    named = seat_bill(`{"name":"Recount","add":{"seats":2}}`)
-    expect run_command("", named.replace("Seats", "")) == refused(1, "a line has an empty name")
-    expect run_command("", named.replace("Seats", " ").replace("Recount", " ")).exit_code == 0
+    var bill = seat_bill([adds("Recount", "seats", 2)])
+    bill.formula[0].name = ""
+    expect run_on(bill) == refused(1, "a line has an empty name")
+    bill.formula[0].name = " "
+    bill.corrections[0].name = " "
+    expect run_on(bill).exit_code == 0
   })
 }
 
-// 100 calls, in one graduated tier at 1 each.
-fn calls_bill(corrections: [Text]) -> Text {
-  `{"formula":[{"name":"Calls","charge":{"graduated":{"quantity":"calls","tiers":[{"price":"price"}]}}}],`
-    + `"inputs":{"calls":100,"price":1},"corrections":[`
-    + corrections.join(",")
-    + "]}"
-}
-
-// `group` is JSON.
-fn adds_calls(name: Str, count: Int, group: Str = "null") -> Text {
-  "\{\"name\":\"{name}\",\"group\":{group},\"add\":\{\"calls\":{count}}}"
-}
-
 // Dup B and Late events are in the group.
-fn duplicates(group: Str) -> Text {
-  calls_bill([
-    adds_calls("Dup A", -60),
-    adds_calls("Dup B", -60, group),
-    adds_calls("Late events", 50, group),
-    `{"name":"New price","set":{"price":2}}`,
+fn duplicates(group: Text?) -> Restatement {
+  call_bill([
+    adds("Dup A", "calls", -60),
+    adds("Dup B", "calls", -60, group),
+    adds("Late events", "calls", 50, group),
+    sets("New price", "price", 2),
   ])
 }
 
 test "a bill with only some of the steps asks for a group with the one that mends it"
     with scenarios {
   with_tool(() => {
-    expect run_command("", duplicates("null")) == refused(
+    expect run_on(duplicates(none)) == refused(
       1,
       `line "Calls", with only "Dup A" and "Dup B" applied: no tier covers the quantity -20; group one of the applied steps with "Late events"`,
     )
-    chart = json.decode_strict<Waterfall>(run_command("--json", duplicates(`"Events"`)).stdout)
+    chart = json.decode_strict<Waterfall>(run_on(duplicates("Events"), "--json").stdout)
     expect (chart.original_cents, chart.restated_cents) == (10_000, 6000)
   })
 }
 
 test "if no step mends it alone, all the others are named" with scenarios {
   with_tool(() => {
-    bill =
-      calls_bill([adds_calls("Purge", -150), adds_calls("Late B", 30), adds_calls("Late A", 30)])
-    expect run_command("", bill) == refused(
+    bill = call_bill([
+      adds("Purge", "calls", -150),
+      adds("Late B", "calls", 30),
+      adds("Late A", "calls", 30),
+    ])
+    expect run_on(bill) == refused(
       1,
       `line "Calls", with only "Purge" applied: no tier covers the quantity -50; group one of the applied steps with "Late A" or "Late B"`,
     )
@@ -322,7 +307,7 @@ test "damaged input is explained or refused, and never panics or hangs" (
   position: u16,
   new_byte: u8?,
 ) {
-  var input = copy each(march, march_grouped)
+  var input = copy each(march_json, grouped_json)
   index = Int(position) % input.size
   if new_byte is some(byte) { input[index] = byte } else { input.truncate(index) }
   tasks.isolated(limits: tasks.Limits { cpu: :total(5s), memory: 1 << 28 }, () => {

@@ -2,30 +2,7 @@
 
 import json
 import /bill_change { Correction, Inputs, Line, Member, Number, Restatement, Step, explain }
-
-const seats_line = `{"name":"Seats","charge":{"per_unit":{"quantity":"seats","price":"price"}}}`
-
-fn bill(lines: Str, inputs: Str, take corrections: List<Correction>) -> Restatement {
-  Restatement {
-    formula: json.decode_strict<List<Line>>("[{lines}]"),
-    inputs: json.decode_strict<Inputs>(inputs),
-    corrections,
-  }
-}
-
-fn seat_bill(corrections: [Correction]) -> Restatement {
-  bill(seats_line, `{"seats":10,"price":15,"unread":0}`, copy corrections)
-}
-
-fn one(input: Str, value: Int) -> Inputs { Map.of_pairs([(copy input, Number.whole(value))]) }
-
-fn adds(name: Str, input: Str, value: Int, group: Text? = none) -> Correction {
-  Correction { name, add: one(input, value), group }
-}
-
-fn sets(name: Str, input: Str, value: Int, group: Text? = none) -> Correction {
-  Correction { name, set: one(input, value), group }
-}
+import ./bills { adds, bars, bill_of, call_bill, one, replay_group, seat_bill, sets }
 
 // Corrections that each add a seat. The first `grouped` are in the group Joiners.
 fn joiners(count: Int, grouped: Int) -> List<Correction> {
@@ -34,20 +11,18 @@ fn joiners(count: Int, grouped: Int) -> List<Correction> {
   })
 }
 
-fn steps(restatement: Restatement) -> List<(Text, Int)> {
-  explain(restatement).steps.map(step => (step.correction, step.cents))
-}
+fn steps(restatement: Restatement) -> List<(Text, Int)> { bars(explain(restatement)) }
 
 fn taxed_contract(group: Text?) -> Restatement {
-  bill(
-    seats_line + `,{"name":"Tax","charge":{"percent":{"of":["Seats"],"rate":"rate"}}}`,
-    `{"seats":10,"price":15,"rate":0}`,
-    [
-      adds("Recount", "seats", 2, group),
-      sets("Tax due", "rate", 10),
-      sets("New price", "price", 12, group),
-    ],
-  )
+  var bill = seat_bill([
+    adds("Recount", "seats", 2, group),
+    sets("Tax due", "rate", 10),
+    sets("New price", "price", 12, group),
+  ])
+  line = `{"name":"Tax","charge":{"percent":{"of":["Seats"],"rate":"rate"}}}`
+  bill.formula.push(json.decode_strict<Line>(line))
+  bill.inputs["rate"] = Number.whole(0)
+  bill
 }
 
 test "a group is one step, wherever its members are listed" {
@@ -87,7 +62,9 @@ test "a member clashes with another step, even if its group as a whole wouldn't"
 test "a group doesn't excuse a contradiction, even on an input that no line reads" {
   input = each("seats", "unread")
   pair = [sets("Recount", input, 13, "Headcount"), sets("Joiners", input, 15, "Headcount")]
-  expect explain(seat_bill(pair)) fails :bad_correction(:contradiction("Joiners", "Recount", _))
+  var bill = seat_bill(pair)
+  bill.inputs["unread"] = Number.whole(0)
+  expect explain(bill) fails :bad_correction(:contradiction("Joiners", "Recount", _))
 }
 
 test "the limit counts steps" {
@@ -109,11 +86,6 @@ test "a group's name can't be empty, or be a correction's" {
   ])) fails :bad_correction(:group_named_like_correction("B"))
 }
 
-fn call_bill(corrections: [Correction]) -> Restatement {
-  line = `{"name":"Calls","charge":{"graduated":{"quantity":"calls","tiers":[{"price":1}]}}}`
-  bill(line, `{"calls":100}`, copy corrections)
-}
-
 test "a combination of whole steps that can't be priced is refused, by the steps' names" {
   reversals = [adds("First", "calls", -75, "Reversals"), adds("Second", "calls", -75, "Reversals")]
   group: Text? = each(none, "Replay")
@@ -127,7 +99,7 @@ test "a combination of whole steps that can't be priced is refused, by the steps
 
 // Members of the group G each add a huge number of free units, or take it away.
 fn huge_swings(signs: [Str]) -> Restatement {
-  bill(
+  bill_of(
     `{"name":"Free","charge":{"per_unit":{"quantity":"units","price":0}}}`,
     `{"units":0}`,
     List.filled_by(signs.size, at => Correction {
@@ -173,9 +145,8 @@ test "a group of one gives its member the whole step" {
 }
 
 test "the first name gets an odd cent, unless it changes nothing" {
-  capped = seats_line.replace(`"charge"`, `"cap":151,"charge"`)
   members = ["D", "C", "B"].map(name => adds(name, "seats", 1, "G")) + [adds("A", "seats", 0, "G")]
-  step = step_named("G", bill(capped, `{"seats":10,"price":15}`, members))
+  step = step_named("G", seat_bill(members, `,"cap":151`))
   expect step.cents == 100 and shares(step) == [("B", 34), ("C", 33), ("D", 33), ("A", 0)]
 }
 
@@ -200,14 +171,13 @@ test "a group can have 10,000 members" {
 }
 
 test "a group isn't split if some of its members can't be priced" {
-  replay = [adds("Reversal", "calls", -150, "Replay"), adds("Rebill", "calls", 170, "Replay")]
-  step = step_named("Replay", call_bill(replay))
+  step = step_named("Replay", call_bill(replay_group()))
   expect step.cents == 2000 and step.not_split == :unpriceable
   expect shares(step) == [("Rebill", none), ("Reversal", none)]
 
   // Having too many members is the first reason.
   idle = List.filled_by(13, at => adds("{at}", "calls", 0, "Replay"))
-  expect step_named("Replay", call_bill(replay + idle)).not_split == :too_many
+  expect step_named("Replay", call_bill(replay_group() + idle)).not_split == :too_many
 }
 
 test "nor is it if they only can't be priced beside another step, which is still split" {
@@ -222,7 +192,7 @@ test "nor is it if they only can't be priced beside another step, which is still
 }
 
 fn fee_bill(lines: [Str], fee: Int, changes: [Int]) -> Restatement {
-  bill(
+  bill_of(
     lines.map(name => "\{\"name\":\"{name}\",\"charge\":\{\"flat\":\"fee\"}}").join(","),
     "\{\"fee\":{fee}}",
     List.filled_by(changes.size, at => adds("{at}", "fee", changes[at], "G")),
@@ -246,6 +216,6 @@ test "nor is it if every bill fits in 64 bits, but a share doesn't" {
   members = [adds("Up", "x", 2, "G"), adds("Down", "x", -1, "G"), adds("Back", "x", -1, "G")]
   rate = each("6e18", "9e18")
   scaled = `,{"name":"b","charge":{"percent":{"of":["a"],"rate":"rate"}}}`
-  restatement = bill(swing + scaled, "\{\"x\":0,\"rate\":{rate}}", members)
+  restatement = bill_of(swing + scaled, "\{\"x\":0,\"rate\":{rate}}", members)
   expect step_named("G", restatement).not_split == if rate == "6e18" { none } else { :unpriceable }
 }

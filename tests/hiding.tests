@@ -1,30 +1,8 @@
 // Hiding the steps that come to nothing, as a caller of the library sees it.
 
 import json
-import /bill_change { Correction, Inputs, Line, Member, Number, Restatement, Waterfall, explain }
-
-const march: [u8] = embed "../examples/march.json"
-
-fn one(input: Str, value: Int) -> Inputs { Map.of_pairs([(copy input, Number.whole(value))]) }
-
-fn adds_seats(name: Str, count: Int, group: Text? = none) -> Correction {
-  Correction { name, add: one("seats", count), group }
-}
-
-fn new_price(price: Int) -> Correction {
-  Correction { name: "New price", set: one("price", price) }
-}
-
-// Ten seats at 15 each. `limit` is JSON for any more fields of their line.
-fn seat_bill(corrections: [Correction], limit: Str = "") -> Restatement {
-  line =
-    `[{"name":"Seats","charge":{"per_unit":{"quantity":"seats","price":"price"}}` + limit + "}]"
-  Restatement {
-    formula: json.decode_strict<List<Line>>(line),
-    inputs: json.decode_strict<Inputs>(`{"seats":10,"price":15}`),
-    corrections: copy corrections,
-  }
-}
+import /bill_change { Correction, Line, Member, Number, Restatement, Waterfall, explain }
+import ./bills { adds, bars, march, seat_bill, sets }
 
 // A second line makes up whatever the seats fall short of 500 by.
 fn committed_bill(corrections: [Correction]) -> Restatement {
@@ -40,12 +18,8 @@ fn with_zero_hidden(restatement: Restatement) -> Waterfall {
   chart
 }
 
-fn bars(chart: Waterfall) -> List<(Text, Int)> {
-  chart.steps.map(step => (step.correction, step.cents))
-}
-
 test "a step at zero is left out and named, and nothing else changes" {
-  restatement = json.decode_strict<Restatement>(march)
+  restatement = march()
   full = explain(restatement)
   expect full.hidden == [] and full.steps.size == 4
   expect with_zero_hidden(restatement) == Waterfall {
@@ -56,7 +30,7 @@ test "a step at zero is left out and named, and nothing else changes" {
 }
 
 test "steps that cancel each other both stay" {
-  bill = seat_bill([adds_seats("Recount", 5), new_price(10)])
+  bill = seat_bill([adds("Recount", "seats", 5), sets("New price", "price", 10)])
   chart = with_zero_hidden(bill)
   expect (chart.original_cents, chart.restated_cents) == (15_000, 15_000)
   expect bars(chart) == [("Recount", 6250), ("New price", -6250)] and chart.hidden == []
@@ -64,27 +38,30 @@ test "steps that cancel each other both stay" {
 }
 
 test "every step can be hidden, and they're named in the order of their names" {
-  chart = with_zero_hidden(seat_bill([adds_seats("Recount", 2), new_price(12)], `,"minimum":500`))
+  chart = with_zero_hidden(
+    seat_bill([adds("Recount", "seats", 2), sets("New price", "price", 12)], `,"minimum":500`)
+  )
   expect (chart.original_cents, chart.restated_cents) == (50_000, 50_000)
   expect chart.steps == [] and chart.hidden == ["New price", "Recount"]
 }
 
 test "a step of one cent stays, and one that was rounded to zero goes" {
-  chart = with_zero_hidden(seat_bill([adds_seats("B", 1), adds_seats("A", 1)], `,"cap":150.01`))
+  chart =
+    with_zero_hidden(seat_bill([adds("B", "seats", 1), adds("A", "seats", 1)], `,"cap":150.01`))
   expect bars(chart) == [("A", 1)] and chart.hidden == ["B"]
-  credit = with_zero_hidden(seat_bill([adds_seats("A", -1)], `,"minimum":149.99`))
+  credit = with_zero_hidden(seat_bill([adds("A", "seats", -1)], `,"minimum":149.99`))
   expect bars(credit) == [("A", -1)] and credit.hidden == []
 }
 
 test "a group at zero goes under its own name, whatever its members' shares are" {
-  headcount = [adds_seats("Joiners", 2, "Headcount"), adds_seats("Leavers", -2, "Headcount")]
-  chart = with_zero_hidden(seat_bill(headcount + [new_price(12)]))
+  headcount = [adds("Joiners", "seats", 2, "Headcount"), adds("Leavers", "seats", -2, "Headcount")]
+  chart = with_zero_hidden(seat_bill(headcount + [sets("New price", "price", 12)]))
   expect bars(chart) == [("New price", -3000)] and chart.hidden == ["Headcount"]
   expect (chart.steps[0].from_cents, chart.steps[0].to_cents) == (15_000, 12_000)
 }
 
 test "a group that stays lists every member, even one at zero" {
-  headcount = [adds_seats("Joiners", 2, "Headcount"), adds_seats("Audit", 0, "Headcount")]
+  headcount = [adds("Joiners", "seats", 2, "Headcount"), adds("Audit", "seats", 0, "Headcount")]
   chart = with_zero_hidden(seat_bill(headcount))
   expect bars(chart) == [("Headcount", 3000)] and chart.hidden == []
   expect chart.steps[0].members
@@ -92,38 +69,40 @@ test "a group that stays lists every member, even one at zero" {
 }
 
 test "a group that isn't split goes if it's at zero" {
-  bill = seat_bill(List.filled_by(15, at => adds_seats("{at}", at - 7, "Churn")))
+  bill = seat_bill(List.filled_by(15, at => adds("{at}", "seats", at - 7, "Churn")))
   expect explain(bill).steps[0].not_split == :too_many
   chart = with_zero_hidden(bill)
   expect chart.steps == [] and chart.hidden == ["Churn"]
 }
 
 test "a hidden step still counts toward the limit of 14" {
-  joiners = List.filled_by(14, at => adds_seats("{at}", 1, "Joiners"))
-  chart = with_zero_hidden(seat_bill(joiners + [adds_seats("Audit", 0)]))
+  joiners = List.filled_by(14, at => adds("{at}", "seats", 1, "Joiners"))
+  chart = with_zero_hidden(seat_bill(joiners + [adds("Audit", "seats", 0)]))
   expect bars(chart) == [("Joiners", 21_000)] and chart.hidden == ["Audit"]
   expect chart.steps[0].not_split == :too_many
 }
 
 test "a step at zero that moves money between lines stays, so that those lines add up" {
-  chart = with_zero_hidden(committed_bill([adds_seats("Recount", 2), adds_seats("Audit", 0)]))
+  chart = with_zero_hidden(committed_bill([adds("Recount", "seats", 2), adds("Audit", "seats", 0)]))
   expect bars(chart) == [("Recount", 0)] and chart.hidden == ["Audit"]
   expect chart.steps[0].lines.map(share => share.cents) == [3000, -3000]
   expect chart.lines.map(line => line.restated_cents - line.original_cents) == [3000, -3000]
 }
 
 test "steps at zero whose moves cancel all go, since the lines add up without them" {
-  chart = with_zero_hidden(committed_bill([adds_seats("Leavers", -2), adds_seats("Joiners", 2)]))
+  chart =
+    with_zero_hidden(committed_bill([adds("Leavers", "seats", -2), adds("Joiners", "seats", 2)]))
   expect chart.steps == [] and chart.hidden == ["Joiners", "Leavers"]
 }
 
 test "if only some of the moves cancel, they all stay" {
-  moves = [adds_seats("Joiners", 2), adds_seats("Leavers", -2), adds_seats("Recount", 2)]
+  moves = [adds("Joiners", "seats", 2), adds("Leavers", "seats", -2), adds("Recount", "seats", 2)]
   expect with_zero_hidden(committed_bill(moves)) == explain(committed_bill(moves))
 }
 
 test "hiding again changes nothing" {
-  var chart = with_zero_hidden(committed_bill([adds_seats("Recount", 2), adds_seats("Audit", 0)]))
+  var chart =
+    with_zero_hidden(committed_bill([adds("Recount", "seats", 2), adds("Audit", "seats", 0)]))
   once = copy chart
   chart.hide_zero()
   expect chart == once
@@ -137,7 +116,7 @@ fn without_zero_shares(restatement: Restatement) -> Waterfall {
 }
 
 test "a share that's missing counts as zero, and the steps that stay are as they were left" {
-  var chart = without_zero_shares(json.decode_strict<Restatement>(march))
+  var chart = without_zero_shares(march())
   chart.hide_zero()
   expect chart.hidden == ["Seat recount"]
   expect bars(chart)
@@ -157,18 +136,15 @@ fn storage_bill(corrections: [Correction]) -> Restatement {
 }
 
 test "a share belongs to the line that it names, wherever it's listed" {
-  recount = adds_seats("Recount", 2)
-  var chart = without_zero_shares(storage_bill([
-    recount,
-    Correction { name: "Refund", add: one("storage", -30) },
-  ]))
+  recount = adds("Recount", "seats", 2)
+  var chart = without_zero_shares(storage_bill([recount, adds("Refund", "storage", -30)]))
   chart.hide_zero()
   expect bars(chart) == [("Recount", 0), ("Refund", 0)] and chart.hidden == []
   moves = chart.steps.map(step => step.lines.map(share => (share.line, share.cents)))
   expect moves[0] == [("Seats", 3000), ("Commitment", -3000)]
   expect moves[1] == [("Storage", -3000), ("Commitment", 3000)]
 
-  chart = without_zero_shares(storage_bill([recount, adds_seats("Refund", -2)]))
+  chart = without_zero_shares(storage_bill([recount, adds("Refund", "seats", -2)]))
   chart.hide_zero()
   expect chart.steps == [] and chart.hidden == ["Recount", "Refund"]
 }
