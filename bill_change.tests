@@ -1,5 +1,5 @@
 import random
-import ./tests/bills { adds, march, one, sets }
+import ./tests/bills { adds, bars, march, one, seat_bill, sets }
 
 fn extra_seats(count: Int) -> List<Correction> {
   List.filled_by(count, at => adds("seat {at}", "seats", 1))
@@ -37,6 +37,20 @@ test "two corrections that reach one value in different ways share its effect" {
   ]
   steps = explain(Restatement { ..march(), corrections }).steps
   expect steps.map(step => step.lines[1].cents) == [1500, 1500]
+}
+
+test "a correction that's entered under two names is two corrections" {
+  twice = [sets("Recount", "seats", 12), sets("Audit", "seats", 12)]
+  chart = explain(seat_bill(twice + [sets("New price", "price", 12)]))
+  expect bars(chart) == [("Audit", 1400), ("Recount", 1400), ("New price", -3400)]
+  expect chart.restated_cents == 14_400
+}
+
+test "a charge per unit prices a negative quantity, and steps of one size run by name" {
+  chart = explain(seat_bill([adds("Leavers", "seats", -8), adds("Audit", "seats", -8)]))
+  expect (chart.original_cents, chart.restated_cents) == (15_000, -9000)
+  expect bars(chart) == [("Audit", -12_000), ("Leavers", -12_000)]
+  expect chart.steps[0].to_cents == 3000
 }
 
 test "a correction that only moves money between lines gets zero, and shows the move" {

@@ -1,8 +1,8 @@
 // These tests run the real main on a simulated machine.
 import tasks
 import server/scenarios { CommandResult, run_command }
-import /bill_change { Correction, Waterfall }
-import /tests/bills { adds, call_bill, march, march_json, replay_group, seat_bill, sets }
+import /bill_change { Correction, LineChange, Waterfall }
+import /tests/bills { adds, bars, call_bill, march, march_json, replay_group, seat_bill, sets }
 
 const grouped_json: [u8] = embed "../examples/march_grouped.json"
 
@@ -189,6 +189,30 @@ test "a bill whose steps are all hidden is still printed" with scenarios {
   })
 }
 
+const uncorrected_table = """
+                 Change   Total
+  Original bill          150.00
+  Restated bill    0.00  150.00
+  """
+
+test "a bill with no corrections has no steps to show or hide" with scenarios {
+  with_tool(() => {
+    expect run_on(seat_bill([]), "--hide-zero") == CommandResult { stdout: "{uncorrected_table}\n" }
+    chart = json.decode_strict<Waterfall>(run_on(seat_bill([]), "--hide-zero --json").stdout)
+    expect chart.steps == [] and chart.hidden == []
+    expect chart.lines
+      == [LineChange { line: "Seats", original_cents: 15_000, restated_cents: 15_000 }]
+  })
+}
+
+test "hidden steps are sorted byte by byte" with scenarios {
+  with_tool(() => {
+    idle = ["apple", "Zebra", "Fix 2", "Fix 10"].map(name => adds(name, "seats", 0))
+    rows = "No change: Fix 10\nNo change: Fix 2\nNo change: Zebra\nNo change: apple\n"
+    expect run_on(seat_bill(idle), "--hide-zero").stdout.ends_with(rows)
+  })
+}
+
 test "steps that would be hidden still count toward the limit of 12" with scenarios {
   with_tool(() => {
     idle = List.filled_by(12, at => adds("{at}", "seats", 0))
@@ -244,6 +268,26 @@ test "a correction or a line with an empty name is refused" with scenarios {
     bill.formula[0].name = " "
     bill.corrections[0].name = " "
     expect run_on(bill).exit_code == 0
+  })
+}
+
+test "a mistake in a correction is reported before a line's empty name" with scenarios {
+  with_tool(() => {
+    var bill = seat_bill([adds("Recount", "seets", 2)])
+    bill.formula[0].name = ""
+    expect run_on(bill) == refused(1, `"Recount" changes "seets", which isn't one of the inputs`)
+  })
+}
+
+test "a minimum and a cap are compared once they're rounded" with scenarios {
+  with_tool(() => {
+    recount = [adds("Recount", "seats", 2)]
+    printed = run_on(seat_bill(recount, `,"minimum":160.004,"cap":160.001`), "--json")
+    chart = json.decode_strict<Waterfall>(printed.stdout)
+    expect (chart.original_cents, chart.restated_cents) == (16_000, 16_000)
+    expect bars(chart) == [("Recount", 0)]
+    expect run_on(seat_bill(recount, `,"minimum":160.005,"cap":160.004`))
+      == refused(1, `line "Seats" of the original bill: its minimum is above its cap`)
   })
 }
 

@@ -97,6 +97,33 @@ test "a combination of whole steps that can't be priced is refused, by the steps
   )
 }
 
+fn purges(first: Text?, second: Text?) -> Restatement {
+  call_bill([
+    adds("Purge A", "calls", -150, first),
+    adds("Purge B", "calls", -150, second),
+    adds("Refill A", "calls", 160, first),
+    adds("Refill B", "calls", 160, second),
+  ])
+}
+
+test "a bill is explained once each refusal's advice has been followed" {
+  expect explain(purges(none, none)) fails :bad_line(
+    :partial(["Purge A"], ["Refill A", "Refill B"]),
+    "Calls",
+    :outside_tiers(_),
+  )
+  expect explain(purges("Replay A", none)) fails :bad_line(
+    :partial(["Purge B"], ["Refill B"]),
+    "Calls",
+    :outside_tiers(_),
+  )
+
+  chart = explain(purges("Replay A", "Replay B"))
+  expect (chart.original_cents, chart.restated_cents) == (10_000, 12_000)
+  expect bars(chart) == [("Replay A", 1000), ("Replay B", 1000)]
+  expect chart.steps.all(step => step.not_split == :unpriceable)
+}
+
 // Members of the group G each add a huge number of free units, or take it away.
 fn huge_swings(signs: [Str]) -> Restatement {
   bill_of(

@@ -1,7 +1,7 @@
 // Hiding the steps that come to nothing, as a caller of the library sees it.
 
 import json
-import /bill_change { Correction, Line, Member, Number, Restatement, Waterfall, explain }
+import /bill_change { Correction, Line, Member, Number, Restatement, Step, Waterfall, explain }
 import ./bills { adds, bars, march, seat_bill, sets }
 
 // A second line makes up whatever the seats fall short of 500 by.
@@ -135,18 +135,30 @@ fn storage_bill(corrections: [Correction]) -> Restatement {
   bill
 }
 
+fn line_shares(step: Step) -> List<(Text, Int)> {
+  step.lines.map(share => (share.line, share.cents))
+}
+
 test "a share belongs to the line that it names, wherever it's listed" {
   recount = adds("Recount", "seats", 2)
   var chart = without_zero_shares(storage_bill([recount, adds("Refund", "storage", -30)]))
   chart.hide_zero()
   expect bars(chart) == [("Recount", 0), ("Refund", 0)] and chart.hidden == []
-  moves = chart.steps.map(step => step.lines.map(share => (share.line, share.cents)))
-  expect moves[0] == [("Seats", 3000), ("Commitment", -3000)]
-  expect moves[1] == [("Storage", -3000), ("Commitment", 3000)]
+  expect line_shares(chart.steps[0]) == [("Seats", 3000), ("Commitment", -3000)]
+  expect line_shares(chart.steps[1]) == [("Storage", -3000), ("Commitment", 3000)]
 
   chart = without_zero_shares(storage_bill([recount, adds("Refund", "seats", -2)]))
   chart.hide_zero()
   expect chart.steps == [] and chart.hidden == ["Recount", "Refund"]
+}
+
+test "shares that name the same line are added up" {
+  var chart = explain(committed_bill([adds("Recount", "seats", 2), sets("New price", "price", 12)]))
+  chart.steps[1].lines[1].line = "Seats"
+  expect line_shares(chart.steps[1]) == [("Seats", 2700), ("Seats", -2700)]
+  chart.hide_zero()
+  expect bars(chart) == [("New price", 0)] and chart.hidden == ["Recount"]
+  expect line_shares(chart.steps[0]) == [("Seats", -3300), ("Commitment", 3300)]
 }
 
 test "any waterfall can be hidden, and loses no step" (drawn: Waterfall) {
