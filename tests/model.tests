@@ -42,7 +42,7 @@ data Row {
   cap: Term?,
 }
 
-data Fix { set: Map<Int, Int>, add: Map<Int, Int> }
+data Fix { set: Map<Int, Int>, add: Map<Int, Int>, group: Text? = none }
 data Case { rows: List<Row>, values: List<Int>, fixes: List<Fix> }
 
 // The model
@@ -192,6 +192,7 @@ fn Case.restatement(self) -> Restatement {
     ("name", "\"{at}\""),
     ("set", numbers(@fixes[at].set)),
     ("add", numbers(@fixes[at].add)),
+    ("group", @fixes[at].group.map(name => "\"{name}\"")),
   ]))
   json.decode_strict<Restatement>(object([
     ("formula", array(List.filled_by(@rows.size, at => @rows[at].json(at)))),
@@ -300,16 +301,15 @@ fn Case.can_price(self, lines: Int, order: [Int]) -> Bool {
 // The named line has to be the first of the named bill that can't be priced. A request to group
 // corrections is no help if one of the two real bills is at fault.
 fn Case.check_blame(self, bill: Bill, line: Int) {
-  all = List.filled_by(@fixes.size, at => at)
   order: List<Int> = match bill {
     :original => []
-    :restated => all
+    :restated => @all()
     :partial(names, _) => names.map(name => position(name))
   }
 
   expect @can_price(line, order) and not @can_price(line + 1, order)
   expect bill is :original or @can_price(@rows.size, [])
-  expect bill is not :partial(_, _) or @can_price(@rows.size, all)
+  expect bill is not :partial(_, _) or @can_price(@rows.size, @all())
 }
 
 // The other corrections that each let the bill be priced, when added alone to those applied.
@@ -317,9 +317,7 @@ fn Case.menders(self, applied: [Int]) -> List<Int> {
   @others(applied).filter(other => @can_price(@rows.size, applied + [other]))
 }
 
-fn Case.others(self, applied: [Int]) -> List<Int> {
-  List.filled_by(@fixes.size, at => at).filter(at => not applied.has(at))
-}
+fn Case.others(self, applied: [Int]) -> List<Int> { @all().filter(at => not applied.has(at)) }
 
 fn Case.check_advice(self, refusal: Refusal) {
   :bad_line(:partial(names, group_with), _, _) = refusal else return
@@ -425,18 +423,9 @@ test "a bill with only some of the steps names those to group with, however many
 
 // Groups. The library has to give the steps that it gives once the model has merged each group.
 
-// `groups` has each correction's group. Their names sort in among those of the corrections.
-data Grouped { case: Case, groups: List<Text?> }
+fn Case.step(self, at: Int) -> Text { @fixes[at].group else "{at}" }
 
-fn Grouped.step(self, at: Int) -> Text { @groups[at] else "{at}" }
-
-fn Grouped.all(self) -> List<Int> { List.filled_by(@groups.size, at => at) }
-
-fn Grouped.restatement(self) -> Restatement {
-  var restatement = @case.restatement()
-  for at, edit correction in restatement.corrections { correction.group = @groups[at] }
-  restatement
-}
+fn Case.all(self) -> List<Int> { List.filled_by(@fixes.size, at => at) }
 
 // Merges some corrections by hand. One that sets an input goes before those that only add to it.
 fn Case.merged(self, members: [Int]) -> Fix {
@@ -455,30 +444,30 @@ fn Case.merged(self, members: [Int]) -> Fix {
   merged
 }
 
-fn Grouped.merged_by_hand(self) -> Restatement {
+fn Case.merged_by_hand(self) -> Restatement {
   steps = @all().group_by(at => @step(at))
-  fixes = steps.values().map(members => @case.merged(members))
-  var restatement = Case { ..@case, fixes }.restatement()
+  fixes = steps.values().map(members => @merged(members))
+  var restatement = Case { ..self, fixes }.restatement()
   for at, name in steps.keys() { restatement.corrections[at].name = name }
   restatement
 }
 
-fn Grouped.total(self, applied: [Int]) -> Int {
-  Case { ..@case, fixes: [@case.merged(applied)] }.invoice([0]).sum()
+fn Case.total(self, applied: [Int]) -> Int {
+  Case { ..self, fixes: [@merged(applied)] }.invoice([0]).sum()
 }
 
-fn Grouped.has_mistake(self, a: Int, b: Int) -> Bool {
-  pair = @case.pair("{a}", "{b}")
+fn Case.has_mistake(self, a: Int, b: Int) -> Bool {
+  pair = @pair("{a}", "{b}")
   List
     .filled_by(roles.size, at => at)
     .any(input => pair.contradicts_on(input) or (@step(a) != @step(b) and pair.clashes_on(input)))
 }
 
 // The members of a step, from every order of the corrections that keeps each group together.
-fn Grouped.members(self, step: Step) -> List<Member> {
-  members = @all().filter(at => @groups[at] == step.correction)
+fn Case.members(self, step: Step) -> List<Member> {
+  members = @all().filter(at => @fixes[at].group == step.correction)
   step_count = Set.of(@all().map(at => @step(at))).size
-  kept = orders(@groups.size).filter(order => order.chunks_by(at => @step(at)).size == step_count)
+  kept = orders(@fixes.size).filter(order => order.chunks_by(at => @step(at)).size == step_count)
   sums = members.map(member => kept.sum(order => {
     done = order.find(member) else never
     @total(order[..=done]) - @total(order[..done])
@@ -497,34 +486,36 @@ fn Grouped.members(self, step: Step) -> List<Member> {
     .sorted_by(member => -(member.cents else never))
 }
 
-// Half the cases get two corrections in one group that pull a quantity in opposite directions, or
-// that set it and add to it.
-fn draw_grouped(edit rng: Rng) -> Grouped {
+// The groups' names sort in among those of the corrections. Half the cases get two corrections in
+// one group that pull a quantity in opposite directions, or that set it and add to it.
+fn draw_grouped(edit rng: Rng) -> Case {
   var case = draw_case(edit rng)
-  var groups: List<Text?> =
-    case.fixes.map(_ => if rng.below(4) == 0 { none } else { "{rng.below(2) * 2}g" })
-  if groups.size >= 2 and rng.below(2) == 0 {
-    groups[..2].fill("2g")
+  for edit fix in case.fixes {
+    if rng.below(4) > 0 { fix.group = "{rng.below(2) * 2}g" }
+  }
+
+  if case.fixes.size >= 2 and rng.below(2) == 0 {
+    for edit fix in case.fixes[..2] { fix.group = "2g" }
     swing = draw_number(edit rng, :quantity)
     case.fixes[0].add[0] = swing
     if rng.below(2) == 0 { case.fixes[1].add[0] = -swing } else { case.fixes[1].set[0] = swing }
   }
 
-  Grouped { case, groups }
+  case
 }
 
 type GroupOutcome = mistake | refused | split | not_split
 
-fn compare_grouped(grouped: Grouped) -> List<GroupOutcome> {
-  restatement = grouped.restatement()
-  if grouped.all().any(a => grouped.all().any(b => grouped.has_mistake(a, b))) {
+fn compare_grouped(case: Case) -> List<GroupOutcome> {
+  restatement = case.restatement()
+  if case.all().any(a => case.all().any(b => case.has_mistake(a, b))) {
     :bad_correction(:clash(first, second, _) | :contradiction(first, second, _)) =
       refusal_of(restatement) else panic("no pair was reported")
-    expect grouped.has_mistake(position(first), position(second))
+    expect case.has_mistake(position(first), position(second))
     return [:mistake]
   }
 
-  merged = grouped.merged_by_hand()
+  merged = case.merged_by_hand()
   by_hand = bill_change.explain(merged) catch refusal {
     expect refusal_of(restatement) == refusal
     return [:refused]
@@ -532,7 +523,7 @@ fn compare_grouped(grouped: Grouped) -> List<GroupOutcome> {
 
   var chart = bill_change.explain(restatement), outcomes = List<GroupOutcome>()
   for edit step in chart.steps {
-    expect step.members == grouped.members(step)
+    expect step.members == case.members(step)
     is_unpriced = step.members.any(member => member.cents is none)
     expect step.not_split == if is_unpriced { :unpriceable } else { none }
     if step.members.size > 1 {
@@ -549,15 +540,15 @@ fn compare_grouped(grouped: Grouped) -> List<GroupOutcome> {
 
 test "any bill with groups is explained or refused as the model says, in any order" (seed: u64) {
   var rng = random.new(seed)
-  grouped = draw_grouped(edit rng)
-  outcomes = compare_grouped(grouped)
+  case = draw_grouped(edit rng)
+  outcomes = compare_grouped(case)
 
-  var shuffled = grouped.restatement()
+  var shuffled = case.restatement()
   rng.shuffle(edit shuffled.corrections)
   if outcomes is [:mistake | :refused] {
-    expect refusal_of(shuffled) == refusal_of(grouped.restatement())
+    expect refusal_of(shuffled) == refusal_of(case.restatement())
   } else {
-    expect bill_change.explain(shuffled) == bill_change.explain(grouped.restatement())
+    expect bill_change.explain(shuffled) == bill_change.explain(case.restatement())
   }
 }
 
@@ -607,11 +598,10 @@ fn lines_add_up(chart: Waterfall) -> Bool {
 
 // Half the cases get a commitment over all their lines, so that steps only move money between
 // lines. Half of those get a correction that undoes what the first one adds.
-fn draw_committed(edit rng: Rng) -> Grouped {
-  var grouped = draw_grouped(edit rng)
-  if rng.below(2) == 0 { return grouped }
+fn draw_committed(edit rng: Rng) -> Case {
+  var case = draw_grouped(edit rng)
+  if rng.below(2) == 0 { return case }
 
-  edit case = grouped.case
   case.rows.push(Row {
     ..draw_row(edit rng, 0),
     kind: :minimum_spend,
@@ -622,16 +612,16 @@ fn draw_committed(edit rng: Rng) -> Grouped {
   if case.fixes.size >= 2 and rng.below(2) == 0 {
     undo = Map.of_pairs(case.fixes[0].add.map((input, change) => (input, -change)))
     case.fixes[1] = Fix { set: Map(), add: undo }
-    grouped.groups[..2].fill(none)
+    case.fixes[0].group = none
   }
 
-  grouped
+  case
 }
 
 type Hiding = refused | nothing_to_hide | idle_steps_go | moves_go | moves_stay
 
-fn compare_hidden(grouped: Grouped) -> Hiding {
-  full = bill_change.explain(grouped.restatement()) catch _ { return :refused }
+fn compare_hidden(case: Case) -> Hiding {
+  full = bill_change.explain(case.restatement()) catch _ { return :refused }
   zero = full.steps.filter(step => step.cents == 0).map(step => step.correction)
   idle = full.steps
     .filter(step => step.lines.all(share => share.cents == 0))
