@@ -33,7 +33,8 @@ pub type NotSplit = waterfall.NotSplit
 pub type LineShare = waterfall.LineShare
 pub type LineChange = waterfall.LineChange
 
-// The most steps that a waterfall can have. A group counts as one.
+// Despite its name, this limits the steps, and not the corrections. A group of any size is one
+// step.
 pub const max_corrections = 12
 
 // A bill's formula, its original inputs, and the corrections that were made to those.
@@ -43,7 +44,7 @@ pub data Restatement { formula: List<Line>, inputs: Inputs, corrections: List<Co
 pub Restatement is Json
 
 pub type Refusal =
-  | too_many_corrections(Int)  // This is the number of steps.
+  | too_many_corrections(Int)  // This is the number of steps, and not of corrections.
   | bad_correction(CorrectionProblem)
   | bad_line(bill: Bill, line: Text, problem: LineProblem)
   | too_large
@@ -171,9 +172,9 @@ spec fn is_sound(restatement: Restatement) -> Bool {
     }
 }
 
-spec fn all_are_priceable(formula: [Line], inputs: Inputs, corrections: [Correction]) -> Bool {
-  every applied in 0..1 << corrections.size {
-    pricing.is_priceable(formula, values_with(inputs, corrections, applied))
+spec fn all_are_priceable(formula: [Line], inputs: Inputs, steps: [changes.MergedStep]) -> Bool {
+  every applied in 0..1 << steps.size {
+    pricing.is_priceable(formula, values_with(inputs, steps, applied))
   }
 }
 
@@ -193,9 +194,9 @@ spec fn has_modest_bill(restatement: Restatement, applied: [Correction]) -> Bool
     and waterfall.is_modest(exact_invoice(restatement.formula, values))
 }
 
-spec fn all_are_modest(formula: [Line], inputs: Inputs, corrections: [Correction]) -> Bool {
-  changes.always_fit(corrections, inputs) and every applied in 0..1 << corrections.size {
-    pricing.has_modest_amounts(formula, values_with(inputs, corrections, applied))
+spec fn all_are_modest(formula: [Line], inputs: Inputs, steps: [changes.MergedStep]) -> Bool {
+  changes.always_fit(steps, inputs) and every applied in 0..1 << steps.size {
+    pricing.has_modest_amounts(formula, values_with(inputs, steps, applied))
   }
 }
 
@@ -222,17 +223,17 @@ spec fn is_harmless(step: Text, restatement: Restatement) -> Bool {
   }
 }
 
-spec fn gets_nothing(chart: Waterfall, correction: Text) -> Bool {
+spec fn gets_nothing(chart: Waterfall, name: Text) -> Bool {
   every step in chart.steps {
-    if step.correction == correction {
+    if step.correction == name {
       step.cents == 0 and every share in step.lines { share.cents == 0 }
     }
   }
 }
 
-// The inputs with one combination of the corrections applied.
-spec fn values_with(inputs: Inputs, corrections: [Correction], applied: Int) -> pricing.Values {
-  corrected(inputs, chosen(corrections, shapley.Combination.of(applied) else 0))
+// The inputs with one combination of the steps applied.
+spec fn values_with(inputs: Inputs, steps: [changes.MergedStep], applied: Int) -> pricing.Values {
+  corrected(inputs, chosen(steps, shapley.Combination.of(applied) else 0))
 }
 
 // All the corrections of one combination of the steps.
@@ -323,32 +324,32 @@ fn by_name(corrections: [Correction]) -> List<Correction> {
   corrections.sorted_by(correction => correction.name)
 }
 
-fn price_combinations(formula: [Line], inputs: Inputs, corrections: [Correction]) -> List<Invoice>
+fn price_combinations(formula: [Line], inputs: Inputs, steps: [changes.MergedStep]) -> List<Invoice>
     fails Refusal {
-  require corrections.size <= max_corrections
-  proved require changes.are_independent(corrections, inputs), pricing.are_all_read(inputs, formula)
-  spec is_priceable = all_are_priceable(formula, inputs, corrections)
+  require steps.size <= max_corrections
+  proved require changes.are_independent(steps, inputs), pricing.are_all_read(inputs, formula)
+  spec is_priceable = all_are_priceable(formula, inputs, steps)
   claim if succeeds { is_priceable }
   claim if is_priceable {
     succeeds or fails :too_large or fails :bad_line(_, _, :too_large)
   }
 
-  claim if is_priceable and all_are_modest(formula, inputs, corrections) { succeeds }
+  claim if is_priceable and all_are_modest(formula, inputs, steps) { succeeds }
   claim never fails :too_many_corrections(_)
   claim if succeeds {
-    result.size == 1 << corrections.size and every applied, invoice in result {
-      invoice == exact_invoice(formula, values_with(inputs, corrections, applied))
+    result.size == 1 << steps.size and every applied, invoice in result {
+      invoice == exact_invoice(formula, values_with(inputs, steps, applied))
     }
   }
 
   // The two real bills go first, since grouping corrections can't mend a mistake in one of those.
-  all = (1 << corrections.size) - 1
-  var invoices: List<Invoice> = [price_combination(formula, inputs, corrections, 0)]
+  all = (1 << steps.size) - 1
+  var invoices: List<Invoice> = [price_combination(formula, inputs, steps, 0)]
   if all == 0 { return invoices }
-  restated = price_combination(formula, inputs, corrections, all)
+  restated = price_combination(formula, inputs, steps, all)
 
   for applied in 1..all {
-    invoices.push(price_combination(formula, inputs, corrections, applied))
+    invoices.push(price_combination(formula, inputs, steps, applied))
   }
 
   invoices.push(restated)
@@ -358,12 +359,12 @@ fn price_combinations(formula: [Line], inputs: Inputs, corrections: [Correction]
 fn price_combination(
   formula: [Line],
   inputs: Inputs,
-  corrections: [Correction],
+  steps: [changes.MergedStep],
   applied: shapley.Combination,
 ) -> Invoice fails Refusal {
-  proved require corrections.size <= max_corrections, changes.are_independent(corrections, inputs)
+  proved require steps.size <= max_corrections, changes.are_independent(steps, inputs)
   proved require pricing.are_all_read(inputs, formula)
-  spec exact = values_with(inputs, corrections, applied)
+  spec exact = values_with(inputs, steps, applied)
   spec is_priceable = pricing.is_priceable(formula, exact)
   claim never fails :too_many_corrections(_)
   claim if succeeds { is_priceable and result == exact_invoice(formula, exact) }
@@ -372,18 +373,18 @@ fn price_combination(
   }
 
   claim if is_priceable
-      and changes.always_fit(corrections, inputs)
+      and changes.always_fit(steps, inputs)
       and pricing.has_modest_amounts(formula, exact) {
     succeeds
   }
 
-  values = changes.apply_combination(corrections, applied, inputs) catch number.Overflow(_) {
+  values = changes.apply_combination(steps, applied, inputs) catch number.Overflow(_) {
     fail :too_large
   }
 
   proof pricing.unread_inputs_are_ignored(formula, pricing.Values.of(values), exact)
   pricing.price(formula, values) catch bad {
-    fail :bad_line(name_bill(formula, inputs, corrections, applied), bad.line, bad.problem)
+    fail :bad_line(name_bill(formula, inputs, steps, applied), bad.line, bad.problem)
   }
 }
 
@@ -433,35 +434,35 @@ fn list_members(
 fn name_bill(
   formula: [Line],
   inputs: Inputs,
-  corrections: [Correction],
+  steps: [changes.MergedStep],
   applied: shapley.Combination,
 ) -> Bill {
-  require corrections.size <= max_corrections
-  proved require changes.are_independent(corrections, inputs), pricing.are_all_read(inputs, formula)
+  require steps.size <= max_corrections
+  proved require changes.are_independent(steps, inputs), pricing.are_all_read(inputs, formula)
 
   var names = List<Text>(), others = List<shapley.Position>()
-  for at, correction in corrections {
-    if applied & (1 << at) != 0 { names.push(correction.name) } else { others.push(at) }
+  for at, step in steps {
+    if applied & (1 << at) != 0 { names.push(step.name) } else { others.push(at) }
   }
 
   if names.is_empty() { return :original }
   if others.is_empty() { return :restated }
 
-  menders = others.filter(at => can_price(formula, inputs, corrections, applied | (1 << at)))
+  menders = others.filter(at => can_price(formula, inputs, steps, applied | (1 << at)))
   group_with = if menders.is_empty() { others } else { menders }
-  :partial(names, group_with.map(at => corrections[at].name))
+  :partial(names, group_with.map(at => steps[at].name))
 }
 
 fn can_price(
   formula: [Line],
   inputs: Inputs,
-  corrections: [Correction],
+  steps: [changes.MergedStep],
   applied: shapley.Combination,
 ) -> Bool {
-  proved require corrections.size <= max_corrections, changes.are_independent(corrections, inputs)
+  proved require steps.size <= max_corrections, changes.are_independent(steps, inputs)
   proved require pricing.are_all_read(inputs, formula)
 
-  values = changes.apply_combination(corrections, applied, inputs) catch _ { return false }
+  values = changes.apply_combination(steps, applied, inputs) catch _ { return false }
   _ = pricing.price(formula, values) catch _ { return false }
   true
 }

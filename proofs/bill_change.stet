@@ -10,7 +10,7 @@ proof fn fair_shares_spare_the_idle(chart: Waterfall, names: [Text], invoices: [
       shapley.shapley_value(total_prices(invoices), names.size, at) == 0
     }
   } by {
-    shapley.idle_correction_gets_zero(total_prices(invoices), names.size, at)
+    shapley.idle_player_gets_zero(total_prices(invoices), names.size, at)
   }
 }
 

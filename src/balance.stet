@@ -1,9 +1,9 @@
-// When each line is rounded by itself, one correction can win the odd cent on line after line, and
-// its step drifts away from its fair share. This module passes such cents on to other corrections.
+// When each line is rounded by itself, one step can win the odd cent on line after line, and drift
+// away from its fair share. This module passes such cents on to other steps.
 //
 // A cent only moves within a line, from a share that was rounded up to one that was rounded down.
-// So the line keeps its sum, and each share stays next to its exact value. If the correction that
-// needs the cent has no line in common with the one that has too many, it's passed along a chain.
+// So the line keeps its sum, and each share stays next to its exact value. If the step that needs
+// the cent has no line in common with the one that has too many, it's passed along a chain.
 
 part proofs/balance, proofs/chains
 
@@ -12,25 +12,25 @@ import ./shapley { Count, parts_per_cent }
 // How far a rounded share is above the exact one, in parts of a cent.
 pub type Excess = Int where -parts_per_cent < it < parts_per_cent
 
-// The sum of a correction's excesses, which can outgrow an Int on the longest list of lines.
+// The sum of a step's excesses, which can outgrow an Int on the longest list of lines.
 type Drift = i128 where -(1 << 80) <= it <= 1 << 80
 
 // A gap between two drifts that only a long invoice can have. Narrower ones are left to the search
-// for chains, which is slower, but serves the correction with the best claim to a cent first.
+// for chains, which is slower, but serves the step with the best claim to a cent first.
 const wide_gap = 20 * parts_per_cent
 
-// The last link of the chain by which a correction can get a cent.
+// The last link of the chain by which a step can get a cent.
 data Link { line: Int, giver: Int }
 
-// For each correction, the highest drift of any that can pass it a cent, or else its own drift.
-// `lengths` is how many links each chain had when it was found, which shows that none is a circle.
+// For each step, the highest drift of any that can pass it a cent, or else its own drift. `lengths`
+// is how many links each chain had when it was found, which shows that none is a circle.
 data Chains { highest: List<Drift>, links: List<Link?>, lengths: ProofOnly<List<Length>> }
 
 spec data Length { links: Int }
 
-// How far a correction's step is above its exact share, in parts of a cent.
-pub spec fn drift(lines: [List<Excess>], correction: Int) -> Int {
-  lines.sum(line => line.get(correction) else 0)
+// How far a step is above its exact share, in parts of a cent.
+pub spec fn drift(lines: [List<Excess>], step: Int) -> Int {
+  lines.sum(line => line.get(step) else 0)
 }
 
 pub spec fn all_cancel(lines: [List<Excess>], count: Int) -> Bool {
@@ -49,7 +49,7 @@ pub spec fn differ_by_whole_cents(lines: [List<Excess>], others: [List<Excess>])
 pub fn balance(edit lines: List<List<Excess>>, count: Count) {
   proved require all_cancel(lines, count)
   claim all_cancel(lines, count) and differ_by_whole_cents(lines, old lines)
-  claim every correction in 0..count { -parts_per_cent < drift(lines, correction) < parts_per_cent }
+  claim every step in 0..count { -parts_per_cent < drift(lines, step) < parts_per_cent }
   claim never panics
   claim terminates
 
@@ -61,7 +61,7 @@ pub fn balance(edit lines: List<List<Excess>>, count: Count) {
 
     drifts = measure_drifts(lines, count)
     chains = find_chains(lines, drifts)
-    gaps = List.filled_by(count, correction => chains.highest[correction] - drifts[correction])
+    gaps = List.filled_by(count, step => chains.highest[step] - drifts[step])
     if gaps.all(gap => gap <= parts_per_cent) {
       proof settled_drifts_are_small(lines, drifts, chains.highest)
       return
@@ -111,7 +111,7 @@ fn record_pass(edit drifts: List<Drift>, giver: Int, receiver: Int) {
   drifts[receiver] += parts_per_cent
 }
 
-// Passes a cent down the chain that ends at `last`. Returns the correction at its start.
+// Passes a cent down the chain that ends at `last`. Returns the step at its start.
 fn pass_along(edit lines: List<List<Excess>>, chains: Chains, last: Int) -> Int {
   spec count = chains.highest.size
   proved require all_cancel(lines, count), 0 <= last < count, chains.has_size(count)
@@ -141,9 +141,9 @@ fn pass_along(edit lines: List<List<Excess>>, chains: Chains, last: Int) -> Int 
 fn measure_drifts(lines: [List<Excess>], count: Count) -> List<Drift> {
   proved require all_cancel(lines, count)
   claim result.size == count
-  claim every correction in 0..count { result[correction] == drift(lines, correction) }
+  claim every step in 0..count { result[step] == drift(lines, step) }
 
-  List.filled_by(count, correction => lines.sum(line => i128(line[correction])))
+  List.filled_by(count, step => lines.sum(line => i128(line[step])))
 }
 
 fn pass_cent(edit line: List<Excess>, giver: Int, receiver: Int) {
@@ -155,8 +155,7 @@ fn pass_cent(edit line: List<Excess>, giver: Int, receiver: Int) {
   line[receiver] += parts_per_cent
 }
 
-// True if this line offers no correction a cent from a higher drift than it has already been
-// offered.
+// True if this line offers no step a cent from a higher drift than it has already been offered.
 spec fn is_explored(line: [Excess], highest: [Int]) -> Bool {
   line.size == highest.size and every giver in 0..line.size {
     every receiver in 0..line.size {

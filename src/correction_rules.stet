@@ -105,9 +105,9 @@ spec fn has_sound_group_names(corrections: [Correction]) -> Bool {
   }
 }
 
-// True if the corrections can be applied one after another, in any order, as merged groups can.
-pub spec fn are_independent(corrections: [Correction], inputs: Inputs) -> Bool {
-  (every correction in corrections { correction.changes_only(inputs) }) and can_combine(corrections)
+// True if the merged steps can be applied one after another, in any order.
+pub spec fn are_independent(steps: [MergedStep], inputs: Inputs) -> Bool {
+  (every step in steps { step.changes_only(inputs) }) and can_combine(steps)
 }
 
 spec fn Correction.changes(self, input: Text) -> Bool { @set.has(input) or @add.has(input) }
@@ -118,9 +118,9 @@ pub spec fn Correction.changes_only(self, inputs: Inputs) -> Bool {
   }
 }
 
-spec fn can_combine(corrections: [Correction]) -> Bool {
-  every at, correction in corrections {
-    every earlier in 0..at { correction.agrees_with(corrections[earlier]) }
+spec fn can_combine(steps: [MergedStep]) -> Bool {
+  every at, step in steps {
+    every earlier in 0..at { step.agrees_with(steps[earlier]) }
   }
 }
 
@@ -153,10 +153,9 @@ spec fn Correction.applied_to(self, input: Text, units: Int) -> Int {
 }
 
 // True if no combination takes an input past 26 digits.
-pub spec fn always_fit(corrections: [Correction], inputs: Inputs) -> Bool {
-  corrections.size <= max_count and every applied in 0..1 << corrections.size {
-    have_26_digits(inputs, chosen(corrections, applied))
-  }
+pub spec fn always_fit(steps: [MergedStep], inputs: Inputs) -> Bool {
+  steps.size <= max_count
+    and every applied in 0..1 << steps.size { have_26_digits(inputs, chosen(steps, applied)) }
 }
 
 pub spec fn have_26_digits(inputs: Inputs, corrections: [Correction]) -> Bool {

@@ -236,17 +236,13 @@ pub fn trim(edit corrections: List<Correction>, kept: Inputs) {
   }
 }
 
-// Returns the inputs with the corrections of one combination applied. Groups must be merged first.
-pub fn apply_combination(
-  corrections: [Correction],
-  applied: Combination,
-  inputs: Inputs,
-) -> Inputs {
-  proved require corrections.size <= max_count, are_independent(corrections, inputs)
-  spec fits = always_fit(corrections, inputs)
+// Returns the inputs with one combination of the steps applied.
+pub fn apply_combination(steps: [MergedStep], applied: Combination, inputs: Inputs) -> Inputs {
+  proved require steps.size <= max_count, are_independent(steps, inputs)
+  spec fits = always_fit(steps, inputs)
   claim if succeeds {
     every name: Text {
-      result.get(name)?.units == corrected(inputs, chosen(corrections, applied)).get(name)
+      result.get(name)?.units == corrected(inputs, chosen(steps, applied)).get(name)
     }
   }
 
@@ -255,29 +251,26 @@ pub fn apply_combination(
   claim terminates
 
   var values = copy inputs
-  for at, correction in corrections {
+  for at, step in steps {
     invariant every name: Text {
       if values.get(name) is some(value) {
-        value.units == corrected_units(inputs, chosen(corrections[..at], applied), name)
+        value.units == corrected_units(inputs, chosen(steps[..at], applied), name)
       }
     }
 
     prove every name: Text {
-      corrected_units(inputs, chosen(corrections[..at + 1], applied), name)
+      corrected_units(inputs, chosen(steps[..at + 1], applied), name)
         == if includes(applied, at) {
-          correction.applied_to(
-            name,
-            corrected_units(inputs, chosen(corrections[..at], applied), name),
-          )
+          step.applied_to(name, corrected_units(inputs, chosen(steps[..at], applied), name))
         } else {
-          corrected_units(inputs, chosen(corrections[..at], applied), name)
+          corrected_units(inputs, chosen(steps[..at], applied), name)
         }
     } by {
-      next_in_combination(inputs, corrections, applied, at, name)
+      next_in_combination(inputs, steps, applied, at, name)
     }
 
-    proof if fits { start_has_26_digits(inputs, corrections, applied, at + 1) }
-    if applied & (1 << at) != 0 { apply(correction, edit values) }
+    proof if fits { start_has_26_digits(inputs, steps, applied, at + 1) }
+    if applied & (1 << at) != 0 { apply(step, edit values) }
   }
 
   values

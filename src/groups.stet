@@ -1,7 +1,11 @@
-// Turns corrections into steps. A group's members are merged into one correction, so the code that
-// prices and shares out the steps knows nothing of groups.
+// Turns corrections into steps. A group's members are merged, so the code that prices and shares
+// out the steps knows nothing of groups.
 
 part of corrections
+
+// What one step does to the inputs, under the step's name. It has a correction's form, so that a
+// correction in no group can be its own step without being copied.
+pub type MergedStep = Correction
 
 // Returns each group's name once, and the name of each correction that's in no group, all sorted.
 pub fn step_names(corrections: [Correction]) -> List<Text> {
@@ -32,8 +36,8 @@ fn check_group_names(corrections: [Correction]) fails Problem {
   }
 }
 
-// Returns one correction for each of the named steps.
-pub fn merge_groups(take corrections: List<Correction>, names: [Text]) -> List<Correction> {
+// Returns each of the named steps, merged.
+pub fn merge_groups(take corrections: List<Correction>, names: [Text]) -> List<MergedStep> {
   proved require identical(names, steps_of(corrections)), has_sound_names(corrections)
   claim if succeeds { are_merged(result, old corrections) }
   claim if groups_can_merge(old corrections) { succeeds }
@@ -45,7 +49,7 @@ pub fn merge_groups(take corrections: List<Correction>, names: [Text]) -> List<C
     return corrections
   }
 
-  var steps = List<Correction>()
+  var steps = List<MergedStep>()
   for at, name in names {
     invariant steps.size == at and every i in 0..at {
       steps[i].name == names[i] and steps[i].stands_for(in_steps(corrections, [names[i]]))

@@ -3,7 +3,9 @@
 
 part member_rules, proofs/members
 
-import ./corrections as changes { Correction, chosen, corrected, in_group, in_steps, steps_of }
+import ./corrections as changes {
+  Correction, MergedStep, chosen, corrected, in_group, in_steps, steps_of,
+}
 import ./formula as pricing { Inputs, Line, exact_invoice }
 import ./number
 import ./owen
@@ -15,7 +17,7 @@ import ./waterfall { Member, NotSplit, Step }
 pub data Group {
   formula: [Line],
   inputs: read Inputs,
-  steps: [Correction],
+  steps: [MergedStep],
   at: Position,
   members: [Correction],  // These are sorted by name.
   corrections: ProofOnly<List<Correction>>,

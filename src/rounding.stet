@@ -14,12 +14,12 @@ spec fn is_rounding(exact: [i128], excesses: [Excess]) -> Bool {
     and every at in 0..exact.size { (exact[at] + excesses[at]) % parts_per_cent == 0 }
 }
 
-// The sum of one correction's shares of all the lines.
-pub spec fn step_total(lines: [List<i128>], correction: Int) -> Int {
-  lines.sum(line => line.get(correction) else 0)
+// The sum of one step's shares of all the lines.
+pub spec fn step_total(lines: [List<i128>], step: Int) -> Int {
+  lines.sum(line => line.get(step) else 0)
 }
 
-// Rounds each correction's share of each line to cents.
+// Rounds each step's share of each line to cents.
 pub fn to_cents(exact: [List<i128>], count: Count) -> List<List<i128>> {
   proved require every line in exact { line.size == count and line.sum() % parts_per_cent == 0 }
   proved require every line in exact {
@@ -29,8 +29,8 @@ pub fn to_cents(exact: [List<i128>], count: Count) -> List<List<i128>> {
   claim never panics
   claim result.size == exact.size
   claim every at, line in result { is_rounded(exact[at], line) }
-  claim every correction in 0..count {
-    is_within_a_cent(step_total(result, correction), step_total(exact, correction))
+  claim every step in 0..count {
+    is_within_a_cent(step_total(result, step), step_total(exact, step))
   }
 
   var excesses = List<List<Excess>>()
@@ -45,9 +45,9 @@ pub fn to_cents(exact: [List<i128>], count: Count) -> List<List<i128>> {
   var cents = List<List<i128>>()
   for at, line in exact {
     invariant cents.size == at and every i in 0..at { is_rounded(exact[i], cents[i]) }
-    invariant every correction in 0..count {
-      step_total(cents, correction) * parts_per_cent
-        == step_total(exact[..at], correction) + balance.drift(excesses[..at], correction)
+    invariant every step in 0..count {
+      step_total(cents, step) * parts_per_cent
+        == step_total(exact[..at], step) + balance.drift(excesses[..at], step)
     }
 
     cents.push(add_excesses(line, excesses[at]))

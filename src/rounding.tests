@@ -13,7 +13,7 @@ test "the earlier share wins a tie, and a whole share is left alone" {
   expect round_sixths([[6, -3, 3]]) == [[1, 0, 0]]
 }
 
-test "one correction doesn't win the odd cent on every line" {
+test "one step doesn't win the odd cent on every line" {
   rounded = round_sixths(List.filled(100, [3, 3]))
   expect rounded.sum(line => line[0]) == 50 and rounded.sum(line => line[1]) == 50
 }
@@ -24,7 +24,7 @@ test "gains and losses that cancel across lines make a step of zero" {
   expect rounded.sum(line => line[0]) == 0 and rounded.sum(line => line[1]) == 1
 }
 
-test "a cent is passed along a chain, between corrections with no line in common" {
+test "a cent is passed along a chain, between steps with no line in common" {
   // Line by line, the steps would be 2, 2 and 0 cents. The exact ones are 1, 2 and 1.
   expect round_sixths([[3, 3, 0], [3, 3, 0], [0, 3, 3], [0, 3, 3]])
     == [[0, 1, 0], [1, 0, 0], [0, 0, 1], [0, 1, 0]]

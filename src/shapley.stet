@@ -1,17 +1,18 @@
-// The exact Shapley value: each correction's added effect on a price, averaged over every order in
-// which the corrections could be applied.
+// The exact Shapley value: each player's added effect on a price, averaged over every order in
+// which the players could be applied. The players are whatever shares one effect: a bill's steps,
+// or a group's members.
 //
 // `prices` always has one price for each combination, and is indexed by the combination.
 
 part proofs/shapley
 
-// The most corrections that can share one effect, whether they're steps or a group's members.
+// The most players that can share one effect.
 pub const max_count = 14
 
 pub type Count = Int where 0 <= it <= max_count
 pub type Position = Int where 0 <= it < max_count
 
-// A set of corrections, in which bit i stands for correction i.
+// A set of players, in which bit i stands for player i.
 pub type Combination = Int where 0 <= it < 1 << max_count
 
 // Shares are counted in parts of a cent. This is the least common multiple of 1 to 14, which makes
@@ -23,7 +24,7 @@ const factorials: [Int; 15] = [
   6_227_020_800, 87_178_291_200,
 ]
 
-// The fraction of all orders, out of `parts_per_cent`, in which a correction comes after `ahead`
+// The fraction of all orders, out of `parts_per_cent`, in which a player comes after `ahead`
 // particular others and before the other `behind`.
 fn weight(ahead: Count, behind: Count) -> Int {
   require ahead + behind < max_count
@@ -34,10 +35,10 @@ fn weight(ahead: Count, behind: Count) -> Int {
   parts_per_cent * factorials[ahead] * factorials[behind] / factorials[ahead + behind + 1]
 }
 
-// The same, for a correction that comes just after one combination of the others.
-pub fn weight_of(count: Count, correction: Position, applied: Combination) -> Int {
-  proved require correction < count, applied < 1 << count, applied & (1 << correction) == 0
-  claim result == chance(count, correction, applied)
+// The same, for a player that comes just after one combination of the others.
+pub fn weight_of(count: Count, player: Position, applied: Combination) -> Int {
+  proved require player < count, applied < 1 << count, applied & (1 << player) == 0
+  claim result == chance(count, player, applied)
   claim 1 <= result <= parts_per_cent
   claim never panics
 
@@ -63,145 +64,128 @@ spec fn price_of(prices: [Int], applied: Int) -> Int { prices.get(applied) else 
 spec fn size_of(applied: Combination) -> Int { u16(applied).count_ones() }
 
 // The fraction of all orders, out of `parts_per_cent`, in which just this combination is ahead of
-// the correction.
-pub spec fn chance(count: Count, correction: Position, applied: Int) -> Int {
-  if not (0 <= applied < 1 << count) or applied & (1 << correction) != 0 { return 0 }
+// the player.
+pub spec fn chance(count: Count, player: Position, applied: Int) -> Int {
+  if not (0 <= applied < 1 << count) or applied & (1 << player) != 0 { return 0 }
   exact_weight(size_of(applied), count - 1 - size_of(applied))
 }
 
-pub spec fn weighted_effect(
-  prices: [Int],
-  count: Count,
-  correction: Position,
-  applied: Int,
-) -> Int {
+pub spec fn weighted_effect(prices: [Int], count: Count, player: Position, applied: Int) -> Int {
   if not (0 <= applied < 1 << count) { return 0 }
-  added = price_of(prices, applied | (1 << correction)) - price_of(prices, applied)
-  added * chance(count, correction, applied)
+  added = price_of(prices, applied | (1 << player)) - price_of(prices, applied)
+  added * chance(count, player, applied)
 }
 
 // The textbook definition, in parts of a cent: the sum, over each combination S that lacks the
-// correction, of |S|! (n - |S| - 1)! / n! times what the correction adds to S.
-pub spec fn shapley_value(prices: [Int], count: Count, correction: Position) -> Int {
-  range_list(0, 1 << count).sum(applied => weighted_effect(prices, count, correction, applied))
+// player, of |S|! (n - |S| - 1)! / n! times what the player adds to S.
+pub spec fn shapley_value(prices: [Int], count: Count, player: Position) -> Int {
+  range_list(0, 1 << count).sum(applied => weighted_effect(prices, count, player, applied))
 }
 
-// True if adding the correction to any combination leaves the price as it was.
-pub spec fn changes_nothing(prices: [Int], correction: Int) -> Bool {
-  0 <= correction < max_count and every applied in 0..prices.size {
-    prices.get(applied | (1 << correction)) == prices[applied]
-  }
+// True if adding the player to any combination leaves the price as it was.
+pub spec fn changes_nothing(prices: [Int], player: Int) -> Bool {
+  0 <= player < max_count
+    and every applied in 0..prices.size { prices.get(applied | (1 << player)) == prices[applied] }
 }
 
-pub proof fn idle_correction_gets_zero(prices: [Int], count: Count, correction: Position) {
-  require prices.size == 1 << count, changes_nothing(prices, correction)
-  claim shapley_value(prices, count, correction) == 0
+pub proof fn idle_player_gets_zero(prices: [Int], count: Count, player: Position) {
+  require prices.size == 1 << count, changes_nothing(prices, player)
+  claim shapley_value(prices, count, player) == 0
 }
 
-pub proof fn values_add(a: [Int], b: [Int], both: [Int], count: Count, correction: Position) {
+pub proof fn values_add(a: [Int], b: [Int], both: [Int], count: Count, player: Position) {
   require a.size == both.size,
     b.size == both.size,
     every at, price in both { price == a[at] + b[at] }
-  claim shapley_value(both, count, correction)
-    == shapley_value(a, count, correction) + shapley_value(b, count, correction)
+  claim shapley_value(both, count, player)
+    == shapley_value(a, count, player) + shapley_value(b, count, player)
 
   prove every applied in 0..1 << count {
-    weighted_effect(both, count, correction, applied)
-      == weighted_effect(a, count, correction, applied)
-        + weighted_effect(b, count, correction, applied)
+    weighted_effect(both, count, player, applied)
+      == weighted_effect(a, count, player, applied) + weighted_effect(b, count, player, applied)
   }
 }
 
 // A share is an average of differences between prices, so it's no larger than those can be.
-pub proof fn value_is_within_the_swing(
-  prices: [Int],
-  count: Count,
-  correction: Position,
-  most: Int,
-) {
-  require correction < count, most >= 0, every price in prices { -most <= price <= most }
+pub proof fn value_is_within_the_swing(prices: [Int], count: Count, player: Position, most: Int) {
+  require player < count, most >= 0, every price in prices { -most <= price <= most }
   claim -2 * most * parts_per_cent
-    <= shapley_value(prices, count, correction)
+    <= shapley_value(prices, count, player)
     <= 2 * most * parts_per_cent
 
-  effect_is_the_textbook_sum(prices, count, correction, count, 0, 0, 0)
-  effect_is_within_the_swing(prices, correction, count, 0, 0, 0, most)
+  effect_is_the_textbook_sum(prices, count, player, count, 0, 0, 0)
+  effect_is_within_the_swing(prices, player, count, 0, 0, 0, most)
 }
 
-// The chances are the effects of a correction that always adds a cent, so they can't come to more
-// than its swing.
-pub proof fn chances_are_bounded(count: Count, correction: Position) {
-  require correction < count
+// The chances are the effects of a player that always adds a cent, so they can't come to more than
+// its swing.
+pub proof fn chances_are_bounded(count: Count, player: Position) {
+  require player < count
 
   spec all = range_list(0, 1 << count)
-  claim every applied in all { chance(count, correction, applied) >= 0 }
-  claim all.sum(applied => chance(count, correction, applied)) <= 2 * parts_per_cent
+  claim every applied in all { chance(count, player, applied) >= 0 }
+  claim all.sum(applied => chance(count, player, applied)) <= 2 * parts_per_cent
 
-  prices = all.map(applied => if applied & (1 << correction) == 0 { 0 } else { 1 })
-  value_is_within_the_swing(prices, count, correction, 1)
+  prices = all.map(applied => if applied & (1 << player) == 0 { 0 } else { 1 })
+  value_is_within_the_swing(prices, count, player, 1)
   prove every applied in 0..1 << count {
-    weighted_effect(prices, count, correction, applied) == chance(count, correction, applied)
+    weighted_effect(prices, count, player, applied) == chance(count, player, applied)
   } by {
-    prove 0 <= applied | (1 << correction) < 1 << count
-    prove (applied | (1 << correction)) & (1 << correction) != 0
+    prove 0 <= applied | (1 << player) < 1 << count
+    prove (applied | (1 << player)) & (1 << player) != 0
   }
 }
 
 // A share of 64-bit prices leaves plenty of room in an i128.
 pub spec fn is_share(parts: Int) -> Bool { -(1 << 92) <= parts <= 1 << 92 }
 
-// Returns each correction's share, in parts of a cent.
+// Returns each player's share, in parts of a cent.
 pub fn shares(prices: [Int], count: Count) -> List<i128> {
   require prices.size == 1 << count
   claim result.size == count and every share in result { is_share(share) }
   claim result.sum() == (prices[prices.size - 1] - prices[0]) * parts_per_cent
-  claim every correction in 0..count {
-    result[correction] == shapley_value(prices, count, correction)
-  }
+  claim every player in 0..count { result[player] == shapley_value(prices, count, player) }
 
   var found = List<i128>()
-  for correction in 0..count {
-    invariant found.size == correction
-    invariant found.sum() == total_effect(prices, correction, count, 0, 0, 0)
+  for player in 0..count {
+    invariant found.size == player
+    invariant found.sum() == total_effect(prices, player, count, 0, 0, 0)
 
-    proof effect_is_the_textbook_sum(prices, count, correction, count, 0, 0, 0)
-    proof value_is_within_the_swing(prices, count, correction, 1 << 63)
-    found.push(effect(prices, correction, count, 0, 0, 0))
+    proof effect_is_the_textbook_sum(prices, count, player, count, 0, 0, 0)
+    proof value_is_within_the_swing(prices, count, player, 1 << 63)
+    found.push(effect(prices, player, count, 0, 0, 0))
   }
 
   proof effects_add_up(prices, count, 0, 0, 0)
   found
 }
 
-// Adds up the weighted effects of adding `correction` to each combination that extends `applied`
-// with corrections below `undecided`. Of those already decided, `ahead` are applied and `behind`
-// aren't.
+// Adds up the weighted effects of adding `player` to each combination that extends `applied` with
+// players below `undecided`. Of those already decided, `ahead` are applied and `behind` aren't.
 fn effect(
   prices: [Int],
-  correction: Position,
+  player: Position,
   undecided: Count,
   applied: Combination,
   ahead: Count,
   behind: Count,
 ) -> i128 {
-  proved require applied | (1 << correction) | ((1 << undecided) - 1) < prices.size
-  proved require has_weights(correction, undecided, ahead, behind)
-  claim result == exact_effect(prices, correction, undecided, applied, ahead, behind)
+  proved require applied | (1 << player) | ((1 << undecided) - 1) < prices.size
+  proved require has_weights(player, undecided, ahead, behind)
+  claim result == exact_effect(prices, player, undecided, applied, ahead, behind)
   claim -(1 << (83 + undecided)) <= result <= 1 << (83 + undecided)
   claim never panics except ["deep recursion"]
   claim terminates
   decreases undecided
 
   if undecided == 0 {
-    added = i128(prices[applied | (1 << correction)]) - prices[applied]
+    added = i128(prices[applied | (1 << player)]) - prices[applied]
     return added * weight(ahead, behind)
   }
 
   next = undecided - 1
-  if next == correction {
-    return effect(prices, correction, next, applied, ahead, behind)
-  }
+  if next == player { return effect(prices, player, next, applied, ahead, behind) }
 
-  effect(prices, correction, next, applied, ahead, behind + 1)
-    + effect(prices, correction, next, applied | (1 << next), ahead + 1, behind)
+  effect(prices, player, next, applied, ahead, behind + 1)
+    + effect(prices, player, next, applied | (1 << next), ahead + 1, behind)
 }

@@ -1,4 +1,4 @@
-// Turns the invoices of all the combinations of corrections into the steps of a waterfall chart.
+// Turns the invoices of all the combinations of steps into a waterfall chart.
 
 part hiding, proofs/hiding, proofs/waterfall
 
@@ -21,7 +21,7 @@ pub data Waterfall {
 
 // One bar of the chart. It has a share of each of the waterfall's lines, in the same order.
 pub data Step {
-  correction: Text,
+  correction: Text,  // This is the step's name: a group's, or that of a correction in no group.
   cents: Int,
   from_cents: Int,
   to_cents: Int,
@@ -96,12 +96,13 @@ pub spec fn line_prices(invoices: [Invoice], line: Int) -> [Int] {
 
 pub spec fn total_prices(invoices: [Invoice]) -> [Int] { invoices.map(invoice => invoice.sum()) }
 
-// True if the step, and each of its lines, is less than a cent from the correction's Shapley value.
-pub spec fn is_fair(step: Step, invoices: [Invoice], count: Count, correction: Int) -> Bool {
-  0 <= correction < count
-    and is_within_a_cent(step.cents, shapley_value(total_prices(invoices), count, correction))
+// True if the step, and each of its lines, is less than a cent from its Shapley value. It's the one
+// at `at` among `count` steps.
+pub spec fn is_fair(step: Step, invoices: [Invoice], count: Count, at: Int) -> Bool {
+  0 <= at < count
+    and is_within_a_cent(step.cents, shapley_value(total_prices(invoices), count, at))
     and every line, share in step.lines {
-      is_within_a_cent(share.cents, shapley_value(line_prices(invoices, line), count, correction))
+      is_within_a_cent(share.cents, shapley_value(line_prices(invoices, line), count, at))
     }
 }
 
@@ -110,9 +111,9 @@ pub spec fn is_modest(invoice: [Int]) -> Bool {
   invoice.sum(cents => max(cents, -cents)) <= modest_cents
 }
 
-// `invoices` is indexed by combination. An earlier correction wins a tie for a cent.
-pub fn build(corrections: [Text], lines: [Text], invoices: [Invoice]) -> Waterfall {
-  require corrections.size <= shapley.max_count, invoices.size == 1 << corrections.size
+// `invoices` is indexed by combination. An earlier step wins a tie for a cent.
+pub fn build(step_names: [Text], lines: [Text], invoices: [Invoice]) -> Waterfall {
+  require step_names.size <= shapley.max_count, invoices.size == 1 << step_names.size
   proved require every invoice in invoices { invoice.size == lines.size }
   claim never panics except ["deep recursion"]
   claim terminates
@@ -134,13 +135,13 @@ pub fn build(corrections: [Text], lines: [Text], invoices: [Invoice]) -> Waterfa
   }
 
   claim if succeeds {
-    is_permutation(result.steps.map(step => step.correction), corrections)
+    is_permutation(result.steps.map(step => step.correction), step_names)
   }
 
   claim if succeeds {
     every step in result.steps {
-      any at, name in corrections {
-        step.correction == name and is_fair(step, invoices, corrections.size, at)
+      any at, name in step_names {
+        step.correction == name and is_fair(step, invoices, step_names.size, at)
       }
     }
   }
@@ -152,12 +153,12 @@ pub fn build(corrections: [Text], lines: [Text], invoices: [Invoice]) -> Waterfa
   original_cents = fit(total(original))
   restated_cents = fit(total(restated))
 
-  var steps = unplaced_steps(corrections, lines, invoices)
+  var steps = unplaced_steps(step_names, lines, invoices)
   spec unsorted = steps
   steps.sort_by(step => -i128(step.cents))
   spec sorted = steps
   place(edit steps, original_cents)
-  prove unsorted.map(step => step.correction) == corrections
+  prove unsorted.map(step => step.correction) == step_names
   prove sorted.map(step => step.correction) == steps.map(step => step.correction)
   proof permutation_map(sorted, unsorted, step => step.correction)
 
@@ -174,9 +175,9 @@ pub fn build(corrections: [Text], lines: [Text], invoices: [Invoice]) -> Waterfa
   }
 }
 
-// Returns a step for each correction, with no position on the chart yet.
-fn unplaced_steps(corrections: [Text], lines: [Text], invoices: [Invoice]) -> List<Step> {
-  require corrections.size <= shapley.max_count, invoices.size == 1 << corrections.size
+// Returns a step for each name, with no position on the chart yet.
+fn unplaced_steps(step_names: [Text], lines: [Text], invoices: [Invoice]) -> List<Step> {
+  require step_names.size <= shapley.max_count, invoices.size == 1 << step_names.size
   proved require every invoice in invoices { invoice.size == lines.size }
   spec original = invoices[0]
   spec restated = invoices[invoices.size - 1]
@@ -185,42 +186,42 @@ fn unplaced_steps(corrections: [Text], lines: [Text], invoices: [Invoice]) -> Li
   }
 
   claim if succeeds {
-    result.size == corrections.size
+    result.size == step_names.size
       and result.sum(step => step.cents) == restated.sum() - original.sum()
       and (every at, step in result {
-        step.correction == corrections[at]
+        step.correction == step_names[at]
           and step.is_labeled(lines)
           and step.lines.sum(share => share.cents) == step.cents
-          and is_fair(step, invoices, corrections.size, at)
+          and is_fair(step, invoices, step_names.size, at)
       })
       and every line in 0..lines.size {
         result.sum(step => step.cents_of(line)) == restated[line] - original[line]
       }
   }
 
-  cents = split(invoices, lines.size, corrections.size)
+  cents = split(invoices, lines.size, step_names.size)
   prove if every invoice in invoices { is_modest(invoice) } {
-    every at in 0..corrections.size { are_modest_shares(cents, at) }
+    every at in 0..step_names.size { are_modest_shares(cents, at) }
   } by {
-    modest_invoices_have_modest_shares(invoices, cents, corrections.size)
+    modest_invoices_have_modest_shares(invoices, cents, step_names.size)
   }
 
   var steps = List<Step>()
-  for at, correction in corrections {
+  for at, name in step_names {
     invariant steps.size == at and every i in 0..at {
-      steps[i].correction == corrections[i]
+      steps[i].correction == step_names[i]
         and steps[i].has_shares(cents, i)
         and steps[i].is_labeled(lines)
     }
 
-    steps.push(new_step(correction, lines, cents, at))
+    steps.push(new_step(name, lines, cents, at))
   }
 
   proof steps_add_up(steps, cents, original, restated)
   steps
 }
 
-// Returns each correction's share of each line, in cents.
+// Returns each step's share of each line, in cents.
 fn split(invoices: [Invoice], line_count: Size, count: Count) -> List<List<i128>> {
   require invoices.size == 1 << count
   proved require every invoice in invoices { invoice.size == line_count }
@@ -230,19 +231,13 @@ fn split(invoices: [Invoice], line_count: Size, count: Count) -> List<List<i128>
   }
 
   claim every line in 0..line_count {
-    every correction in 0..count {
-      is_within_a_cent(
-        result[line][correction],
-        shapley_value(line_prices(invoices, line), count, correction),
-      )
+    every step in 0..count {
+      is_within_a_cent(result[line][step], shapley_value(line_prices(invoices, line), count, step))
     }
   }
 
-  claim every correction in 0..count {
-    is_within_a_cent(
-      step_total(result, correction),
-      shapley_value(total_prices(invoices), count, correction),
-    )
+  claim every step in 0..count {
+    is_within_a_cent(step_total(result, step), shapley_value(total_prices(invoices), count, step))
   }
 
   var exact = List<List<i128>>()
@@ -251,22 +246,22 @@ fn split(invoices: [Invoice], line_count: Size, count: Count) -> List<List<i128>
     exact.push(shapley.shares(prices, count))
   }
 
-  prove every correction in 0..count {
-    step_total(exact, correction) == shapley_value(total_prices(invoices), count, correction)
+  prove every step in 0..count {
+    step_total(exact, step) == shapley_value(total_prices(invoices), count, step)
   } by {
-    line_shares_add_up(exact, invoices, count, correction)
+    line_shares_add_up(exact, invoices, count, step)
   }
 
   rounding.to_cents(exact, count)
 }
 
-fn new_step(correction: Str, lines: [Text], cents: [List<i128>], at: Int) -> Step {
+fn new_step(step_name: Str, lines: [Text], cents: [List<i128>], at: Int) -> Step {
   require lines.size == cents.size
   proved require every line in cents { 0 <= at < line.size }
   claim never panics
   claim if are_modest_shares(cents, at) { succeeds }
   claim if succeeds {
-    result.correction == correction and result.has_shares(cents, at) and result.is_labeled(lines)
+    result.correction == step_name and result.has_shares(cents, at) and result.is_labeled(lines)
   }
 
   var shares = List<LineShare>(), sum = i128(0)
@@ -277,7 +272,7 @@ fn new_step(correction: Str, lines: [Text], cents: [List<i128>], at: Int) -> Ste
     sum += cents[line][at]
   }
 
-  Step { correction, cents: fit(sum), from_cents: 0, to_cents: 0, lines: shares }
+  Step { correction: step_name, cents: fit(sum), from_cents: 0, to_cents: 0, lines: shares }
 }
 
 // Starts each bar where the one before it ended.

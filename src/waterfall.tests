@@ -28,7 +28,7 @@ test "the bars run from the largest increase to the largest decrease" {
   }
 }
 
-test "with no corrections there are no steps" {
+test "with no steps the two bills are the same" {
   chart = build([], ["Fee"], [[50]])
   expect chart.steps == [] and chart.restated_cents == 50 and chart.difference_cents == 0
 }
@@ -37,7 +37,7 @@ test "with no lines every step is zero" {
   expect build(["a"], [], [[], []]).steps.map(step => step.cents) == [0]
 }
 
-test "a correction that changes nothing doesn't move anyone else's cents" (drawn: [[i8; 3]; 8]) {
+test "a step that changes nothing doesn't move anyone else's cents" (drawn: [[i8; 3]; 8]) {
   lines: List<Text> = ["x", "y", "z"]
   invoices: List<Invoice> = drawn.map(invoice => invoice.map(cents => Int(cents)))
   with_idle =

@@ -8,10 +8,10 @@ spec fn can_pass(line: [Excess], giver: Int, receiver: Int) -> Bool {
   0 <= giver < line.size and 0 <= receiver < line.size and line[giver] > 0 and line[receiver] < 0
 }
 
-// What a correction gains when the giver passes a cent to the receiver.
-spec fn gain(correction: Int, giver: Int, receiver: Int) -> Int {
-  (if correction == receiver { parts_per_cent } else { 0 })
-    - (if correction == giver { parts_per_cent } else { 0 })
+// What a step gains when the giver passes a cent to the receiver.
+spec fn gain(step: Int, giver: Int, receiver: Int) -> Int {
+  (if step == receiver { parts_per_cent } else { 0 })
+    - (if step == giver { parts_per_cent } else { 0 })
 }
 
 spec fn has_passed_a_cent(
@@ -34,13 +34,13 @@ spec fn Chains.highest_of(self, i: Int) -> Int { @highest.get(i) else 0 }
 spec fn Chains.length_of(self, i: Int) -> Int { @lengths.get(i)?.links else 0 }
 spec fn Chains.link_of(self, i: Int) -> Link? { @links.get(i) else none }
 
-// True unless the correction has a link that a cent can't be passed along.
+// True unless the step has a link that a cent can't be passed along.
 spec fn Chains.is_open(self, lines: [List<Excess>], i: Int) -> Bool {
   link = @link_of(i) else return true
   0 <= link.line < lines.size and can_pass(lines[link.line], link.giver, i)
 }
 
-// True unless the correction has a link that leads no nearer to the start of its chain.
+// True unless the step has a link that leads no nearer to the start of its chain.
 spec fn Chains.gets_shorter(self, i: Int) -> Bool {
   link = @link_of(i) else return true
   @highest_of(link.giver) == @highest_of(i) and 0 <= @length_of(link.giver) < @length_of(i)
@@ -65,7 +65,7 @@ spec fn Chains.keeps(self, before: Chains, i: Int) -> Bool {
     and @length_of(i) == before.length_of(i)
 }
 
-// True if line `at` has given the correction a link to a higher drift.
+// True if line `at` has given the step a link to a higher drift.
 spec fn Chains.relinks(self, before: Chains, at: Int, line: [Excess], i: Int) -> Bool {
   link = @link_of(i) else return false
   link.line == at

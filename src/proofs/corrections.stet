@@ -1,4 +1,5 @@
-// Why applying sound corrections one at a time gives what the rules say.
+// Why `check` accepts just the sound corrections, and why applying merged steps one at a time gives
+// what the rules say.
 
 part of corrections
 
@@ -57,71 +58,69 @@ proof fn pairs_go_together(corrections: [Correction]) {
       and every correction in corrections { correction.sets_as_the_first(corrections) })
 }
 
-proof fn one_more(inputs: Inputs, earlier: [Correction], next: Correction, input: Text) {
-  require every correction in earlier { next.agrees_with(correction) }
+proof fn one_more(inputs: Inputs, earlier: [MergedStep], next: MergedStep, input: Text) {
+  require every step in earlier { next.agrees_with(step) }
   claim corrected_units(inputs, earlier + [next], input)
     == next.applied_to(input, corrected_units(inputs, earlier, input))
 }
 
-proof fn chosen_agree(corrections: [Correction], applied: Combination, next: Correction) {
-  require every correction in corrections { next.agrees_with(correction) }
-  claim every correction in chosen(corrections, applied) { next.agrees_with(correction) }
+proof fn chosen_agree(steps: [MergedStep], applied: Combination, next: MergedStep) {
+  require every step in steps { next.agrees_with(step) }
+  claim every step in chosen(steps, applied) { next.agrees_with(step) }
 
-  if corrections.size > 0 {
-    chosen_agree(corrections[..corrections.size - 1], applied, next)
-  }
+  if steps.size > 0 { chosen_agree(steps[..steps.size - 1], applied, next) }
 }
 
-// How a combination's value for an input grows by the correction at `at`.
+// How a combination's value for an input grows by the step at `at`.
 proof fn next_in_combination(
   inputs: Inputs,
-  corrections: [Correction],
+  steps: [MergedStep],
   applied: Combination,
   at: Int,
   input: Text,
 ) {
-  require 0 <= at < corrections.size, can_combine(corrections)
+  require 0 <= at < steps.size, can_combine(steps)
 
-  spec before = corrected_units(inputs, chosen(corrections[..at], applied), input)
-  claim corrected_units(inputs, chosen(corrections[..at + 1], applied), input)
-    == if includes(applied, at) { corrections[at].applied_to(input, before) } else { before }
+  spec before = corrected_units(inputs, chosen(steps[..at], applied), input)
+  claim corrected_units(inputs, chosen(steps[..at + 1], applied), input)
+    == if includes(applied, at) { steps[at].applied_to(input, before) } else { before }
 
-  chosen_agree(corrections[..at], applied, corrections[at])
-  one_more(inputs, chosen(corrections[..at], applied), corrections[at], input)
+  chosen_agree(steps[..at], applied, steps[at])
+  one_more(inputs, chosen(steps[..at], applied), steps[at], input)
 }
 
-// The first `count` corrections of a combination are a combination too.
+// The first `count` steps of a combination are a combination too.
 proof fn start_is_a_combination(
-  corrections: [Correction],
+  steps: [MergedStep],
   applied: Combination,
   start: Combination,
   count: Int,
 ) {
-  require 0 <= count <= corrections.size
-  require every at in 0..corrections.size {
+  require 0 <= count <= steps.size
+  require every at in 0..steps.size {
     includes(start, at) == (at < count and includes(applied, at))
   }
 
-  claim identical(chosen(corrections, start), chosen(corrections[..count], applied))
-  decreases corrections.size
+  claim identical(chosen(steps, start), chosen(steps[..count], applied))
+  decreases steps.size
 
-  if corrections.size > 0 {
-    last = corrections.size - 1
-    start_is_a_combination(corrections[..last], applied, start, min(count, last))
+  if steps.size > 0 {
+    last = steps.size - 1
+    start_is_a_combination(steps[..last], applied, start, min(count, last))
   }
 }
 
 proof fn start_has_26_digits(
   inputs: Inputs,
-  corrections: [Correction],
+  steps: [MergedStep],
   applied: Combination,
   count: Count,
 ) {
-  require count <= corrections.size, always_fit(corrections, inputs)
-  claim have_26_digits(inputs, chosen(corrections[..count], applied))
+  require count <= steps.size, always_fit(steps, inputs)
+  claim have_26_digits(inputs, chosen(steps[..count], applied))
 
   start = applied & ((1 << count) - 1)
-  start_is_a_combination(corrections, applied, start, count)
+  start_is_a_combination(steps, applied, start, count)
 }
 
 proof fn first_and_last_combinations<T: Exact>(items: [T], all: Combination) {

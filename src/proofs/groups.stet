@@ -20,7 +20,7 @@ spec fn Correction.stands_for(self, members: [Correction]) -> Bool {
   }
 }
 
-pub spec fn are_merged(steps: [Correction], corrections: [Correction]) -> Bool {
+pub spec fn are_merged(steps: [MergedStep], corrections: [Correction]) -> Bool {
   names = steps_of(corrections)
   steps.size == names.size and every at in 0..names.size {
     steps[at].name == names[at] and steps[at].stands_for(in_steps(corrections, [names[at]]))
@@ -204,7 +204,7 @@ pub proof fn members_can_follow(
   prove can_follow(ahead, members, input)
 }
 
-proof fn merged_pair_agrees(corrections: [Correction], a: Correction, b: Correction) {
+proof fn merged_pair_agrees(corrections: [Correction], a: MergedStep, b: MergedStep) {
   require go_together(corrections), a.name != b.name
   require a.stands_for(in_steps(corrections, [a.name])),
     b.stands_for(in_steps(corrections, [b.name]))
@@ -219,7 +219,7 @@ proof fn merged_pair_agrees(corrections: [Correction], a: Correction, b: Correct
 proof fn merged_steps_are_independent(
   inputs: Inputs,
   corrections: [Correction],
-  steps: [Correction],
+  steps: [MergedStep],
 ) {
   require are_sound(corrections, inputs), are_merged(steps, corrections)
   claim are_independent(steps, inputs)
@@ -264,7 +264,7 @@ pub proof fn choosing_one_more(names: [Text], applied: Combination, at: Position
 proof fn first_steps_match(
   inputs: Inputs,
   corrections: [Correction],
-  steps: [Correction],
+  steps: [MergedStep],
   applied: Combination,
   input: Text,
   count: Int,
@@ -295,7 +295,7 @@ proof fn first_steps_match(
 }
 
 // True if each combination of the steps gives the inputs that all their corrections do.
-pub spec fn can_stand_in(steps: [Correction], corrections: [Correction], inputs: Inputs) -> Bool {
+pub spec fn can_stand_in(steps: [MergedStep], corrections: [Correction], inputs: Inputs) -> Bool {
   names = steps_of(corrections)
   steps.size == names.size and are_independent(steps, inputs) and every applied: Combination {
     every input: Text {
@@ -308,7 +308,7 @@ pub spec fn can_stand_in(steps: [Correction], corrections: [Correction], inputs:
 pub proof fn merged_steps_can_stand_in(
   inputs: Inputs,
   corrections: [Correction],
-  steps: [Correction],
+  steps: [MergedStep],
 ) {
   require are_sound(corrections, inputs), are_merged(steps, corrections)
   claim can_stand_in(steps, corrections, inputs)

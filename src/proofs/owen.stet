@@ -40,7 +40,7 @@ pub proof fn idle_member_gets_zero(
     weighted_share(prices, steps, group, members, member, ahead) == 0
   } by {
     if ahead & (1 << group) == 0 {
-      shapley.idle_correction_gets_zero(prices[ahead], members, member)
+      shapley.idle_player_gets_zero(prices[ahead], members, member)
     }
   }
 }

@@ -6,7 +6,7 @@ part of shapley
 // What `effect` returns, with no limit on its size.
 spec fn exact_effect(
   prices: [Int],
-  correction: Position,
+  player: Position,
   undecided: Count,
   applied: Combination,
   ahead: Int,
@@ -15,20 +15,20 @@ spec fn exact_effect(
   decreases undecided
 
   if undecided == 0 {
-    added = price_of(prices, applied | (1 << correction)) - price_of(prices, applied)
+    added = price_of(prices, applied | (1 << player)) - price_of(prices, applied)
     return added * exact_weight(ahead, behind)
   }
 
   next = undecided - 1
-  if next == correction {
-    return exact_effect(prices, correction, next, applied, ahead, behind)
+  if next == player {
+    return exact_effect(prices, player, next, applied, ahead, behind)
   }
 
-  exact_effect(prices, correction, next, applied, ahead, behind + 1)
-    + exact_effect(prices, correction, next, applied | (1 << next), ahead + 1, behind)
+  exact_effect(prices, player, next, applied, ahead, behind + 1)
+    + exact_effect(prices, player, next, applied | (1 << next), ahead + 1, behind)
 }
 
-// The sum of the effects of the first `count` corrections.
+// The sum of the effects of the first `count` players.
 spec fn total_effect(
   prices: [Int],
   count: Count,
@@ -63,7 +63,7 @@ spec fn weighted(
     + weighted(prices, next, applied | (1 << next), ahead + 1, behind)
 }
 
-// A price is added once for each correction that's in its combination, and subtracted once for each
+// A price is added once for each player that's in its combination, and subtracted once for each
 // that's not. The weights make those cancel, unless there are none of one kind.
 proof fn weights_cancel(ahead: Count, behind: Count) {
   require ahead + behind <= max_count
@@ -77,24 +77,23 @@ proof fn weights_cancel(ahead: Count, behind: Count) {
 
 proof fn effect_is_a_difference(
   prices: [Int],
-  correction: Position,
+  player: Position,
   undecided: Count,
   applied: Combination,
   ahead: Int,
   behind: Int,
 ) {
-  require undecided <= correction < max_count
-  claim exact_effect(prices, correction, undecided, applied, ahead, behind)
-    == weighted(prices, undecided, applied | (1 << correction), ahead, behind)
+  require undecided <= player < max_count
+  claim exact_effect(prices, player, undecided, applied, ahead, behind)
+    == weighted(prices, undecided, applied | (1 << player), ahead, behind)
       - weighted(prices, undecided, applied, ahead, behind)
   decreases undecided
 
   if undecided > 0 {
     next = undecided - 1
-    effect_is_a_difference(prices, correction, next, applied, ahead, behind + 1)
-    effect_is_a_difference(prices, correction, next, applied | (1 << next), ahead + 1, behind)
-    prove (applied | (1 << next)) | (1 << correction)
-      == (applied | (1 << correction)) | (1 << next) by bits
+    effect_is_a_difference(prices, player, next, applied, ahead, behind + 1)
+    effect_is_a_difference(prices, player, next, applied | (1 << next), ahead + 1, behind)
+    prove (applied | (1 << next)) | (1 << player) == (applied | (1 << player)) | (1 << next) by bits
   }
 }
 
@@ -117,7 +116,7 @@ proof fn total_splits(
   }
 }
 
-// The two `weighted` terms stand for the corrections that are already decided, so at the top of the
+// The two `weighted` terms stand for the players that are already decided, so at the top of the
 // recursion they're zero.
 proof fn effects_add_up(
   prices: [Int],
@@ -151,19 +150,19 @@ proof fn effects_add_up(
 proof fn effect_is_the_textbook_sum(
   prices: [Int],
   count: Count,
-  correction: Position,
+  player: Position,
   undecided: Count,
   applied: Combination,
   ahead: Count,
   behind: Count,
 ) {
-  require correction < count, undecided <= count, applied < 1 << count
-  require applied & ((1 << undecided) - 1) == 0, applied & (1 << correction) == 0
+  require player < count, undecided <= count, applied < 1 << count
+  require applied & ((1 << undecided) - 1) == 0, applied & (1 << player) == 0
   require ahead == size_of(applied)
-  require ahead + behind + undecided == if correction < undecided { count } else { count - 1 }
-  claim exact_effect(prices, correction, undecided, applied, ahead, behind)
+  require ahead + behind + undecided == if player < undecided { count } else { count - 1 }
+  claim exact_effect(prices, player, undecided, applied, ahead, behind)
     == range_list(applied, applied + (1 << undecided))
-      .sum(other => weighted_effect(prices, count, correction, other))
+      .sum(other => weighted_effect(prices, count, player, other))
   decreases undecided
 
   if undecided > 0 {
@@ -171,14 +170,14 @@ proof fn effect_is_the_textbook_sum(
     middle = applied | (1 << next)
     prove middle == applied + (1 << next) and middle < 1 << count by bits
     prove size_of(middle) == ahead + 1 by bits
-    if next == correction {
-      effect_is_the_textbook_sum(prices, count, correction, next, applied, ahead, behind)
+    if next == player {
+      effect_is_the_textbook_sum(prices, count, player, next, applied, ahead, behind)
       prove every other in middle..middle + (1 << next) {
-        weighted_effect(prices, count, correction, other) == 0
+        weighted_effect(prices, count, player, other) == 0
       }
     } else {
-      effect_is_the_textbook_sum(prices, count, correction, next, applied, ahead, behind + 1)
-      effect_is_the_textbook_sum(prices, count, correction, next, middle, ahead + 1, behind)
+      effect_is_the_textbook_sum(prices, count, player, next, applied, ahead, behind + 1)
+      effect_is_the_textbook_sum(prices, count, player, next, middle, ahead + 1, behind)
     }
   }
 }
@@ -193,12 +192,12 @@ pub proof fn weights_are_whole(ahead: Count, behind: Count) {
   }
 }
 
-// True if, once the rest are decided, there are few enough other corrections to have a weight.
-spec fn has_weights(correction: Int, undecided: Int, ahead: Int, behind: Int) -> Bool {
-  ahead + behind + undecided - (if correction < undecided { 1 } else { 0 }) < max_count
+// True if, once the rest are decided, there are few enough other players to have a weight.
+spec fn has_weights(player: Int, undecided: Int, ahead: Int, behind: Int) -> Bool {
+  ahead + behind + undecided - (if player < undecided { 1 } else { 0 }) < max_count
 }
 
-// One more correction comes either ahead or behind.
+// One more player comes either ahead or behind.
 proof fn weight_splits(ahead: Count, behind: Count) {
   require ahead + behind + 1 < max_count
   claim exact_weight(ahead, behind)
@@ -210,18 +209,18 @@ proof fn weight_splits(ahead: Count, behind: Count) {
 
 proof fn effect_is_within_the_swing(
   prices: [Int],
-  correction: Position,
+  player: Position,
   undecided: Count,
   applied: Combination,
   ahead: Count,
   behind: Count,
   most: Int,
 ) {
-  require has_weights(correction, undecided, ahead, behind)
+  require has_weights(player, undecided, ahead, behind)
   require most >= 0, every price in prices { -most <= price <= most }
 
   spec limit = 2 * most * exact_weight(ahead, behind)
-  claim -limit <= exact_effect(prices, correction, undecided, applied, ahead, behind) <= limit
+  claim -limit <= exact_effect(prices, player, undecided, applied, ahead, behind) <= limit
 
   decreases undecided
 
@@ -229,13 +228,13 @@ proof fn effect_is_within_the_swing(
     prove exact_weight(ahead, behind) >= 0
   } else {
     next = undecided - 1
-    if next == correction {
-      effect_is_within_the_swing(prices, correction, next, applied, ahead, behind, most)
+    if next == player {
+      effect_is_within_the_swing(prices, player, next, applied, ahead, behind, most)
     } else {
-      effect_is_within_the_swing(prices, correction, next, applied, ahead, behind + 1, most)
+      effect_is_within_the_swing(prices, player, next, applied, ahead, behind + 1, most)
       effect_is_within_the_swing(
         prices,
-        correction,
+        player,
         next,
         applied | (1 << next),
         ahead + 1,

@@ -7,31 +7,29 @@ spec fn are_shares(shares: [i128], invoices: [Invoice], line: Int, count: Count)
   shares.size == count
     and prices.size > 0
     and shares.sum() == (prices[prices.size - 1] - prices[0]) * shapley.parts_per_cent
-    and every correction in 0..count {
-      shares[correction] == shapley_value(prices, count, correction)
-    }
+    and every at in 0..count { shares[at] == shapley_value(prices, count, at) }
 }
 
-spec fn Step.has_shares(self, cents: [List<i128>], correction: Int) -> Bool {
-  @cents == step_total(cents, correction)
+spec fn Step.has_shares(self, cents: [List<i128>], at: Int) -> Bool {
+  @cents == step_total(cents, at)
     and @cents == @lines.sum(share => share.cents)
     and @lines.size == cents.size
-    and every line, share in @lines { share.cents == (cents[line].get(correction) else 0) }
+    and every line, share in @lines { share.cents == (cents[line].get(at) else 0) }
 }
 
-// A correction's share of the total is the sum of its shares of the lines.
+// A step's share of the total is the sum of its shares of the lines.
 proof fn line_shares_add_up(
   exact: [List<i128>],
   invoices: [Invoice],
   count: Count,
-  correction: shapley.Position,
+  at: shapley.Position,
 ) {
-  require correction < count, invoices.size == 1 << count
+  require at < count, invoices.size == 1 << count
   require every invoice in invoices { invoice.size == exact.size }
   require every line, shares in exact { are_shares(shares, invoices, line, count) }
-  claim step_total(exact, correction) == shapley_value(total_prices(invoices), count, correction)
+  claim step_total(exact, at) == shapley_value(total_prices(invoices), count, at)
 
-  first_lines_add_up(exact, invoices, count, correction, exact.size)
+  first_lines_add_up(exact, invoices, count, at, exact.size)
 }
 
 spec fn subtotals(invoices: [Invoice], lines: Int) -> [Int] {
@@ -42,26 +40,25 @@ proof fn first_lines_add_up(
   exact: [List<i128>],
   invoices: [Invoice],
   count: Count,
-  correction: shapley.Position,
+  at: shapley.Position,
   lines: Int,
 ) {
-  require correction < count, invoices.size == 1 << count, 0 <= lines <= exact.size
+  require at < count, invoices.size == 1 << count, 0 <= lines <= exact.size
   require every invoice in invoices { invoice.size == exact.size }
   require every line, shares in exact { are_shares(shares, invoices, line, count) }
-  claim step_total(exact[..lines], correction)
-    == shapley_value(subtotals(invoices, lines), count, correction)
+  claim step_total(exact[..lines], at) == shapley_value(subtotals(invoices, lines), count, at)
   decreases lines
 
   if lines == 0 {
-    shapley.idle_correction_gets_zero(subtotals(invoices, 0), count, correction)
+    shapley.idle_player_gets_zero(subtotals(invoices, 0), count, at)
   } else {
-    first_lines_add_up(exact, invoices, count, correction, lines - 1)
+    first_lines_add_up(exact, invoices, count, at, lines - 1)
     shapley.values_add(
       subtotals(invoices, lines - 1),
       line_prices(invoices, lines - 1),
       subtotals(invoices, lines),
       count,
-      correction,
+      at,
     )
   }
 }
@@ -90,9 +87,9 @@ proof fn steps_add_up(steps: [Step], cents: [List<i128>], original: [Int], resta
 
 spec fn is_modest_change(cents: Int) -> Bool { -2 * modest_cents <= cents <= 2 * modest_cents }
 
-spec fn are_modest_shares(cents: [List<i128>], correction: Int) -> Bool {
-  is_modest_change(step_total(cents, correction))
-    and every line in cents { is_modest_change(line.get(correction) else 0) }
+spec fn are_modest_shares(cents: [List<i128>], at: Int) -> Bool {
+  is_modest_change(step_total(cents, at))
+    and every line in cents { is_modest_change(line.get(at) else 0) }
 }
 
 proof fn modest_invoice_is_small(invoice: [Int]) {
