@@ -128,6 +128,9 @@ pub fn explain(restatement: Restatement) -> Waterfall fails Refusal {
   inputs = pricing.inputs_read(formula, restatement.inputs)
   spec sorted = corrections
   proof changes.nothing_to_trim(sorted, inputs, restatement.inputs)
+
+  // The corrections only change known inputs, so if none was dropped there's nothing to trim, and
+  // this spares a copy of all their changes.
   if inputs.size < restatement.inputs.size { changes.trim(edit corrections, inputs) }
   spec trimmed = corrections
   proof changes.trimming_keeps_the_steps(trimmed, sorted, inputs)
@@ -233,12 +236,12 @@ spec fn gets_nothing(chart: Waterfall, name: Text) -> Bool {
 
 // The inputs with one combination of the steps applied.
 spec fn values_with(inputs: Inputs, steps: [changes.MergedStep], applied: Int) -> pricing.Values {
-  corrected(inputs, chosen(steps, shapley.Combination.of(applied) else 0))
+  corrected(inputs, chosen(steps, applied))
 }
 
 // All the corrections of one combination of the steps.
 spec fn corrections_in(restatement: Restatement, applied: Int) -> [Correction] {
-  steps = chosen(steps_of(restatement.corrections), shapley.Combination.of(applied) else 0)
+  steps = chosen(steps_of(restatement.corrections), applied)
   in_steps(by_name(restatement.corrections), steps)
 }
 

@@ -67,16 +67,14 @@ pub spec fn in_group(corrections: [Correction], group: Text) -> [Correction] {
   corrections.filter(correction => correction.group == group)
 }
 
-// The items that are in a combination.
-pub spec fn chosen<T: Exact>(items: [T], applied: Combination) -> [T] {
+// The items that are in a combination, whose bit i stands for item i.
+pub spec fn chosen<T: Exact>(items: [T], applied: Int) -> [T] {
   last = items.last() else return []
   earlier = chosen(items[..items.size - 1], applied)
   if includes(applied, items.size - 1) { earlier + [last] } else { earlier }
 }
 
-spec fn includes(applied: Combination, at: Int) -> Bool {
-  0 <= at < max_count and (applied >> at) & 1 == 1
-}
+spec fn includes(applied: Int, at: Int) -> Bool { 0 <= at < max_count and (applied >> at) & 1 == 1 }
 
 pub spec fn are_sound(corrections: [Correction], inputs: Inputs) -> Bool {
   has_sound_names(corrections)

@@ -83,6 +83,8 @@ pub fn check(corrections: [Correction], inputs: Inputs) fails Problem {
     check_known(correction.name, correction.add, inputs)
   }
 
+  // It takes two to contradict or clash, so a lone correction is spared an index of all that it
+  // sets.
   if corrections.size < 2 { return }
 
   // Clashes go last, since a request to group is no help with any other mistake.

@@ -186,6 +186,8 @@ pub fn apply_members(members: [Correction], applied: Combination, inputs: Inputs
     if applied & (1 << at) != 0 { picked.push(member) }
   }
 
+  // These members aren't a step. They're merged only to be applied, which reads no name, so an
+  // empty one is never checked or shown.
   var values = copy inputs
   apply(merge("", picked), edit values)
   values

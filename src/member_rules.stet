@@ -20,21 +20,19 @@ pub spec fn Parts.members(self) -> [Correction] {
   in_group(@corrections, name)
 }
 
-spec fn combination(bits: Int) -> Combination { Combination.of(bits) else 0 }
-
 // All the corrections of one combination of the steps.
 pub spec fn Parts.whole(self, steps: Int) -> [Correction] {
-  in_steps(@corrections, chosen(@names(), combination(steps)))
+  in_steps(@corrections, chosen(@names(), steps))
 }
 
-spec fn Parts.picked(self, picks: Int) -> [Correction] { chosen(@members(), combination(picks)) }
+spec fn Parts.picked(self, picks: Int) -> [Correction] { chosen(@members(), picks) }
 
 // The inputs with some of the other steps whole, and some of the members.
 spec fn Parts.values(self, others: Int, picks: Int) -> pricing.Values {
   corrected(@inputs, @whole(others) + @picked(picks))
 }
 
-spec fn Parts.lacks_the_group(self, steps: Int) -> Bool { combination(steps) & (1 << @at) == 0 }
+spec fn Parts.lacks_the_group(self, steps: Int) -> Bool { steps & (1 << @at) == 0 }
 
 spec fn Parts.row(self, others: Int) -> [Int] {
   range_list(0, 1 << @members().size)

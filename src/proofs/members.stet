@@ -227,9 +227,9 @@ proof fn trimmed_part_is_priced_alike(parts: Parts, full: Parts, others: Int, pi
     parts.corrections,
     full.corrections,
     kept,
-    chosen(parts.names(), combination(others)),
+    chosen(parts.names(), others),
   )
-  changes.chosen_are_trimmed(parts.members(), full.members(), kept, combination(picks))
+  changes.chosen_are_trimmed(parts.members(), full.members(), kept, picks)
   changes.trimming_keeps_the_values(parts.whole(others), full.whole(others), kept, full.inputs)
   changes.trimming_keeps_the_values(parts.picked(picks), full.picked(picks), kept, full.inputs)
   changes.trimming_keeps_the_price(

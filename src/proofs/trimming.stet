@@ -87,7 +87,7 @@ pub proof fn chosen_are_trimmed(
   trimmed: [Correction],
   full: [Correction],
   kept: Inputs,
-  applied: Combination,
+  applied: Int,
 ) {
   require are_trimmed(trimmed, full, kept)
   claim are_trimmed(chosen(trimmed, applied), chosen(full, applied), kept)
