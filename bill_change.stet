@@ -11,7 +11,9 @@ import ./src/formula as pricing { exact_invoice }
 import ./src/members { Group, Parts }
 import ./src/number
 import ./src/shapley { changes_nothing }
-import ./src/waterfall { Invoice, line_prices, total_prices }
+import ./src/waterfall {
+  Invoice, gets_nothing, line_prices, shares_fairly, spans, spares_the_idle, total_prices,
+}
 
 pub type Number = number.Number
 pub type Inputs = pricing.Inputs
@@ -226,14 +228,6 @@ spec fn is_harmless(step: Text, restatement: Restatement) -> Bool {
   }
 }
 
-spec fn gets_nothing(chart: Waterfall, name: Text) -> Bool {
-  every step in chart.steps {
-    if step.correction == name {
-      step.cents == 0 and every share in step.lines { share.cents == 0 }
-    }
-  }
-}
-
 // The inputs with one combination of the steps applied.
 spec fn values_with(inputs: Inputs, steps: [changes.MergedStep], applied: Int) -> pricing.Values {
   corrected(inputs, chosen(steps, applied))
@@ -253,37 +247,6 @@ spec fn values_of(restatement: Restatement, applied: Int) -> pricing.Values {
 spec fn exact_invoices(restatement: Restatement) -> [[Int]] {
   range_list(0, 1 << steps_of(restatement.corrections).size)
     .map(applied => exact_invoice(restatement.formula, values_of(restatement, applied)))
-}
-
-// The chart starts at the invoice with no corrections, and ends at the one with all of them.
-spec fn spans(chart: Waterfall, invoices: [Invoice]) -> Bool {
-  invoices.size > 0
-    and chart.original_cents == invoices[0].sum()
-    and chart.restated_cents == invoices[invoices.size - 1].sum()
-    and chart.lines.map(line => line.original_cents) == invoices[0]
-    and chart.lines.map(line => line.restated_cents) == invoices[invoices.size - 1]
-}
-
-spec fn shares_fairly(chart: Waterfall, names: [Text], invoices: [Invoice]) -> Bool {
-  names.size <= max_corrections and every at, name in names {
-    every step in chart.steps {
-      if step.correction == name { waterfall.is_fair(step, invoices, names.size, at) }
-    }
-  }
-}
-
-// A step that never changes the total is zero, and one that never changes a line has no share of
-// that line.
-spec fn spares_the_idle(chart: Waterfall, names: [Text], invoices: [Invoice]) -> Bool {
-  every at, name in names {
-    every step in chart.steps {
-      step.correction != name
-        or ((if changes_nothing(total_prices(invoices), at) { step.cents == 0 })
-          and every line, share in step.lines {
-            if changes_nothing(line_prices(invoices, line), at) { share.cents == 0 }
-          })
-    }
-  }
 }
 
 // Each step lists its members as src/member_rules says.

@@ -103,28 +103,12 @@ spec fn has_sound_group_names(corrections: [Correction]) -> Bool {
   }
 }
 
-// True if the merged steps can be applied one after another, in any order.
-pub spec fn are_independent(steps: [MergedStep], inputs: Inputs) -> Bool {
-  (every step in steps { step.changes_only(inputs) }) and can_combine(steps)
-}
-
 spec fn Correction.changes(self, input: Text) -> Bool { @set.has(input) or @add.has(input) }
 
 pub spec fn Correction.changes_only(self, inputs: Inputs) -> Bool {
   every input: Text {
     if @changes(input) { inputs.has(input) }
   }
-}
-
-spec fn can_combine(steps: [MergedStep]) -> Bool {
-  every at, step in steps {
-    every earlier in 0..at { step.agrees_with(steps[earlier]) }
-  }
-}
-
-// True if it makes no difference to any input which of the two is applied first.
-spec fn Correction.agrees_with(self, other: Correction) -> Bool {
-  every input: Text { @agrees_on(other, input) }
 }
 
 // Whether the order matters can't depend on where the input starts, so this starts it at zero.
@@ -148,12 +132,6 @@ spec fn Correction.is_grouped_with(self, other: Correction) -> Bool {
 // What one correction makes of an input's value.
 spec fn Correction.applied_to(self, input: Text, units: Int) -> Int {
   (@set.get(input)?.units else units) + (@add.get(input)?.units else 0)
-}
-
-// True if no combination takes an input past 26 digits.
-pub spec fn always_fit(steps: [MergedStep], inputs: Inputs) -> Bool {
-  steps.size <= max_count
-    and every applied in 0..1 << steps.size { have_26_digits(inputs, chosen(steps, applied)) }
 }
 
 pub spec fn have_26_digits(inputs: Inputs, corrections: [Correction]) -> Bool {

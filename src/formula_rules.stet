@@ -36,22 +36,9 @@ pub spec fn has_modest_amounts(formula: [Line], values: Values) -> Bool {
   }
 }
 
-spec fn Line.reads_alike(self, a: Values, b: Values) -> Bool {
-  every name: Text {
-    if @reads(name) { a.get(name) == b.get(name) }
-  }
-}
-
 pub spec fn are_all_read(inputs: Inputs, formula: [Line]) -> Bool {
   every name: Text {
     if inputs.has(name) { is_read(name, formula) }
-  }
-}
-
-// True if `kept` has each of the inputs that some line reads, and no others.
-pub spec fn are_those_read(kept: Inputs, inputs: Inputs, formula: [Line]) -> Bool {
-  every name: Text {
-    kept.get(name) == if is_read(name, formula) { inputs.get(name) } else { none }
   }
 }
 

@@ -35,32 +35,6 @@ pub fn Waterfall.hide_zero(edit self) {
   proof shown_steps_are_in_order(old self, old @steps)
 }
 
-// The names of all the steps, whether they're shown or hidden.
-spec fn Waterfall.step_names(self) -> [Text] { @steps.map(step => step.correction) + @hidden }
-
-spec fn Waterfall.steps_to_show(self) -> [Step] { @steps.filter(step => not @can_do_without(step)) }
-
-// True if the step is zero, and so is each of its lines, either alone or with the other such steps.
-spec fn Waterfall.can_do_without(self, step: Step) -> Bool {
-  step.cents == 0 and (change_no_line(step.lines) or zero_steps_change_no_line(@steps))
-}
-
-spec fn zero_steps_change_no_line(steps: [Step]) -> Bool {
-  every line: Text { zero_steps_change_to(line, steps) == 0 }
-}
-
-spec fn zero_steps_change_to(line: Text, steps: [Step]) -> Int {
-  steps.filter(step => step.cents == 0).sum(step => change_to(line, step.lines))
-}
-
-spec fn change_no_line(shares: [LineShare]) -> Bool {
-  every line: Text { change_to(line, shares) == 0 }
-}
-
-spec fn change_to(line: Text, shares: [LineShare]) -> Int {
-  shares.sum(share => if share.line == line { share.cents } else { 0 })
-}
-
 fn Step.can_hide(self, moves_cancel: Bool) -> Bool {
   @cents == 0 and (moves_cancel or shares_cancel(@lines))
 }

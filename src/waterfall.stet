@@ -1,6 +1,6 @@
 // Turns the invoices of all the combinations of steps into a waterfall chart.
 
-part hiding, proofs/hiding, proofs/waterfall
+part hiding, waterfall_rules, proofs/hiding, proofs/waterfall
 
 import json { Json }
 import ./number { modest_cents }
@@ -45,71 +45,6 @@ pub Waterfall is Json
 
 // A figure of the waterfall doesn't fit in 64 bits.
 pub data TooLarge {}
-
-// True if the bars lead from the original total to the restated one, and the breakdown adds up both
-// by step and by line.
-pub spec fn Waterfall.adds_up(self) -> Bool {
-  @difference_cents == @restated_cents - @original_cents
-    and @steps.sum(step => step.cents) == @difference_cents
-    and @lines.sum(line => line.original_cents) == @original_cents
-    and @lines.sum(line => line.restated_cents) == @restated_cents
-    and (every at, step in @steps {
-      step.from_cents == @original_cents + @steps[..at].sum(earlier => earlier.cents)
-        and step.to_cents == step.from_cents + step.cents
-        and step.lines.size == @lines.size
-        and (every line, share in step.lines { share.line == @lines[line].line })
-        and step.lines.sum(share => share.cents) == step.cents
-    })
-    and every at, line in @lines {
-      @steps.sum(step => step.cents_of(at)) == line.restated_cents - line.original_cents
-    }
-}
-
-pub spec fn Waterfall.has_distinct_lines(self) -> Bool { @lines.all_distinct(line => line.line) }
-
-// True if no step, member or line has an empty name.
-pub spec fn Waterfall.names_everything(self) -> Bool {
-  (every line in @lines { line.line.size > 0 }) and every step in @steps {
-    step.correction.size > 0
-      and (every member in step.members { member.correction.size > 0 })
-      and every share in step.lines { share.line.size > 0 }
-  }
-}
-
-pub spec fn Waterfall.is_in_order(self) -> Bool {
-  every at in 1..@steps.size { @steps[at - 1].cents >= @steps[at].cents }
-}
-
-pub spec fn Step.cents_of(self, line: Int) -> Int { @lines.get(line)?.cents else 0 }
-
-pub spec fn Step.has_no_members(self) -> Bool { @members.is_empty() and @not_split is none }
-
-spec fn Step.is_labeled(self, names: [Text]) -> Bool {
-  @has_no_members()
-    and @lines.size == names.size
-    and every line, share in @lines { share.line == names[line] }
-}
-
-pub spec fn line_prices(invoices: [Invoice], line: Int) -> [Int] {
-  invoices.map(invoice => invoice.get(line) else 0)
-}
-
-pub spec fn total_prices(invoices: [Invoice]) -> [Int] { invoices.map(invoice => invoice.sum()) }
-
-// True if the step, and each of its lines, is less than a cent from its Shapley value. It's the one
-// at `at` among `count` steps.
-pub spec fn is_fair(step: Step, invoices: [Invoice], count: Count, at: Int) -> Bool {
-  0 <= at < count
-    and is_within_a_cent(step.cents, shapley_value(total_prices(invoices), count, at))
-    and every line, share in step.lines {
-      is_within_a_cent(share.cents, shapley_value(line_prices(invoices, line), count, at))
-    }
-}
-
-// True if the charges and credits are so small that no figure of a waterfall can be too large.
-pub spec fn is_modest(invoice: [Int]) -> Bool {
-  invoice.sum(cents => max(cents, -cents)) <= modest_cents
-}
 
 // `invoices` is indexed by combination. An earlier step wins a tie for a cent.
 pub fn build(step_names: [Text], lines: [Text], invoices: [Invoice]) -> Waterfall {

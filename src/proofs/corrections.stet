@@ -58,6 +58,28 @@ proof fn pairs_go_together(corrections: [Correction]) {
       and every correction in corrections { correction.sets_as_the_first(corrections) })
 }
 
+// True if the merged steps can be applied one after another, in any order.
+pub spec fn are_independent(steps: [MergedStep], inputs: Inputs) -> Bool {
+  (every step in steps { step.changes_only(inputs) }) and can_combine(steps)
+}
+
+spec fn can_combine(steps: [MergedStep]) -> Bool {
+  every at, step in steps {
+    every earlier in 0..at { step.agrees_with(steps[earlier]) }
+  }
+}
+
+// True if it makes no difference to any input which of the two is applied first.
+spec fn Correction.agrees_with(self, other: Correction) -> Bool {
+  every input: Text { @agrees_on(other, input) }
+}
+
+// True if no combination of the merged steps takes an input past 26 digits.
+pub spec fn always_fit(steps: [MergedStep], inputs: Inputs) -> Bool {
+  steps.size <= max_count
+    and every applied in 0..1 << steps.size { have_26_digits(inputs, chosen(steps, applied)) }
+}
+
 proof fn one_more(inputs: Inputs, earlier: [MergedStep], next: MergedStep, input: Text) {
   require every step in earlier { next.agrees_with(step) }
   claim corrected_units(inputs, earlier + [next], input)

@@ -9,6 +9,19 @@ spec fn has_all(names: [Text], above: Above) -> Bool {
   every name in names { above.has(name) }
 }
 
+// True if `kept` has each of the inputs that some line reads, and no others.
+pub spec fn are_those_read(kept: Inputs, inputs: Inputs, formula: [Line]) -> Bool {
+  every name: Text {
+    kept.get(name) == if is_read(name, formula) { inputs.get(name) } else { none }
+  }
+}
+
+spec fn Line.reads_alike(self, a: Values, b: Values) -> Bool {
+  every name: Text {
+    if @reads(name) { a.get(name) == b.get(name) }
+  }
+}
+
 pub spec fn are_priced_alike(formula: [Line], a: Values, b: Values) -> Bool {
   exact_invoice(formula, a) == exact_invoice(formula, b)
     and is_priceable(formula, a) == is_priceable(formula, b)
@@ -18,9 +31,7 @@ pub spec fn are_priced_alike(formula: [Line], a: Values, b: Values) -> Bool {
 // Only the inputs that some line reads make any difference to a bill.
 pub proof fn unread_inputs_are_ignored(formula: [Line], a: Values, b: Values) {
   require every line in formula { line.reads_alike(a, b) }
-  claim exact_invoice(formula, a) == exact_invoice(formula, b)
-  claim is_priceable(formula, a) == is_priceable(formula, b)
-  claim has_modest_amounts(formula, a) == has_modest_amounts(formula, b)
+  claim are_priced_alike(formula, a, b)
 
   first_lines_are_alike(formula, a, b, formula.size)
   prove every at in 0..formula.size {

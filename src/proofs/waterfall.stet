@@ -10,6 +10,14 @@ spec fn are_shares(shares: [i128], invoices: [Invoice], line: Int, count: Count)
     and every at in 0..count { shares[at] == shapley_value(prices, count, at) }
 }
 
+pub spec fn Step.has_no_members(self) -> Bool { @members.is_empty() and @not_split is none }
+
+spec fn Step.is_labeled(self, names: [Text]) -> Bool {
+  @has_no_members()
+    and @lines.size == names.size
+    and every line, share in @lines { share.line == names[line] }
+}
+
 spec fn Step.has_shares(self, cents: [List<i128>], at: Int) -> Bool {
   @cents == step_total(cents, at)
     and @cents == @lines.sum(share => share.cents)
