@@ -5,15 +5,21 @@ pub module
 
 part proofs/bill_change
 
-import json { Json }
 import ./src/corrections as changes { chosen, corrected, in_steps, steps_of }
 import ./src/formula as pricing { exact_invoice }
 import ./src/members { Group, Parts }
 import ./src/number
+import ./src/restatements { by_name, prices_both_bills }
 import ./src/shapley { changes_nothing }
 import ./src/waterfall {
   Invoice, gets_nothing, line_prices, shares_fairly, spans, spares_the_idle, total_prices,
 }
+
+pub type Values = pricing.Values
+
+// A bill's `formula`, its original `inputs`, and the `corrections` that were made to those. Read
+// one with `json.decode_strict`, since `json.decode` would skip a misspelled "cap".
+pub type Restatement = restatements.Restatement
 
 pub type Number = number.Number
 pub type Inputs = pricing.Inputs
@@ -38,12 +44,6 @@ pub type LineChange = waterfall.LineChange
 // Despite its name, this limits the steps, and not the corrections. A group of any size is one
 // step.
 pub const max_corrections = 12
-
-// A bill's formula, its original inputs, and the corrections that were made to those.
-pub data Restatement { formula: List<Line>, inputs: Inputs, corrections: List<Correction> }
-
-// Read one with `json.decode_strict`, since `json.decode` would skip a misspelled "cap".
-pub Restatement is Json
 
 pub type Refusal =
   | too_many_corrections(Int)  // This is the number of steps, and not of corrections.
@@ -78,15 +78,15 @@ pub Refusal is Shown {
 // split among its members. To leave out the steps that come to nothing, call the result's
 // `hide_zero`.
 pub fn explain(restatement: Restatement) -> Waterfall fails Refusal {
-  spec step_names = steps_of(restatement.corrections)
+  spec step_names = restatement.step_names()
   claim (fails :too_many_corrections(_)) == (step_names.size > 12)
   claim if fails :too_many_corrections(count) { count == step_names.size }
-  claim if succeeds { is_sound(restatement) }
-  claim if is_sound(restatement) {
+  claim if succeeds { restatement.is_sound() }
+  claim if restatement.is_sound() {
     succeeds or fails :too_large or fails :bad_line(_, _, :too_large)
   }
 
-  claim if is_sound(restatement) and is_modest(restatement) { succeeds }
+  claim if restatement.is_sound() and restatement.is_modest() { succeeds }
   claim never panics except ["deep recursion"]
   claim terminates
   claim if succeeds {
@@ -102,12 +102,12 @@ pub fn explain(restatement: Restatement) -> Waterfall fails Refusal {
   claim if succeeds { prices_both_bills(result, restatement) }
   claim if succeeds {
     every name in step_names {
-      if is_harmless(name, restatement) { gets_nothing(result, name) }
+      if restatement.is_harmless(name) { gets_nothing(result, name) }
     }
   }
 
   claim if succeeds {
-    invoices = exact_invoices(restatement)
+    invoices = restatement.invoices()
     spans(result, invoices)
       and shares_fairly(result, step_names, invoices)
       and spares_the_idle(result, step_names, invoices)
@@ -145,7 +145,7 @@ pub fn explain(restatement: Restatement) -> Waterfall fails Refusal {
   proof steps_are_priced_as_their_corrections(restatement, inputs, trimmed, steps)
 
   invoices = price_combinations(formula, inputs, steps)
-  prove identical(invoices, exact_invoices(restatement))
+  prove identical(invoices, restatement.invoices())
   lines = formula.map(line => line.name)
   var chart = waterfall.build(names, lines, invoices) catch waterfall.TooLarge(_) {
     fail :too_large
@@ -166,37 +166,10 @@ pub fn explain(restatement: Restatement) -> Waterfall fails Refusal {
   chart
 }
 
-// True if there are few enough steps, no correction has a mistake, and each combination of steps
-// has a price.
-spec fn is_sound(restatement: Restatement) -> Bool {
-  count = steps_of(restatement.corrections).size
-  count <= 12
-    and changes.are_sound(restatement.corrections, restatement.inputs)
-    and every applied in 0..1 << count {
-      pricing.is_priceable(restatement.formula, values_of(restatement, applied))
-    }
-}
-
 spec fn all_are_priceable(formula: [Line], inputs: Inputs, steps: [changes.MergedStep]) -> Bool {
   every applied in 0..1 << steps.size {
     pricing.is_priceable(formula, values_with(inputs, steps, applied))
   }
-}
-
-// True if no combination has an input of over 26 digits, or an amount of over 100 trillion dollars,
-// and no group adds more than 26 digits to an input.
-spec fn is_modest(restatement: Restatement) -> Bool {
-  changes.groups_can_merge(by_name(restatement.corrections))
-    and every applied in 0..1 << steps_of(restatement.corrections).size {
-      has_modest_bill(restatement, corrections_in(restatement, applied))
-    }
-}
-
-spec fn has_modest_bill(restatement: Restatement, applied: [Correction]) -> Bool {
-  values = corrected(restatement.inputs, applied)
-  changes.have_26_digits(restatement.inputs, applied)
-    and pricing.has_modest_amounts(restatement.formula, values)
-    and waterfall.is_modest(exact_invoice(restatement.formula, values))
 }
 
 spec fn all_are_modest(formula: [Line], inputs: Inputs, steps: [changes.MergedStep]) -> Bool {
@@ -205,48 +178,9 @@ spec fn all_are_modest(formula: [Line], inputs: Inputs, steps: [changes.MergedSt
   }
 }
 
-// The original bill is the formula's price with no correction, and the restated one with them all.
-spec fn prices_both_bills(chart: Waterfall, restatement: Restatement) -> Bool {
-  Restatement { formula, inputs, corrections } = restatement
-  chart.lines.map(line => line.line) == formula.map(line => line.name)
-    and chart.lines.map(line => line.original_cents)
-      == exact_invoice(formula, pricing.Values.of(inputs))
-    and chart.lines.map(line => line.restated_cents)
-      == exact_invoice(formula, corrected(inputs, corrections))
-}
-
-// True if none of the step's corrections gives a new value to any input that a line reads.
-spec fn is_harmless(step: Text, restatement: Restatement) -> Bool {
-  every correction in restatement.corrections {
-    if correction.step() == step {
-      every input: Text {
-        if any line in restatement.formula { line.reads(input) } {
-          correction.leaves_alone(restatement.inputs, input)
-        }
-      }
-    }
-  }
-}
-
 // The inputs with one combination of the steps applied.
 spec fn values_with(inputs: Inputs, steps: [changes.MergedStep], applied: Int) -> pricing.Values {
   corrected(inputs, chosen(steps, applied))
-}
-
-// All the corrections of one combination of the steps.
-spec fn corrections_in(restatement: Restatement, applied: Int) -> [Correction] {
-  steps = chosen(steps_of(restatement.corrections), applied)
-  in_steps(by_name(restatement.corrections), steps)
-}
-
-spec fn values_of(restatement: Restatement, applied: Int) -> pricing.Values {
-  corrected(restatement.inputs, corrections_in(restatement, applied))
-}
-
-// The invoice of each combination, by the rules in src/formula_rules and src/correction_rules.
-spec fn exact_invoices(restatement: Restatement) -> [[Int]] {
-  range_list(0, 1 << steps_of(restatement.corrections).size)
-    .map(applied => exact_invoice(restatement.formula, values_of(restatement, applied)))
 }
 
 // Each step lists its members as src/member_rules says.
@@ -281,13 +215,6 @@ pub proof fn order_is_ignored(a: Restatement, b: Restatement) {
   } else {
     prove identical(by_name(a.corrections), by_name(b.corrections))
   }
-}
-
-// Nothing after this sees the order that the corrections were listed in, so it can't break a tie.
-fn by_name(corrections: [Correction]) -> List<Correction> {
-  claim is_permutation(result, corrections)
-
-  corrections.sorted_by(correction => correction.name)
 }
 
 fn price_combinations(formula: [Line], inputs: Inputs, steps: [changes.MergedStep]) -> List<Invoice>

@@ -1,3 +1,4 @@
+import json
 import random
 import ./tests/bills { adds, bars, march, one, seat_bill, sets }
 

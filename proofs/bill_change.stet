@@ -34,7 +34,7 @@ spec fn repeated_name(restatement: Restatement) -> Text? {
 }
 
 spec fn has_sound_corrections(restatement: Restatement) -> Bool {
-  steps_of(restatement.corrections).size <= max_corrections
+  restatement.step_names().size <= max_corrections
     and changes.are_sound(restatement.corrections, restatement.inputs)
 }
 
@@ -43,19 +43,19 @@ proof fn ends_are_the_two_bills(restatement: Restatement) {
 
   spec formula = restatement.formula
   spec inputs = restatement.inputs
-  spec invoices = exact_invoices(restatement)
+  spec invoices = restatement.invoices()
   claim invoices[0] == exact_invoice(formula, pricing.Values.of(inputs))
   claim invoices[invoices.size - 1]
     == exact_invoice(formula, corrected(inputs, restatement.corrections))
 
   sorted = by_name(restatement.corrections)
-  names = steps_of(restatement.corrections)
+  names = restatement.step_names()
   changes.full_combination_has_all(names)
   changes.steps_are_named(restatement.corrections)
   filter_none(sorted, correction => chosen(names, 0).has(correction.step()))
   filter_all(sorted, correction => names.has(correction.step()))
-  prove identical(corrections_in(restatement, invoices.size - 1), sorted)
-  pricing.unread_inputs_are_ignored(formula, values_of(restatement, 0), pricing.Values.of(inputs))
+  prove identical(restatement.corrections_in(invoices.size - 1), sorted)
+  pricing.unread_inputs_are_ignored(formula, restatement.values_with(0), pricing.Values.of(inputs))
   prove every input: Text {
     changes.corrected_units(inputs, restatement.corrections, input)
       == changes.corrected_units(inputs, sorted, input)
@@ -71,17 +71,17 @@ proof fn ends_are_the_two_bills(restatement: Restatement) {
 }
 
 proof fn harmless_corrections_get_nothing(chart: Waterfall, restatement: Restatement) {
-  spec names = steps_of(restatement.corrections)
-  spec invoices = exact_invoices(restatement)
+  spec names = restatement.step_names()
+  spec invoices = restatement.invoices()
 
   require has_sound_corrections(restatement), spares_the_idle(chart, names, invoices)
 
   claim every name in names {
-    if is_harmless(name, restatement) { gets_nothing(chart, name) }
+    if restatement.is_harmless(name) { gets_nothing(chart, name) }
   }
 
   prove every at in 0..names.size {
-    if is_harmless(names[at], restatement) { gets_nothing(chart, names[at]) }
+    if restatement.is_harmless(names[at]) { gets_nothing(chart, names[at]) }
   } by {
     harmless_changes_no_invoice(restatement, at)
     idle_invoices_have_idle_prices(invoices, at)
@@ -102,17 +102,17 @@ proof fn idle_invoices_have_idle_prices(invoices: [Invoice], at: shapley.Positio
 }
 
 proof fn harmless_changes_no_invoice(restatement: Restatement, at: shapley.Position) {
-  spec names = steps_of(restatement.corrections)
+  spec names = restatement.step_names()
 
-  require has_sound_corrections(restatement), at < names.size, is_harmless(names[at], restatement)
+  require has_sound_corrections(restatement), at < names.size, restatement.is_harmless(names[at])
 
-  claim changes_no_invoice(exact_invoices(restatement), at)
+  claim changes_no_invoice(restatement.invoices(), at)
 
   prove every applied in 0..1 << names.size {
     0 <= applied | (1 << at) < 1 << names.size
       and identical(
-        exact_invoice(restatement.formula, values_of(restatement, applied | (1 << at))),
-        exact_invoice(restatement.formula, values_of(restatement, applied)),
+        exact_invoice(restatement.formula, restatement.values_with(applied | (1 << at))),
+        exact_invoice(restatement.formula, restatement.values_with(applied)),
       )
   } by {
     harmless_changes_no_price(restatement, at, applied)
@@ -125,11 +125,11 @@ proof fn harmless_changes_no_price(
   applied: shapley.Combination,
 ) {
   spec inputs = restatement.inputs
-  spec names = steps_of(restatement.corrections)
-  spec before = values_of(restatement, applied)
-  spec after = values_of(restatement, applied | (1 << at))
+  spec names = restatement.step_names()
+  spec before = restatement.values_with(applied)
+  spec after = restatement.values_with(applied | (1 << at))
 
-  require has_sound_corrections(restatement), at < names.size, is_harmless(names[at], restatement)
+  require has_sound_corrections(restatement), at < names.size, restatement.is_harmless(names[at])
 
   claim exact_invoice(restatement.formula, after) == exact_invoice(restatement.formula, before)
 
@@ -158,7 +158,7 @@ proof fn harmless_changes_no_price(
 spec fn is_read_part(restatement: Restatement, inputs: Inputs, corrections: [Correction]) -> Bool {
   pricing.are_those_read(inputs, restatement.inputs, restatement.formula)
     and changes.are_trimmed(corrections, by_name(restatement.corrections), inputs)
-    and identical(steps_of(corrections), steps_of(restatement.corrections))
+    and identical(steps_of(corrections), restatement.step_names())
 }
 
 proof fn read_part_is_priced_alike(
@@ -174,9 +174,9 @@ proof fn read_part_is_priced_alike(
   claim pricing.are_priced_alike(
     restatement.formula,
     corrected(inputs, trimmed),
-    values_of(restatement, applied),
+    restatement.values_with(applied),
   )
-  claim if changes.have_26_digits(restatement.inputs, corrections_in(restatement, applied)) {
+  claim if changes.have_26_digits(restatement.inputs, restatement.corrections_in(applied)) {
     changes.have_26_digits(inputs, trimmed)
   }
 
@@ -189,7 +189,7 @@ proof fn read_part_is_priced_alike(
   changes.trimming_keeps_the_price(
     restatement.formula,
     trimmed,
-    corrections_in(restatement, applied),
+    restatement.corrections_in(applied),
     inputs,
     restatement.inputs,
   )
@@ -206,20 +206,19 @@ proof fn steps_are_priced_as_their_corrections(
   require has_sound_corrections(restatement), is_read_part(restatement, inputs, corrections)
   require changes.can_stand_in(steps, corrections, inputs)
 
-  claim all_are_priceable(formula, inputs, steps) == is_sound(restatement)
-  claim if is_modest(restatement) { all_are_modest(formula, inputs, steps) }
+  claim all_are_priceable(formula, inputs, steps) == restatement.is_sound()
+  claim if restatement.is_modest() { all_are_modest(formula, inputs, steps) }
   claim every applied in 0..1 << steps.size {
-    exact_invoice(formula, values_with(inputs, steps, applied))
-      == exact_invoices(restatement)[applied]
+    exact_invoice(formula, values_with(inputs, steps, applied)) == restatement.invoices()[applied]
   }
 
   prove every applied in 0..1 << steps.size {
     pricing.are_priced_alike(
       formula,
       values_with(inputs, steps, applied),
-      values_of(restatement, applied),
+      restatement.values_with(applied),
     )
-      and if changes.have_26_digits(restatement.inputs, corrections_in(restatement, applied)) {
+      and if changes.have_26_digits(restatement.inputs, restatement.corrections_in(applied)) {
         changes.have_26_digits(inputs, chosen(steps, applied))
       }
   } by {
@@ -234,8 +233,8 @@ proof fn steps_are_priced_as_their_corrections(
 
 // All that's claimed of a waterfall's steps and lines.
 spec fn has_right_steps(chart: Waterfall, restatement: Restatement) -> Bool {
-  names = steps_of(restatement.corrections)
-  invoices = exact_invoices(restatement)
+  names = restatement.step_names()
+  invoices = restatement.invoices()
   chart.adds_up()
     and chart.is_in_order()
     and is_permutation(chart.steps.map(step => step.correction), names)
@@ -301,7 +300,7 @@ proof fn fair_steps_are_ready_to_split(
   claim is_ready_to_split(chart, formula, inputs, corrections)
 
   names = steps_of(corrections)
-  invoices = exact_invoices(restatement)
+  invoices = restatement.invoices()
   prove every at in 0..names.size {
     identical(Parts { formula, inputs, corrections, at }.whole_totals(), total_prices(invoices))
   } by {
@@ -354,7 +353,7 @@ proof fn nothing_is_unnamed(chart: Waterfall, restatement: Restatement) {
   spec inputs = restatement.inputs
   spec corrections = by_name(restatement.corrections)
 
-  require is_sound(restatement), has_right_steps(chart, restatement)
+  require restatement.is_sound(), has_right_steps(chart, restatement)
   require lists_members(chart, formula, inputs, corrections)
 
   claim chart.names_everything()
@@ -362,7 +361,7 @@ proof fn nothing_is_unnamed(chart: Waterfall, restatement: Restatement) {
   names = steps_of(corrections)
   changes.steps_ignore_order(corrections, restatement.corrections)
   changes.steps_are_named(corrections)
-  prove pricing.is_priceable(formula, values_of(restatement, 0))
+  prove pricing.is_priceable(formula, restatement.values_with(0))
   prove every line in chart.lines { line.line.size > 0 }
   prove every step in chart.steps {
     step.correction.size > 0 and every member in step.members { member.correction.size > 0 }
