@@ -10,7 +10,7 @@ import ./src/formula as pricing { exact_invoice }
 import ./src/members { Group, Parts }
 import ./src/number
 import ./src/restatements { by_name, prices_both_bills }
-import ./src/shapley { changes_nothing }
+import ./src/shapley
 import ./src/waterfall {
   Invoice, gets_nothing, line_prices, shares_fairly, spans, spares_the_idle, total_prices,
 }
@@ -153,15 +153,15 @@ pub fn explain(restatement: Restatement) -> Waterfall fails Refusal {
 
   proof changes.steps_are_named(trimmed)
   prove shares_fairly(chart, names, invoices)
-  proof ends_are_the_two_bills(restatement)
+  proof restatements.ends_are_the_two_bills(restatement)
   proof fair_steps_are_ready_to_split(chart, restatement, inputs, trimmed)
 
   spec bars = chart
   list_members(edit chart, formula, inputs, steps, members, proof_only(trimmed))
   proof unread_inputs_move_no_member(chart, restatement, inputs, trimmed)
   proof members_move_no_bar(chart, bars, restatement)
-  proof fair_shares_spare_the_idle(chart, names, invoices)
-  proof harmless_corrections_get_nothing(chart, restatement)
+  proof waterfall.fair_shares_spare_the_idle(chart, names, invoices)
+  proof restatements.harmless_corrections_get_nothing(chart, restatement)
   proof nothing_is_unnamed(chart, restatement)
   chart
 }
@@ -206,12 +206,12 @@ pub proof fn order_is_ignored(a: Restatement, b: Restatement) {
   claim if explain(a) returns chart { explain(b) == chart }
   claim if explain(a) fails refusal { explain(b) fails refusal }
 
-  sorting_forgets_the_order(a.corrections, b.corrections)
+  restatements.sorting_forgets_the_order(a.corrections, b.corrections)
   changes.steps_ignore_order(a.corrections, b.corrections)
   changes.steps_ignore_order(by_name(a.corrections), by_name(b.corrections))
-  if repeated_name(a) is some(name) {
+  if restatements.repeated_name(a) is some(name) {
     // Both are refused for that name, before anything else is looked at.
-    prove repeated_name(b) == name
+    prove restatements.repeated_name(b) == name
   } else {
     prove identical(by_name(a.corrections), by_name(b.corrections))
   }

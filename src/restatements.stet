@@ -1,11 +1,12 @@
 // What a caller asks to have explained.
 
-part restatement_rules
+part restatement_rules, proofs/restatements
 
 import json { Json }
 import ./corrections as changes { Correction, chosen, corrected, in_steps, steps_of }
 import ./formula as pricing { Inputs, Line, Values, exact_invoice }
-import ./waterfall { Waterfall }
+import ./shapley
+import ./waterfall { Waterfall, gets_nothing, spares_the_idle }
 
 pub data Restatement { formula: List<Line>, inputs: Inputs, corrections: List<Correction> }
 

@@ -144,3 +144,30 @@ proof fn modest_invoices_have_modest_shares(
     shapley.value_is_within_the_swing(line_prices(invoices, line), count, at, modest_cents)
   }
 }
+
+// The only whole number of cents that's less than a cent from zero is zero.
+pub proof fn fair_shares_spare_the_idle(chart: Waterfall, names: [Text], invoices: [Invoice]) {
+  require shares_fairly(chart, names, invoices), invoices.size == 1 << names.size
+  claim spares_the_idle(chart, names, invoices)
+
+  prove every at in 0..names.size {
+    if shapley.changes_nothing(total_prices(invoices), at) {
+      shapley_value(total_prices(invoices), names.size, at) == 0
+    }
+  } by {
+    shapley.idle_player_gets_zero(total_prices(invoices), names.size, at)
+  }
+}
+
+pub spec fn changes_no_invoice(invoices: [[Int]], at: shapley.Position) -> Bool {
+  every applied in 0..invoices.size {
+    0 <= applied | (1 << at) < invoices.size
+      and identical(invoices[applied | (1 << at)], invoices[applied])
+  }
+}
+
+pub proof fn idle_invoices_have_idle_prices(invoices: [Invoice], at: shapley.Position) {
+  require changes_no_invoice(invoices, at)
+  claim shapley.changes_nothing(total_prices(invoices), at)
+  claim every line: Int { shapley.changes_nothing(line_prices(invoices, line), at) }
+}
