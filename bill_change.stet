@@ -7,7 +7,7 @@ part proofs/bill_change
 
 import ./src/corrections as changes { chosen, corrected, in_steps, steps_of }
 import ./src/formula as pricing { exact_invoice }
-import ./src/members { Group, Parts }
+import ./src/members { BillStep, Group, is_ready_to_split, lists_members }
 import ./src/number
 import ./src/restatements { by_name, prices_both_bills }
 import ./src/shapley
@@ -113,9 +113,7 @@ pub fn explain(restatement: Restatement) -> Waterfall fails Refusal {
       and spares_the_idle(result, step_names, invoices)
   }
 
-  claim if succeeds {
-    lists_members(result, restatement.formula, restatement.inputs, by_name(restatement.corrections))
-  }
+  claim if succeeds { lists_members(result, restatement) }
 
   formula = restatement.formula
   var corrections = by_name(restatement.corrections)
@@ -134,15 +132,13 @@ pub fn explain(restatement: Restatement) -> Waterfall fails Refusal {
   // The corrections only change known inputs, so if none was dropped there's nothing to trim, and
   // this spares a copy of all their changes.
   if inputs.size < restatement.inputs.size { changes.trim(edit corrections, inputs) }
-  spec trimmed = corrections
-  proof changes.trimming_keeps_the_steps(trimmed, sorted, inputs)
-  proof changes.trimming_keeps_soundness(trimmed, sorted, inputs, restatement.inputs)
-  proof changes.trimmed_groups_can_merge(trimmed, sorted, inputs)
+  spec trimmed = Restatement { formula, inputs, corrections }
+  proof restatements.trimming_keeps_the_bills(trimmed, restatement)
 
-  members = names.map(name => changes.members_of(corrections, name))
+  groups = names.map(name => changes.members_of(corrections, name))
   steps = changes.merge_groups(corrections, names) catch number.Overflow(_) { fail :too_large }
-  proof changes.merged_steps_can_stand_in(inputs, trimmed, steps)
-  proof steps_are_priced_as_their_corrections(restatement, inputs, trimmed, steps)
+  proof changes.merged_steps_can_stand_in(inputs, trimmed.corrections, steps)
+  proof steps_are_priced_as_their_corrections(trimmed, steps)
 
   invoices = price_combinations(formula, inputs, steps)
   prove identical(invoices, restatement.invoices())
@@ -151,18 +147,18 @@ pub fn explain(restatement: Restatement) -> Waterfall fails Refusal {
     fail :too_large
   }
 
-  proof changes.steps_are_named(trimmed)
+  proof changes.steps_are_named(trimmed.corrections)
   prove shares_fairly(chart, names, invoices)
   proof restatements.ends_are_the_two_bills(restatement)
-  proof fair_steps_are_ready_to_split(chart, restatement, inputs, trimmed)
+  proof members.fair_steps_are_ready_to_split(chart, trimmed)
 
   spec bars = chart
-  list_members(edit chart, formula, inputs, steps, members, proof_only(trimmed))
-  proof unread_inputs_move_no_member(chart, restatement, inputs, trimmed)
+  list_members(edit chart, formula, inputs, steps, groups, proof_only(trimmed))
+  proof members.trimming_moves_no_member(chart, trimmed, restatement)
   proof members_move_no_bar(chart, bars, restatement)
   proof waterfall.fair_shares_spare_the_idle(chart, names, invoices)
   proof restatements.harmless_corrections_get_nothing(chart, restatement)
-  proof nothing_is_unnamed(chart, restatement)
+  proof sound_bills_are_well_named(chart, restatement)
   chart
 }
 
@@ -181,23 +177,6 @@ spec fn all_are_modest(formula: [Line], inputs: Inputs, steps: [changes.MergedSt
 // The inputs with one combination of the steps applied.
 spec fn values_with(inputs: Inputs, steps: [changes.MergedStep], applied: Int) -> pricing.Values {
   corrected(inputs, chosen(steps, applied))
-}
-
-// Each step lists its members as src/member_rules says.
-spec fn lists_members(
-  chart: Waterfall,
-  formula: [Line],
-  inputs: Inputs,
-  corrections: [Correction],
-) -> Bool {
-  names = steps_of(corrections)
-  names.size <= max_corrections and every step in chart.steps {
-    every at in 0..names.size {
-      if names[at] == step.correction {
-        Parts { formula, inputs, corrections, at }.are_listed_in(step)
-      }
-    }
-  }
 }
 
 pub proof fn order_is_ignored(a: Restatement, b: Restatement) {
@@ -288,18 +267,19 @@ fn list_members(
   inputs: Inputs,
   steps: [Correction],
   members: [List<Correction>],
-  corrections: ProofOnly<List<Correction>>,
+  restatement: ProofOnly<Restatement>,
 ) {
+  spec corrections = restatement.corrections
   spec names = steps_of(corrections)
-  proved require changes.are_sound(corrections, inputs), changes.are_merged(steps, corrections)
+  proved require restatement.is_ready_to_merge(), changes.are_merged(steps, corrections)
   proved require members.size == names.size,
     every at in 0..names.size {
       identical(members[at], changes.in_group(corrections, names[at]))
     }
 
-  proved require pricing.are_all_read(inputs, formula)
-  proved require is_ready_to_split(chart, formula, inputs, corrections)
-  claim have_the_same_bars(chart, old chart) and lists_members(chart, formula, inputs, corrections)
+  proved require identical(formula, restatement.formula), identical(inputs, restatement.inputs)
+  proved require is_ready_to_split(chart, restatement)
+  claim have_the_same_bars(chart, old chart) and lists_members(chart, restatement)
   claim never panics except ["deep recursion"]
 
   proof changes.steps_are_named(corrections)
@@ -310,7 +290,7 @@ fn list_members(
     invariant every i in 0..done {
       every at in 0..names.size {
         if names[at] == chart.steps[i].correction {
-          Parts { formula, inputs, corrections, at }.are_listed_in(chart.steps[i])
+          BillStep { restatement, at }.is_listed_in(chart.steps[i])
         }
       }
     }
@@ -318,7 +298,7 @@ fn list_members(
     at = steps.find_where(merged => merged.name == step.correction)
       else panic("it's one of the steps")
     if members[at].is_empty() { continue }
-    Group { formula, inputs, steps, at, members: members[at], corrections }.list_members(edit step)
+    Group { formula, inputs, steps, at, members: members[at], restatement }.list_members(edit step)
   }
 }
 

@@ -3,15 +3,14 @@
 
 part member_rules, proofs/members
 
-import ./corrections as changes {
-  Correction, MergedStep, chosen, corrected, in_group, in_steps, steps_of,
-}
+import ./corrections as changes { Correction, MergedStep, chosen, corrected, in_group }
 import ./formula as pricing { Inputs, Line, exact_invoice }
 import ./number
 import ./owen
+import ./restatements { Restatement, by_name }
 import ./rounding
 import ./shapley { Combination, Position }
-import ./waterfall { Member, NotSplit, Step }
+import ./waterfall { Member, NotSplit, Step, Waterfall }
 
 // A group, and the bill that it corrects. `steps` has every step merged, and this one is at `at`.
 pub data Group {
@@ -20,14 +19,14 @@ pub data Group {
   steps: [MergedStep],
   at: Position,
   members: [Correction],  // These are sorted by name.
-  corrections: ProofOnly<List<Correction>>,
+  restatement: ProofOnly<Restatement>,
 }
 
 // Lists the members under the group's step, with their shares if it can be split.
 pub fn Group.list_members(self, edit step: Step) {
-  proved require @is_sound(), @parts().has_step_of(step.cents), step.has_no_members()
+  proved require @is_sound(), @bill_step().has_step_of(step.cents), step.has_no_members()
   claim identical(step, Step { ..old step, members: step.members, not_split: step.not_split })
-  claim @parts().are_listed_in(step)
+  claim @bill_step().is_listed_in(step)
   claim never panics except ["deep recursion"]
 
   cents = @split(step.cents) catch reason {
@@ -43,20 +42,25 @@ pub fn Group.list_members(self, edit step: Step) {
   prove unsorted.map(member => member.correction) == @members.map(member => member.name)
   prove unsorted.sum(member => member.cents else 0) == cents.sum()
   proof permutation_map(step.members, unsorted, member => member.correction)
-  prove @parts().are_split_in(step)
+  prove @bill_step().is_split_in(step)
 }
 
 // Returns each member's share of the step.
 fn Group.split(self, step_cents: Int) -> List<Int> fails NotSplit {
-  spec parts = @parts()
-  proved require @is_sound(), parts.has_step_of(step_cents)
-  claim (fails :too_many) == parts.are_too_many()
-  claim if not parts.are_too_many() and parts.are_priceable() and parts.are_modest() { succeeds }
+  spec bill_step = @bill_step()
+  proved require @is_sound(), bill_step.has_step_of(step_cents)
+  claim (fails :too_many) == bill_step.has_too_many_members()
+  claim if not bill_step.has_too_many_members()
+      and bill_step.is_priceable()
+      and bill_step.is_modest() {
+    succeeds
+  }
+
   claim if succeeds {
-    parts.are_priceable()
+    bill_step.is_priceable()
       and result.size == @members.size
       and result.sum() == step_cents
-      and every member, cents in result { parts.is_fair(member, cents) }
+      and every member, cents in result { bill_step.is_fair(member, cents) }
   }
 
   claim never panics except ["deep recursion"]
@@ -64,38 +68,41 @@ fn Group.split(self, step_cents: Int) -> List<Int> fails NotSplit {
   if @members.size + @steps.size - 1 > shapley.max_count { fail :too_many }
 
   prices = @price_all()
-  proof totals_span_the_step(parts)
+  proof totals_span_the_step(bill_step)
   rounded = owen.to_cents(owen.shares(prices, @steps.size, @at, @members.size), step_cents)
   prove every member in 0..rounded.size {
-    parts.is_fair(member, rounded[member])
-      and if parts.are_modest() { Int.min_value() <= rounded[member] <= Int.max_value() }
+    bill_step.is_fair(member, rounded[member])
+      and if bill_step.is_modest() { Int.min_value() <= rounded[member] <= Int.max_value() }
   } by {
-    close_shares_are_fair(parts, member, rounded[member])
+    close_shares_are_fair(bill_step, member, rounded[member])
   }
 
   fit_all(rounded)
 }
 
 fn Group.price_all(self) -> List<List<Int>> fails NotSplit {
-  spec parts = @parts()
+  spec bill_step = @bill_step()
   proved require @is_sound(), @members.size <= shapley.max_count
   claim never fails :too_many
-  claim if succeeds { parts.are_priceable() and identical(result, parts.totals()) }
-  claim if parts.are_priceable() and parts.are_modest() { succeeds }
+  claim if succeeds {
+    bill_step.is_priceable() and identical(result, bill_step.totals())
+  }
+
+  claim if bill_step.is_priceable() and bill_step.is_modest() { succeeds }
   claim never panics
 
-  prove if parts.are_modest() { changes.always_fit(@steps, @inputs) } by {
+  prove if bill_step.is_modest() { changes.always_fit(@steps, @inputs) } by {
     prove every others in 0..1 << @steps.size {
       changes.have_26_digits(@inputs, chosen(@steps, others))
-        == changes.have_26_digits(@inputs, parts.whole(others))
+        == changes.have_26_digits(@inputs, bill_step.restatement.corrections_in(others))
     }
   }
 
   var prices = List<List<Int>>()
   for others in 0..1 << @steps.size {
     invariant prices.size == others and every i in 0..others {
-      identical(prices[i], parts.totals()[i])
-        and if parts.lacks_the_group(i) { parts.row_is_priceable(i) }
+      identical(prices[i], bill_step.totals()[i])
+        and if bill_step.lacks_the_group(i) { bill_step.row_is_priceable(i) }
     }
 
     prices.push(if others & (1 << @at) == 0 { @price_parts(others) } else { [] })
@@ -106,27 +113,28 @@ fn Group.price_all(self) -> List<List<Int>> fails NotSplit {
 
 // Returns the bill's total for each combination of the members, with these other steps applied.
 fn Group.price_parts(self, others: Combination) -> List<Int> fails NotSplit {
-  spec parts = @parts()
-  proved require @is_sound(), @members.size <= shapley.max_count, parts.lacks_the_group(others)
+  spec bill_step = @bill_step()
+  proved require @is_sound(), @members.size <= shapley.max_count, bill_step.lacks_the_group(others)
   claim never fails :too_many
   claim if succeeds {
-    parts.row_is_priceable(others) and identical(result, parts.row(others))
+    bill_step.row_is_priceable(others) and identical(result, bill_step.row(others))
   }
 
   claim if changes.always_fit(@steps, @inputs)
-      and parts.row_is_priceable(others)
-      and every picks in 0..1 << @members.size { parts.is_modest_part(others, picks) } {
+      and bill_step.row_is_priceable(others)
+      and every picks in 0..1 << @members.size { bill_step.is_modest_with(others, picks) } {
     succeeds
   }
 
   claim never panics
 
   start = changes.apply_combination(@steps, others, @inputs) catch _ { fail :unpriceable }
-  prove parts.has_inputs(others, start)
+  prove bill_step.has_inputs(others, start)
   var totals = List<Int>()
   for picks in 0..1 << @members.size {
     invariant totals.size == picks and every i in 0..picks {
-      totals[i] == parts.row(others)[i] and pricing.is_priceable(@formula, parts.values(others, i))
+      totals[i] == bill_step.row(others)[i]
+        and pricing.is_priceable(@formula, bill_step.values_with(others, i))
     }
 
     totals.push(@price_part(proof_only(others), start, picks))
@@ -138,22 +146,22 @@ fn Group.price_parts(self, others: Combination) -> List<Int> fails NotSplit {
 // `start` has the inputs with the other steps applied.
 fn Group.price_part(self, others: ProofOnly<Combination>, start: Inputs, picks: Combination) -> Int
     fails NotSplit {
-  spec parts = @parts()
-  spec exact = parts.values(others, picks)
+  spec bill_step = @bill_step()
+  spec exact = bill_step.values_with(others, picks)
   proved require @is_sound(), @members.size <= shapley.max_count
-  proved require parts.lacks_the_group(others), parts.has_inputs(others, start)
+  proved require bill_step.lacks_the_group(others), bill_step.has_inputs(others, start)
   claim never fails :too_many
   claim if succeeds {
     pricing.is_priceable(@formula, exact) and result == exact_invoice(@formula, exact).sum()
   }
 
-  claim if pricing.is_priceable(@formula, exact) and parts.is_modest_part(others, picks) {
+  claim if pricing.is_priceable(@formula, exact) and bill_step.is_modest_with(others, picks) {
     succeeds
   }
 
   claim never panics
 
-  proof members_follow_the_start(parts, others, picks, start)
+  proof members_follow_the_start(bill_step, others, picks, start)
   values = changes.apply_members(@members, picks, start) catch _ { fail :unpriceable }
   proof pricing.unread_inputs_are_ignored(@formula, pricing.Values.of(values), exact)
   invoice = pricing.price(@formula, values) catch _ { fail :unpriceable }

@@ -2,277 +2,360 @@
 
 part of members
 
-pub spec fn Group.parts(self) -> Parts {
-  Parts { formula: @formula, inputs: @inputs, corrections: @corrections, at: @at }
-}
+pub spec fn Group.bill_step(self) -> BillStep { BillStep { restatement: @restatement, at: @at } }
 
 // True if the group is one of a sound bill's, and has that bill's steps.
 pub spec fn Group.is_sound(self) -> Bool {
-  @parts().is_a_group()
-    and pricing.are_all_read(@inputs, @formula)
-    and changes.can_stand_in(@steps, @corrections, @inputs)
-    and identical(@members, @parts().members())
+  @bill_step().is_a_group()
+    and identical(@formula, @restatement.formula)
+    and identical(@inputs, @restatement.inputs)
+    and changes.can_stand_in(@steps, @restatement.corrections, @inputs)
+    and identical(@members, @bill_step().members())
 }
 
-spec fn Parts.is_a_group(self) -> Bool {
-  changes.are_sound(@corrections, @inputs)
-    and @at < @names().size <= shapley.max_count
-    and @members().size > 0
+spec fn BillStep.is_a_group(self) -> Bool {
+  @restatement.is_ready_to_merge() and @at < @step_count() and @members().size > 0
 }
 
 // The bill's total for each combination of the steps.
-pub spec fn Parts.whole_totals(self) -> [Int] {
-  range_list(0, 1 << @names().size)
-    .map(steps => exact_invoice(@formula, corrected(@inputs, @whole(steps))).sum())
+spec fn BillStep.whole_totals(self) -> [Int] { waterfall.total_prices(@restatement.invoices()) }
+
+pub spec fn BillStep.has_step_of(self, cents: Int) -> Bool {
+  @step_count() <= shapley.max_count
+    and rounding.is_within_a_cent(cents, shapley.shapley_value(@whole_totals(), @step_count(), @at))
 }
 
-pub spec fn Parts.has_step_of(self, cents: Int) -> Bool {
-  @names().size <= shapley.max_count
-    and rounding.is_within_a_cent(cents, shapley.shapley_value(@whole_totals(), @names().size, @at))
+// True if each step is within a cent of its share, in the terms that splitting it needs.
+pub spec fn is_ready_to_split(chart: Waterfall, restatement: Restatement) -> Bool {
+  names = restatement.step_names()
+  names.size <= 12 and every step in chart.steps {
+    step.has_no_members() and names.has(step.correction) and every at in 0..names.size {
+      if names[at] == step.correction { BillStep { restatement, at }.has_step_of(step.cents) }
+    }
+  }
 }
 
-proof fn members_go_last(parts: Parts, others: Combination, picks: Combination, input: Text) {
-  require parts.is_a_group(), parts.lacks_the_group(others)
-  claim changes.corrected_units(parts.inputs, parts.whole(others) + parts.picked(picks), input)
+pub proof fn fair_steps_are_ready_to_split(chart: Waterfall, restatement: Restatement) {
+  spec names = restatement.step_names()
+
+  require is_permutation(chart.steps.map(step => step.correction), names)
+  require waterfall.shares_fairly(chart, names, restatement.invoices())
+  require every step in chart.steps { step.has_no_members() }
+
+  claim is_ready_to_split(chart, restatement)
+
+  prove every step in chart.steps { names.has(step.correction) } by {
+    prove chart.steps.map(one => one.correction).has(step.correction)
+  }
+}
+
+proof fn members_go_last(
+  bill_step: BillStep,
+  others: Combination,
+  picks: Combination,
+  input: Text,
+) {
+  require bill_step.is_a_group(), bill_step.lacks_the_group(others)
+  claim changes.corrected_units(
+    bill_step.restatement.inputs,
+    bill_step.corrections_in(others, picks),
+    input,
+  )
     == changes.applied_together(
-      parts.picked(picks),
+      bill_step.picked(picks),
       input,
-      changes.corrected_units(parts.inputs, parts.whole(others), input),
+      changes.corrected_units(
+        bill_step.restatement.inputs,
+        bill_step.restatement.corrections_in(others),
+        input,
+      ),
     )
 
-  names = parts.names()
-  changes.steps_are_named(parts.corrections)
-  changes.choosing_one_more(names, others, parts.at)
-  changes.chosen_items(parts.members(), picks)
+  names = bill_step.restatement.step_names()
+  changes.steps_are_named(bill_step.restatement.corrections)
+  changes.choosing_one_more(names, others, bill_step.at)
+  changes.chosen_items(bill_step.members(), picks)
   changes.members_can_follow(
-    parts.inputs,
-    parts.corrections,
+    bill_step.restatement.inputs,
+    bill_step.restatement.corrections,
     chosen(names, others),
-    names[parts.at],
-    parts.picked(picks),
+    names[bill_step.at],
+    bill_step.picked(picks),
     input,
   )
 }
 
-spec fn Parts.has_inputs(self, others: Int, start: Inputs) -> Bool {
+spec fn BillStep.has_inputs(self, others: Int, start: Inputs) -> Bool {
   every input: Text {
-    start.get(input)?.units == corrected(@inputs, @whole(others)).get(input)
+    start.get(input)?.units == @restatement.values_with(others).get(input)
   }
 }
 
 proof fn members_follow_the_start(
-  parts: Parts,
+  bill_step: BillStep,
   others: Combination,
   picks: Combination,
   start: Inputs,
 ) {
-  spec picked = parts.picked(picks)
+  spec picked = bill_step.picked(picks)
 
-  require parts.is_a_group(), parts.lacks_the_group(others), parts.has_inputs(others, start)
+  require bill_step.is_a_group(),
+    bill_step.lacks_the_group(others),
+    bill_step.has_inputs(others, start)
 
-  claim every member in parts.members() { member.changes_only(start) }
+  claim every member in bill_step.members() { member.changes_only(start) }
   claim every input: Text {
-    corrected(start, picked).get(input) == parts.values(others, picks).get(input)
+    corrected(start, picked).get(input) == bill_step.values_with(others, picks).get(input)
   }
 
-  claim if changes.have_26_digits(parts.inputs, parts.whole(others) + picked) {
+  claim if changes.have_26_digits(
+    bill_step.restatement.inputs,
+    bill_step.corrections_in(others, picks),
+  ) {
     changes.have_26_digits(start, picked)
   }
 
-  prove every input: Text { start.has(input) == parts.inputs.has(input) }
+  prove every input: Text { start.has(input) == bill_step.restatement.inputs.has(input) }
   prove every input: Text {
-    changes.corrected_units(start, picked, input)
-      == changes.corrected_units(parts.inputs, parts.whole(others) + picked, input)
+    changes.corrected_units(start, picked, input) == changes.corrected_units(
+      bill_step.restatement.inputs,
+      bill_step.corrections_in(others, picks),
+      input,
+    )
   } by {
-    members_go_last(parts, others, picks, input)
-    changes.unknown_input_is_unchanged(parts.inputs, parts.whole(others), input)
+    members_go_last(bill_step, others, picks, input)
+    changes.unknown_input_is_unchanged(
+      bill_step.restatement.inputs,
+      bill_step.restatement.corrections_in(others),
+      input,
+    )
   }
 }
 
-proof fn row_spans_the_step(parts: Parts, others: Combination) {
-  spec row = parts.row(others)
+proof fn row_spans_the_step(bill_step: BillStep, others: Combination) {
+  spec row = bill_step.row(others)
 
-  require parts.is_a_group(), parts.members().size <= shapley.max_count
-  require others < 1 << parts.names().size, parts.lacks_the_group(others)
+  require bill_step.is_a_group(), bill_step.members().size <= shapley.max_count
+  require others < 1 << bill_step.step_count(), bill_step.lacks_the_group(others)
 
-  claim row[0] == parts.whole_totals().get(others)
-  claim row[row.size - 1] == parts.whole_totals().get(others | (1 << parts.at))
+  claim row[0] == bill_step.whole_totals().get(others)
+  claim row[row.size - 1] == bill_step.whole_totals().get(others | (1 << bill_step.at))
 
-  names = parts.names()
-  all = (1 << parts.members().size) - 1
-  with_group = others | (1 << parts.at)
+  names = bill_step.restatement.step_names()
+  all = (1 << bill_step.members().size) - 1
+  with_group = others | (1 << bill_step.at)
   prove 0 <= with_group < 1 << names.size
-  changes.full_combination_has_all(parts.members())
-  prove identical(parts.whole(others) + parts.picked(0), parts.whole(others))
-  changes.steps_are_named(parts.corrections)
-  changes.choosing_one_more(names, others, parts.at)
-  prove parts.members()[0].group == names[parts.at]
-  changes.group_step(parts.corrections, names[parts.at])
+  changes.full_combination_has_all(bill_step.members())
+  prove identical(bill_step.corrections_in(others, 0), bill_step.restatement.corrections_in(others))
+  changes.steps_are_named(bill_step.restatement.corrections)
+  changes.choosing_one_more(names, others, bill_step.at)
+  prove bill_step.members()[0].group == names[bill_step.at]
+  changes.group_step(bill_step.restatement.corrections, names[bill_step.at])
   prove every input: Text {
-    parts.values(others, all).get(input)
-      == corrected(parts.inputs, parts.whole(with_group)).get(input)
+    bill_step.values_with(others, all).get(input)
+      == bill_step.restatement.values_with(with_group).get(input)
   } by {
-    members_go_last(parts, others, all, input)
+    members_go_last(bill_step, others, all, input)
     changes.one_more_step(
-      parts.inputs,
-      parts.corrections,
+      bill_step.restatement.inputs,
+      bill_step.restatement.corrections,
       chosen(names, others),
-      names[parts.at],
+      names[bill_step.at],
       chosen(names, with_group),
       input,
     )
   }
 
   pricing.unread_inputs_are_ignored(
-    parts.formula,
-    parts.values(others, all),
-    corrected(parts.inputs, parts.whole(with_group)),
+    bill_step.restatement.formula,
+    bill_step.values_with(others, all),
+    bill_step.restatement.values_with(with_group),
   )
 }
 
-proof fn totals_span_the_step(parts: Parts) {
-  spec count = parts.names().size
+proof fn totals_span_the_step(bill_step: BillStep) {
+  spec count = bill_step.step_count()
 
-  require parts.is_a_group(), parts.members().size <= shapley.max_count
+  require bill_step.is_a_group(), bill_step.members().size <= shapley.max_count
 
-  claim owen.is_complete(parts.totals(), count, parts.at, parts.members().size)
-  claim owen.total_effect(parts.totals(), count, parts.at, 1 << count)
-    == shapley.shapley_value(parts.whole_totals(), count, parts.at)
+  claim owen.is_complete(bill_step.totals(), count, bill_step.at, bill_step.members().size)
+  claim owen.total_effect(bill_step.totals(), count, bill_step.at, 1 << count)
+    == shapley.shapley_value(bill_step.whole_totals(), count, bill_step.at)
 
   prove every others in 0..1 << count {
-    if parts.lacks_the_group(others) {
-      row = parts.row(others)
-      row[0] == parts.whole_totals().get(others)
-        and row[row.size - 1] == parts.whole_totals().get(others | (1 << parts.at))
+    if bill_step.lacks_the_group(others) {
+      row = bill_step.row(others)
+      row[0] == bill_step.whole_totals().get(others)
+        and row[row.size - 1] == bill_step.whole_totals().get(others | (1 << bill_step.at))
     }
   } by {
-    row_spans_the_step(parts, others)
+    row_spans_the_step(bill_step, others)
   }
 
-  owen.total_effect_is_the_step(parts.totals(), parts.whole_totals(), count, parts.at)
+  owen.total_effect_is_the_step(bill_step.totals(), bill_step.whole_totals(), count, bill_step.at)
 }
 
-proof fn close_shares_are_fair(parts: Parts, member: Position, cents: Int) {
-  spec count = parts.names().size
+proof fn close_shares_are_fair(bill_step: BillStep, member: Position, cents: Int) {
+  spec count = bill_step.step_count()
 
-  require parts.is_a_group(), member < parts.members().size <= shapley.max_count
+  require bill_step.is_a_group(), member < bill_step.members().size <= shapley.max_count
   require owen.is_within_a_cent(
     cents,
-    owen.owen_value(parts.totals(), count, parts.at, parts.members().size, member),
+    owen.owen_value(bill_step.totals(), count, bill_step.at, bill_step.members().size, member),
   )
 
-  claim parts.is_fair(member, cents)
-  claim if parts.are_modest() { Int.min_value() <= cents <= Int.max_value() }
+  claim bill_step.is_fair(member, cents)
+  claim if bill_step.is_modest() { Int.min_value() <= cents <= Int.max_value() }
 
-  totals_span_the_step(parts)
-  if owen.changes_nothing(parts.totals(), member) {
-    owen.idle_member_gets_zero(parts.totals(), count, parts.at, parts.members().size, member)
+  totals_span_the_step(bill_step)
+  if owen.changes_nothing(bill_step.totals(), member) {
+    owen.idle_member_gets_zero(
+      bill_step.totals(),
+      count,
+      bill_step.at,
+      bill_step.members().size,
+      member,
+    )
   }
 
-  if parts.are_modest() {
+  if bill_step.is_modest() {
     prove every others in 0..1 << count {
-      if parts.lacks_the_group(others) {
-        every total in parts.row(others) { number.is_modest(total) }
+      if bill_step.lacks_the_group(others) {
+        every total in bill_step.row(others) { number.is_modest(total) }
       }
     }
 
     owen.modest_prices_have_modest_shares(
-      parts.totals(),
+      bill_step.totals(),
       count,
-      parts.at,
-      parts.members().size,
+      bill_step.at,
+      bill_step.members().size,
       member,
     )
   }
 }
 
 // True if this is the same step of the same bill, less the inputs that no line reads.
-pub spec fn Parts.is_trimmed(self, full: Parts) -> Bool {
-  identical(@formula, full.formula)
-    and @at == full.at
-    and @at < @names().size
-    and pricing.are_those_read(@inputs, full.inputs, @formula)
-    and changes.are_trimmed(@corrections, full.corrections, @inputs)
+spec fn BillStep.is_trimmed(self, full: BillStep) -> Bool {
+  @restatement.is_trimmed(full.restatement) and @at == full.at and @at < @step_count()
 }
 
-proof fn trimming_keeps_the_members(parts: Parts, full: Parts) {
-  require parts.is_trimmed(full)
-  claim identical(parts.names(), full.names())
-  claim changes.are_trimmed(parts.members(), full.members(), parts.inputs)
+proof fn trimming_keeps_the_members(bill_step: BillStep, full: BillStep) {
+  require bill_step.is_trimmed(full)
+  claim changes.are_trimmed(bill_step.members(), full.members(), bill_step.restatement.inputs)
 
-  changes.trimming_keeps_the_steps(parts.corrections, full.corrections, parts.inputs)
   changes.group_is_trimmed(
-    parts.corrections,
-    full.corrections,
-    parts.inputs,
-    parts.names()[parts.at],
+    by_name(bill_step.restatement.corrections),
+    by_name(full.restatement.corrections),
+    bill_step.restatement.inputs,
+    bill_step.restatement.step_names()[bill_step.at],
   )
 }
 
-spec fn Parts.prices_as(self, full: Parts, others: Int, picks: Int) -> Bool {
-  pricing.are_priced_alike(@formula, @values(others, picks), full.values(others, picks))
-    and (if full.is_modest_part(others, picks) { @is_modest_part(others, picks) })
-    and if changes.have_26_digits(full.inputs, full.whole(others)) {
-      changes.have_26_digits(@inputs, @whole(others))
+spec fn BillStep.prices_as(self, full: BillStep, others: Int, picks: Int) -> Bool {
+  pricing.are_priced_alike(
+    @restatement.formula,
+    @values_with(others, picks),
+    full.values_with(others, picks),
+  )
+    and (if full.is_modest_with(others, picks) { @is_modest_with(others, picks) })
+    and if changes.have_26_digits(
+      full.restatement.inputs,
+      full.restatement.corrections_in(others),
+    ) {
+      changes.have_26_digits(@restatement.inputs, @restatement.corrections_in(others))
     }
 }
 
-proof fn trimmed_part_is_priced_alike(parts: Parts, full: Parts, others: Int, picks: Int) {
-  require parts.is_trimmed(full)
-  claim parts.prices_as(full, others, picks)
+proof fn trimmed_part_is_priced_alike(
+  bill_step: BillStep,
+  full: BillStep,
+  others: Int,
+  picks: Int,
+) {
+  require bill_step.is_trimmed(full)
+  claim bill_step.prices_as(full, others, picks)
 
-  kept = parts.inputs
-  trimming_keeps_the_members(parts, full)
+  kept = bill_step.restatement.inputs
+  trimming_keeps_the_members(bill_step, full)
   changes.steps_are_trimmed(
-    parts.corrections,
-    full.corrections,
+    by_name(bill_step.restatement.corrections),
+    by_name(full.restatement.corrections),
     kept,
-    chosen(parts.names(), others),
+    chosen(bill_step.restatement.step_names(), others),
   )
-  changes.chosen_are_trimmed(parts.members(), full.members(), kept, picks)
-  changes.trimming_keeps_the_values(parts.whole(others), full.whole(others), kept, full.inputs)
-  changes.trimming_keeps_the_values(parts.picked(picks), full.picked(picks), kept, full.inputs)
+  changes.chosen_are_trimmed(bill_step.members(), full.members(), kept, picks)
+  changes.trimming_keeps_the_values(
+    bill_step.restatement.corrections_in(others),
+    full.restatement.corrections_in(others),
+    kept,
+    full.restatement.inputs,
+  )
+  changes.trimming_keeps_the_values(
+    bill_step.picked(picks),
+    full.picked(picks),
+    kept,
+    full.restatement.inputs,
+  )
   changes.trimming_keeps_the_price(
-    parts.formula,
-    parts.whole(others) + parts.picked(picks),
-    full.whole(others) + full.picked(picks),
+    bill_step.restatement.formula,
+    bill_step.corrections_in(others, picks),
+    full.corrections_in(others, picks),
     kept,
-    full.inputs,
+    full.restatement.inputs,
   )
 }
 
-proof fn trimming_keeps_the_totals(parts: Parts, full: Parts) {
-  require parts.is_trimmed(full)
-  claim identical(parts.totals(), full.totals())
-  claim parts.are_priceable() == full.are_priceable()
-  claim if full.are_modest() { parts.are_modest() }
+proof fn trimming_keeps_the_totals(bill_step: BillStep, full: BillStep) {
+  require bill_step.is_trimmed(full)
+  claim identical(bill_step.totals(), full.totals())
+  claim bill_step.is_priceable() == full.is_priceable()
+  claim if full.is_modest() { bill_step.is_modest() }
 
-  trimming_keeps_the_members(parts, full)
-  prove every others in 0..1 << parts.names().size {
-    every picks in 0..1 << parts.members().size { parts.prices_as(full, others, picks) }
+  trimming_keeps_the_members(bill_step, full)
+  prove every others in 0..1 << bill_step.step_count() {
+    every picks in 0..1 << bill_step.members().size { bill_step.prices_as(full, others, picks) }
   } by {
-    trimmed_part_is_priced_alike(parts, full, others, picks)
+    trimmed_part_is_priced_alike(bill_step, full, others, picks)
   }
 
-  prove every others in 0..1 << parts.names().size { parts.prices_as(full, others, 0) }
-  prove every others in 0..1 << parts.names().size {
-    identical(parts.row(others), full.row(others))
+  prove every others in 0..1 << bill_step.step_count() { bill_step.prices_as(full, others, 0) }
+  prove every others in 0..1 << bill_step.step_count() {
+    identical(bill_step.row(others), full.row(others))
   }
 }
 
-pub proof fn trimming_moves_no_member(parts: Parts, full: Parts, step: Step) {
-  require parts.is_trimmed(full), parts.are_listed_in(step)
-  claim full.are_listed_in(step)
+proof fn trimmed_step_is_listed_alike(bill_step: BillStep, full: BillStep, step: Step) {
+  require bill_step.is_trimmed(full), bill_step.is_listed_in(step)
+  claim full.is_listed_in(step)
 
-  trimming_keeps_the_members(parts, full)
-  trimming_keeps_the_totals(parts, full)
-  prove parts.members().map(member => member.name) == full.members().map(member => member.name)
+  trimming_keeps_the_members(bill_step, full)
+  trimming_keeps_the_totals(bill_step, full)
+  prove bill_step.members().map(member => member.name) == full.members().map(member => member.name)
 }
 
-pub proof fn members_are_named(parts: Parts, step: Step) {
-  require changes.has_sound_names(parts.corrections), parts.are_listed_in(step)
+pub proof fn trimming_moves_no_member(chart: Waterfall, trimmed: Restatement, full: Restatement) {
+  require trimmed.is_trimmed(full), lists_members(chart, trimmed)
+  claim lists_members(chart, full)
+
+  names = full.step_names()
+  prove every step in chart.steps {
+    every at in 0..names.size {
+      if names[at] == step.correction { BillStep { restatement: full, at }.is_listed_in(step) }
+    }
+  } by {
+    trimmed_step_is_listed_alike(
+      BillStep { restatement: trimmed, at },
+      BillStep { restatement: full, at },
+      step,
+    )
+  }
+}
+
+pub proof fn members_are_named(bill_step: BillStep, step: Step) {
+  require changes.has_sound_names(bill_step.restatement.corrections), bill_step.is_listed_in(step)
   claim every member in step.members { member.correction.size > 0 }
 
-  names = parts.members().map(member => member.name)
+  names = bill_step.members().map(member => member.name)
   prove every name in names { name.size > 0 }
 }

@@ -1,4 +1,5 @@
-// Why a restatement's bills don't depend on the order of its corrections, or on a harmless step.
+// Why a restatement's bills don't depend on the order of its corrections, on a harmless step, or on
+// the inputs that no line reads.
 
 part of restatements
 
@@ -126,4 +127,74 @@ proof fn harmless_changes_no_price(
   }
 
   pricing.unread_inputs_are_ignored(restatement.formula, after, before)
+}
+
+// True if the corrections are checked and sorted, and the inputs that no line reads are gone.
+pub spec fn Restatement.is_ready_to_merge(self) -> Bool {
+  @has_sound_corrections()
+    and identical(by_name(@corrections), @corrections)
+    and pricing.are_all_read(@inputs, @formula)
+}
+
+// True if this is the full restatement, less the inputs that no line reads and the changes to them.
+pub spec fn Restatement.is_trimmed(self, full: Restatement) -> Bool {
+  identical(@formula, full.formula)
+    and pricing.are_those_read(@inputs, full.inputs, @formula)
+    and changes.are_trimmed(by_name(@corrections), by_name(full.corrections), @inputs)
+    and identical(@step_names(), full.step_names())
+}
+
+pub proof fn trimming_keeps_the_bills(trimmed: Restatement, full: Restatement) {
+  spec sorted = by_name(full.corrections)
+
+  require full.has_sound_corrections(), identical(trimmed.formula, full.formula)
+  require pricing.are_those_read(trimmed.inputs, full.inputs, full.formula)
+  require changes.are_trimmed(trimmed.corrections, sorted, trimmed.inputs)
+
+  claim trimmed.is_ready_to_merge() and trimmed.is_trimmed(full)
+  claim identical(trimmed.invoices(), full.invoices())
+  claim trimmed.is_sound() == full.is_sound()
+  claim if full.is_modest() { trimmed.is_modest() }
+
+  changes.steps_ignore_order(sorted, full.corrections)
+  changes.soundness_ignores_order(sorted, full.corrections, full.inputs)
+  changes.trimming_keeps_the_steps(trimmed.corrections, sorted, trimmed.inputs)
+  changes.trimming_keeps_soundness(trimmed.corrections, sorted, trimmed.inputs, full.inputs)
+  changes.trimmed_groups_can_merge(trimmed.corrections, sorted, trimmed.inputs)
+  sorting_again_changes_nothing(trimmed.corrections)
+  prove every applied in 0..1 << full.step_names().size { trimmed.prices_as(full, applied) } by {
+    trimmed_bill_is_priced_alike(trimmed, full, applied)
+  }
+}
+
+proof fn sorting_again_changes_nothing(sorted: [Correction]) {
+  require changes.has_sound_names(sorted)
+  require every at in 1..sorted.size { sorted[at - 1].name <= sorted[at].name }
+  claim identical(by_name(sorted), sorted)
+
+  permutation_sorted(sorted, by_name(sorted), (x, y) => x.name < y.name)
+}
+
+spec fn Restatement.prices_as(self, full: Restatement, applied: Int) -> Bool {
+  pricing.are_priced_alike(@formula, @values_with(applied), full.values_with(applied))
+    and if full.is_modest_with(applied) { @is_modest_with(applied) }
+}
+
+proof fn trimmed_bill_is_priced_alike(trimmed: Restatement, full: Restatement, applied: Int) {
+  require trimmed.is_trimmed(full)
+  claim trimmed.prices_as(full, applied)
+
+  changes.steps_are_trimmed(
+    by_name(trimmed.corrections),
+    by_name(full.corrections),
+    trimmed.inputs,
+    chosen(full.step_names(), applied),
+  )
+  changes.trimming_keeps_the_price(
+    full.formula,
+    trimmed.corrections_in(applied),
+    full.corrections_in(applied),
+    trimmed.inputs,
+    full.inputs,
+  )
 }
