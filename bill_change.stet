@@ -3,19 +3,18 @@
 
 pub module
 
-part proofs/bill_change
+part refusals, proofs/bill_change
 
 import ./src/corrections as changes { chosen, corrected, in_steps, steps_of }
 import ./src/formula as pricing { exact_invoice }
-import ./src/members { BillStep, Group, is_ready_to_split, lists_members }
+import ./src/members { lists_members }
+import ./src/merged_bill { MergedBill, Unpriced }
 import ./src/number
 import ./src/restatements { by_name, prices_both_bills }
 import ./src/shapley
 import ./src/waterfall {
   Invoice, gets_nothing, line_prices, shares_fairly, spans, spares_the_idle, total_prices,
 }
-
-pub type Values = pricing.Values
 
 // A bill's `formula`, its original `inputs`, and the `corrections` that were made to those. Read
 // one with `json.decode_strict`, since `json.decode` would skip a misspelled "cap".
@@ -135,13 +134,11 @@ pub fn explain(restatement: Restatement) -> Waterfall fails Refusal {
   spec trimmed = Restatement { formula, inputs, corrections }
   proof restatements.trimming_keeps_the_bills(trimmed, restatement)
 
-  groups = names.map(name => changes.members_of(corrections, name))
-  steps = changes.merge_groups(corrections, names) catch number.Overflow(_) { fail :too_large }
-  proof changes.merged_steps_can_stand_in(inputs, trimmed.corrections, steps)
-  proof steps_are_priced_as_their_corrections(trimmed, steps)
+  merged = MergedBill(formula, inputs, corrections, names) catch number.Overflow(_) {
+    fail :too_large
+  }
 
-  invoices = price_combinations(formula, inputs, steps)
-  prove identical(invoices, restatement.invoices())
+  invoices = merged.price_combinations() catch unpriced { fail refusal_for(unpriced, merged) }
   lines = formula.map(line => line.name)
   var chart = waterfall.build(names, lines, invoices) catch waterfall.TooLarge(_) {
     fail :too_large
@@ -153,30 +150,13 @@ pub fn explain(restatement: Restatement) -> Waterfall fails Refusal {
   proof members.fair_steps_are_ready_to_split(chart, trimmed)
 
   spec bars = chart
-  list_members(edit chart, formula, inputs, steps, groups, proof_only(trimmed))
+  members.split_groups(edit chart, merged)
   proof members.trimming_moves_no_member(chart, trimmed, restatement)
   proof members_move_no_bar(chart, bars, restatement)
   proof waterfall.fair_shares_spare_the_idle(chart, names, invoices)
   proof restatements.harmless_corrections_get_nothing(chart, restatement)
   proof sound_bills_are_well_named(chart, restatement)
   chart
-}
-
-spec fn all_are_priceable(formula: [Line], inputs: Inputs, steps: [changes.MergedStep]) -> Bool {
-  every applied in 0..1 << steps.size {
-    pricing.is_priceable(formula, values_with(inputs, steps, applied))
-  }
-}
-
-spec fn all_are_modest(formula: [Line], inputs: Inputs, steps: [changes.MergedStep]) -> Bool {
-  changes.always_fit(steps, inputs) and every applied in 0..1 << steps.size {
-    pricing.has_modest_amounts(formula, values_with(inputs, steps, applied))
-  }
-}
-
-// The inputs with one combination of the steps applied.
-spec fn values_with(inputs: Inputs, steps: [changes.MergedStep], applied: Int) -> pricing.Values {
-  corrected(inputs, chosen(steps, applied))
 }
 
 pub proof fn order_is_ignored(a: Restatement, b: Restatement) {
@@ -194,148 +174,4 @@ pub proof fn order_is_ignored(a: Restatement, b: Restatement) {
   } else {
     prove identical(by_name(a.corrections), by_name(b.corrections))
   }
-}
-
-fn price_combinations(formula: [Line], inputs: Inputs, steps: [changes.MergedStep]) -> List<Invoice>
-    fails Refusal {
-  require steps.size <= max_corrections
-  proved require changes.are_independent(steps, inputs), pricing.are_all_read(inputs, formula)
-  spec is_priceable = all_are_priceable(formula, inputs, steps)
-  claim if succeeds { is_priceable }
-  claim if is_priceable {
-    succeeds or fails :too_large or fails :bad_line(_, _, :too_large)
-  }
-
-  claim if is_priceable and all_are_modest(formula, inputs, steps) { succeeds }
-  claim never fails :too_many_corrections(_)
-  claim if succeeds {
-    result.size == 1 << steps.size and every applied, invoice in result {
-      invoice == exact_invoice(formula, values_with(inputs, steps, applied))
-    }
-  }
-
-  // The two real bills go first, since grouping corrections can't mend a mistake in one of those.
-  all = (1 << steps.size) - 1
-  var invoices: List<Invoice> = [price_combination(formula, inputs, steps, 0)]
-  if all == 0 { return invoices }
-  restated = price_combination(formula, inputs, steps, all)
-
-  for applied in 1..all {
-    invoices.push(price_combination(formula, inputs, steps, applied))
-  }
-
-  invoices.push(restated)
-  invoices
-}
-
-fn price_combination(
-  formula: [Line],
-  inputs: Inputs,
-  steps: [changes.MergedStep],
-  applied: shapley.Combination,
-) -> Invoice fails Refusal {
-  proved require steps.size <= max_corrections, changes.are_independent(steps, inputs)
-  proved require pricing.are_all_read(inputs, formula)
-  spec exact = values_with(inputs, steps, applied)
-  spec is_priceable = pricing.is_priceable(formula, exact)
-  claim never fails :too_many_corrections(_)
-  claim if succeeds { is_priceable and result == exact_invoice(formula, exact) }
-  claim if is_priceable {
-    succeeds or fails :too_large or fails :bad_line(_, _, :too_large)
-  }
-
-  claim if is_priceable
-      and changes.always_fit(steps, inputs)
-      and pricing.has_modest_amounts(formula, exact) {
-    succeeds
-  }
-
-  values = changes.apply_combination(steps, applied, inputs) catch number.Overflow(_) {
-    fail :too_large
-  }
-
-  proof pricing.unread_inputs_are_ignored(formula, pricing.Values.of(values), exact)
-  pricing.price(formula, values) catch bad {
-    fail :bad_line(name_bill(formula, inputs, steps, applied), bad.line, bad.problem)
-  }
-}
-
-// `steps` and `members` are both in the order of the steps' names.
-fn list_members(
-  edit chart: Waterfall,
-  formula: [Line],
-  inputs: Inputs,
-  steps: [Correction],
-  members: [List<Correction>],
-  restatement: ProofOnly<Restatement>,
-) {
-  spec corrections = restatement.corrections
-  spec names = steps_of(corrections)
-  proved require restatement.is_ready_to_merge(), changes.are_merged(steps, corrections)
-  proved require members.size == names.size,
-    every at in 0..names.size {
-      identical(members[at], changes.in_group(corrections, names[at]))
-    }
-
-  proved require identical(formula, restatement.formula), identical(inputs, restatement.inputs)
-  proved require is_ready_to_split(chart, restatement)
-  claim have_the_same_bars(chart, old chart) and lists_members(chart, restatement)
-  claim never panics except ["deep recursion"]
-
-  proof changes.steps_are_named(corrections)
-  proof changes.merged_steps_can_stand_in(inputs, corrections, steps)
-  for done, edit step in chart.steps {
-    invariant have_the_same_bars(chart, old chart)
-    invariant every i in done..chart.steps.size { identical(chart.steps[i], (old chart).steps[i]) }
-    invariant every i in 0..done {
-      every at in 0..names.size {
-        if names[at] == chart.steps[i].correction {
-          BillStep { restatement, at }.is_listed_in(chart.steps[i])
-        }
-      }
-    }
-
-    at = steps.find_where(merged => merged.name == step.correction)
-      else panic("it's one of the steps")
-    if members[at].is_empty() { continue }
-    Group { formula, inputs, steps, at, members: members[at], restatement }.list_members(edit step)
-  }
-}
-
-// A bill with only some of the steps suggests each other step that mends it alone, or else them
-// all.
-fn name_bill(
-  formula: [Line],
-  inputs: Inputs,
-  steps: [changes.MergedStep],
-  applied: shapley.Combination,
-) -> Bill {
-  require steps.size <= max_corrections
-  proved require changes.are_independent(steps, inputs), pricing.are_all_read(inputs, formula)
-
-  var names = List<Text>(), others = List<shapley.Position>()
-  for at, step in steps {
-    if applied & (1 << at) != 0 { names.push(step.name) } else { others.push(at) }
-  }
-
-  if names.is_empty() { return :original }
-  if others.is_empty() { return :restated }
-
-  menders = others.filter(at => can_price(formula, inputs, steps, applied | (1 << at)))
-  group_with = if menders.is_empty() { others } else { menders }
-  :partial(names, group_with.map(at => steps[at].name))
-}
-
-fn can_price(
-  formula: [Line],
-  inputs: Inputs,
-  steps: [changes.MergedStep],
-  applied: shapley.Combination,
-) -> Bool {
-  proved require steps.size <= max_corrections, changes.are_independent(steps, inputs)
-  proved require pricing.are_all_read(inputs, formula)
-
-  values = changes.apply_combination(steps, applied, inputs) catch _ { return false }
-  _ = pricing.price(formula, values) catch _ { return false }
-  true
 }

@@ -8,11 +8,11 @@ part of restatements
 pub spec fn Restatement.step_names(self) -> [Text] { steps_of(@corrections) }
 
 // All the corrections of the applied steps.
-pub spec fn Restatement.corrections_in(self, applied: Int) -> [Correction] {
+internal spec fn Restatement.corrections_in(self, applied: Int) -> [Correction] {
   in_steps(by_name(@corrections), chosen(@step_names(), applied))
 }
 
-pub spec fn Restatement.values_with(self, applied: Int) -> Values {
+internal spec fn Restatement.values_with(self, applied: Int) -> Values {
   corrected(@inputs, @corrections_in(applied))
 }
 

@@ -2,15 +2,11 @@
 
 part of members
 
-pub spec fn Group.bill_step(self) -> BillStep { BillStep { restatement: @restatement, at: @at } }
+spec fn Group.bill_step(self) -> BillStep { BillStep { restatement: @bill.restatement, at: @at } }
 
-// True if the group is one of a sound bill's, and has that bill's steps.
-pub spec fn Group.is_sound(self) -> Bool {
-  @bill_step().is_a_group()
-    and identical(@formula, @restatement.formula)
-    and identical(@inputs, @restatement.inputs)
-    and changes.can_stand_in(@steps, @restatement.corrections, @inputs)
-    and identical(@members, @bill_step().members())
+// True if this is one of the groups of the restatement that the bill was made from.
+spec fn Group.is_faithful(self) -> Bool {
+  @bill.is_faithful() and @bill_step().is_a_group() and identical(@members, @bill_step().members())
 }
 
 spec fn BillStep.is_a_group(self) -> Bool {
@@ -47,6 +43,16 @@ pub proof fn fair_steps_are_ready_to_split(chart: Waterfall, restatement: Restat
   prove every step in chart.steps { names.has(step.correction) } by {
     prove chart.steps.map(one => one.correction).has(step.correction)
   }
+}
+
+pub spec fn have_the_same_bars(a: Waterfall, b: Waterfall) -> Bool {
+  identical(a, Waterfall { ..b, steps: a.steps })
+    and a.steps.size == b.steps.size
+    and every at in 0..a.steps.size { differ_only_in_members(a.steps[at], b.steps[at]) }
+}
+
+spec fn differ_only_in_members(a: Step, b: Step) -> Bool {
+  identical(a, Step { ..b, members: a.members, not_split: a.not_split })
 }
 
 proof fn members_go_last(

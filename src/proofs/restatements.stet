@@ -26,6 +26,14 @@ pub spec fn repeated_name(restatement: Restatement) -> Text? {
   changes.first_repeat(by_name(restatement.corrections).map(correction => correction.name))
 }
 
+pub proof fn sound_lines_are_well_named(restatement: Restatement) {
+  require restatement.is_sound()
+  claim restatement.formula.all_distinct(line => line.name)
+  claim every line in restatement.formula { line.name.size > 0 }
+
+  prove pricing.is_priceable(restatement.formula, restatement.values_with(0))
+}
+
 pub proof fn ends_are_the_two_bills(restatement: Restatement) {
   require restatement.has_sound_corrections()
 
