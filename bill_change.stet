@@ -1,20 +1,18 @@
 // Explains why a restated bill differs from the original, as the steps of a waterfall chart. Start
-// with `explain`.
+// with `explain`. Its claims are the promise, and src/*_rules.stet define their terms.
 
 pub module
 
 part refusals, proofs/bill_change
 
-import ./src/corrections as changes { chosen, corrected, in_steps, steps_of }
-import ./src/formula as pricing { exact_invoice }
+import ./src/corrections as changes
+import ./src/formula as pricing
 import ./src/members { lists_members }
 import ./src/merged_bill { MergedBill, Unpriced }
 import ./src/number
 import ./src/restatements { by_name, prices_both_bills }
 import ./src/shapley
-import ./src/waterfall {
-  Invoice, gets_nothing, line_prices, shares_fairly, spans, spares_the_idle, total_prices,
-}
+import ./src/waterfall { gets_nothing, shares_fairly, spans, spares_the_idle }
 
 // A bill's `formula`, its original `inputs`, and the `corrections` that were made to those. Read
 // one with `json.decode_strict`, since `json.decode` would skip a misspelled "cap".
@@ -40,8 +38,7 @@ pub type NotSplit = waterfall.NotSplit
 pub type LineShare = waterfall.LineShare
 pub type LineChange = waterfall.LineChange
 
-// Despite its name, this limits the steps, and not the corrections. A group of any size is one
-// step.
+// Despite its name, this limits the steps. A group is one step, however many corrections it has.
 pub const max_corrections = 12
 
 pub type Refusal =
@@ -78,6 +75,8 @@ pub Refusal is Shown {
 // `hide_zero`.
 pub fn explain(restatement: Restatement) -> Waterfall fails Refusal {
   spec step_names = restatement.step_names()
+
+  // It refuses what it has to, and nothing else unless the bill is very large.
   claim (fails :too_many_corrections(_)) == (step_names.size > 12)
   claim if fails :too_many_corrections(count) { count == step_names.size }
   claim if succeeds { restatement.is_sound() }
@@ -88,6 +87,8 @@ pub fn explain(restatement: Restatement) -> Waterfall fails Refusal {
   claim if restatement.is_sound() and restatement.is_modest() { succeeds }
   claim never panics except ["deep recursion"]
   claim terminates
+
+  // The chart adds up, and has each step once.
   claim if succeeds {
     result.adds_up() and result.is_in_order() and result.has_distinct_lines()
   }
@@ -98,6 +99,8 @@ pub fn explain(restatement: Restatement) -> Waterfall fails Refusal {
   }
 
   claim if succeeds { result.names_everything() }
+
+  // Its figures are those that the rules give.
   claim if succeeds { prices_both_bills(result, restatement) }
   claim if succeeds {
     every name in step_names {
@@ -116,21 +119,10 @@ pub fn explain(restatement: Restatement) -> Waterfall fails Refusal {
 
   formula = restatement.formula
   var corrections = by_name(restatement.corrections)
-  names = changes.step_names(corrections)
-  proof changes.steps_ignore_order(corrections, restatement.corrections)
-  if names.size > max_corrections { fail :too_many_corrections(names.size) }
+  proof restatements.sorting_keeps_the_steps_and_mistakes(restatement)
+  names = check_steps(corrections, restatement.inputs)
 
-  proof changes.soundness_ignores_order(corrections, restatement.corrections, restatement.inputs)
-  changes.check(corrections, restatement.inputs) catch problem { fail :bad_correction(problem) }
-
-  // Once they're checked, the inputs that no line reads have no more part to play.
-  inputs = pricing.inputs_read(formula, restatement.inputs)
-  spec sorted = corrections
-  proof changes.nothing_to_trim(sorted, inputs, restatement.inputs)
-
-  // The corrections only change known inputs, so if none was dropped there's nothing to trim, and
-  // this spares a copy of all their changes.
-  if inputs.size < restatement.inputs.size { changes.trim(edit corrections, inputs) }
+  inputs = restatements.drop_unread_inputs(formula, restatement.inputs, edit corrections)
   spec trimmed = Restatement { formula, inputs, corrections }
   proof restatements.trimming_keeps_the_bills(trimmed, restatement)
 
@@ -139,26 +131,21 @@ pub fn explain(restatement: Restatement) -> Waterfall fails Refusal {
   }
 
   invoices = merged.price_combinations() catch unpriced { fail refusal_for(unpriced, merged) }
+
   lines = formula.map(line => line.name)
   var chart = waterfall.build(names, lines, invoices) catch waterfall.TooLarge(_) {
     fail :too_large
   }
 
-  proof changes.steps_are_named(trimmed.corrections)
-  prove shares_fairly(chart, names, invoices)
-  proof restatements.ends_are_the_two_bills(restatement)
-  proof members.fair_steps_are_ready_to_split(chart, trimmed)
-
-  spec bars = chart
+  spec unsplit = chart
+  proof built_steps_are_right(unsplit, trimmed)
   members.split_groups(edit chart, merged)
-  proof members.trimming_moves_no_member(chart, trimmed, restatement)
-  proof members_move_no_bar(chart, bars, restatement)
-  proof waterfall.fair_shares_spare_the_idle(chart, names, invoices)
-  proof restatements.harmless_corrections_get_nothing(chart, restatement)
-  proof sound_bills_are_well_named(chart, restatement)
+
+  proof split_chart_is_right(chart, unsplit, trimmed, restatement)
   chart
 }
 
+// Listing the corrections in another order gives the same waterfall, or the same refusal.
 pub proof fn order_is_ignored(a: Restatement, b: Restatement) {
   require identical(a.formula, b.formula), identical(a.inputs, b.inputs)
   require is_permutation(a.corrections, b.corrections)

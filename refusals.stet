@@ -1,7 +1,18 @@
-// Turns a bill that couldn't be priced into a refusal, with advice on what to group.
+// Works out which refusal `explain` gives, and its advice on what to group.
 
 part of bill_change
 
+// Refuses too many steps, and then any mistake in the corrections. Returns the steps' names,
+// sorted.
+fn check_steps(corrections: [Correction], inputs: Inputs) -> List<Text> fails Refusal {
+  names = changes.step_names(corrections)
+  if names.size > max_corrections { fail :too_many_corrections(names.size) }
+  changes.check(corrections, inputs) catch problem { fail :bad_correction(problem) }
+  names
+}
+
+// Says which bill couldn't be priced. If it has only some of the steps, this prices others to find
+// the advice.
 fn refusal_for(unpriced: Unpriced, merged: MergedBill) -> Refusal {
   proved require merged.is_faithful()
   claim match unpriced {

@@ -7,6 +7,16 @@ pub spec fn Restatement.has_sound_corrections(self) -> Bool {
   @step_names().size <= 12 and changes.are_sound(@corrections, @inputs)
 }
 
+pub proof fn sorting_keeps_the_steps_and_mistakes(restatement: Restatement) {
+  spec sorted = by_name(restatement.corrections)
+  claim identical(steps_of(sorted), restatement.step_names())
+  claim changes.are_sound(sorted, restatement.inputs)
+    == changes.are_sound(restatement.corrections, restatement.inputs)
+
+  changes.steps_ignore_order(sorted, restatement.corrections)
+  changes.soundness_ignores_order(sorted, restatement.corrections, restatement.inputs)
+}
+
 // Corrections of one name stay as they were listed, but the names come out the same even then.
 pub proof fn sorting_forgets_the_order(a: [Correction], b: [Correction]) {
   require is_permutation(a, b)
@@ -164,8 +174,7 @@ pub proof fn trimming_keeps_the_bills(trimmed: Restatement, full: Restatement) {
   claim trimmed.is_sound() == full.is_sound()
   claim if full.is_modest() { trimmed.is_modest() }
 
-  changes.steps_ignore_order(sorted, full.corrections)
-  changes.soundness_ignores_order(sorted, full.corrections, full.inputs)
+  sorting_keeps_the_steps_and_mistakes(full)
   changes.trimming_keeps_the_steps(trimmed.corrections, sorted, trimmed.inputs)
   changes.trimming_keeps_soundness(trimmed.corrections, sorted, trimmed.inputs, full.inputs)
   changes.trimmed_groups_can_merge(trimmed.corrections, sorted, trimmed.inputs)
