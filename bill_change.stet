@@ -153,7 +153,6 @@ pub proof fn order_is_ignored(a: Restatement, b: Restatement) {
   claim if explain(a) fails refusal { explain(b) fails refusal }
 
   restatements.sorting_forgets_the_order(a.corrections, b.corrections)
-  changes.steps_ignore_order(a.corrections, b.corrections)
   changes.steps_ignore_order(by_name(a.corrections), by_name(b.corrections))
   if restatements.repeated_name(a) is some(name) {
     // Both are refused for that name, before anything else is looked at.

@@ -32,7 +32,6 @@ proof fn built_steps_are_right(chart: Waterfall, restatement: Restatement) {
   claim has_right_steps(chart, restatement) and members.is_ready_to_split(chart, restatement)
 
   changes.steps_are_named(restatement.corrections)
-  members.fair_steps_are_ready_to_split(chart, restatement)
 }
 
 // The chart was worked out from the trimmed restatement, but is promised of the caller's.

@@ -1,5 +1,5 @@
 // What a group's members should get, in exact arithmetic. These definitions never run, and
-// `list_members` is proved to agree with them.
+// `split_groups` is proved to agree with them.
 
 part of members
 
@@ -20,7 +20,7 @@ pub spec data BillStep { restatement: Restatement, at: Position }
 spec fn BillStep.step_count(self) -> Int { @restatement.step_names().size }
 
 // These are sorted by name. A step that isn't a group has none.
-pub spec fn BillStep.members(self) -> [Correction] {
+spec fn BillStep.members(self) -> [Correction] {
   name = @restatement.step_names().get(@at) else return []
   in_group(by_name(@restatement.corrections), name)
 }
@@ -80,7 +80,7 @@ spec fn BillStep.is_modest(self) -> Bool {
 }
 
 // True if the step lists each member once, and either splits itself fairly or says why it can't.
-pub spec fn BillStep.is_listed_in(self, step: Step) -> Bool {
+spec fn BillStep.is_listed_in(self, step: Step) -> Bool {
   names = @members().map(member => member.name)
   listed = step.members.map(member => member.correction)
   if names.size == 0 { return listed.size == 0 and step.not_split is none }

@@ -2,7 +2,7 @@
 
 part proofs/merged_bill
 
-import ./corrections as changes { Correction, MergedStep, chosen }
+import ./corrections as changes { Correction, MergedStep }
 import ./formula as pricing { Inputs, Line, exact_invoice }
 import ./number
 import ./restatements { Restatement }
@@ -87,7 +87,7 @@ pub fn MergedBill.price(self, applied: Combination) -> Invoice fails Unpriced {
 
   claim if is_priceable and @restatement.is_modest() and applied < 1 << @steps.size { succeeds }
 
-  proof modest_inputs_always_fit(self)
+  prove if @restatement.is_modest() { changes.always_fit(@steps, @inputs) }
   values = changes.apply_combination(@steps, applied, @inputs) catch number.Overflow(_) {
     fail :too_large
   }

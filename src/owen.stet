@@ -136,7 +136,6 @@ pub fn to_cents(exact: [i128], step_cents: Int) -> List<i128> {
   }
 
   while sum < step_cents {
-    invariant cents.size == exact.size and remainders.size == exact.size
     invariant sum == cents.sum() and sum <= step_cents
 
     // So while a cent is left some remainder is positive, and a whole share never gets one.

@@ -16,7 +16,7 @@ spec fn BillStep.is_a_group(self) -> Bool {
 // The bill's total for each combination of the steps.
 spec fn BillStep.whole_totals(self) -> [Int] { waterfall.total_prices(@restatement.invoices()) }
 
-pub spec fn BillStep.has_step_of(self, cents: Int) -> Bool {
+spec fn BillStep.has_step_of(self, cents: Int) -> Bool {
   @step_count() <= shapley.max_count
     and rounding.is_within_a_cent(cents, shapley.shapley_value(@whole_totals(), @step_count(), @at))
 }
@@ -28,20 +28,6 @@ pub spec fn is_ready_to_split(chart: Waterfall, restatement: Restatement) -> Boo
     step.has_no_members() and names.has(step.correction) and every at in 0..names.size {
       if names[at] == step.correction { BillStep { restatement, at }.has_step_of(step.cents) }
     }
-  }
-}
-
-pub proof fn fair_steps_are_ready_to_split(chart: Waterfall, restatement: Restatement) {
-  spec names = restatement.step_names()
-
-  require is_permutation(chart.steps.map(step => step.correction), names)
-  require waterfall.shares_fairly(chart, names, restatement.invoices())
-  require every step in chart.steps { step.has_no_members() }
-
-  claim is_ready_to_split(chart, restatement)
-
-  prove every step in chart.steps { names.has(step.correction) } by {
-    prove chart.steps.map(one => one.correction).has(step.correction)
   }
 }
 

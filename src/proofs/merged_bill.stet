@@ -16,13 +16,3 @@ pub spec fn MergedBill.is_faithful(self) -> Bool {
         and identical(@members[at], changes.in_group(corrections, names[at]))
     }
 }
-
-proof fn modest_inputs_always_fit(bill: MergedBill) {
-  require bill.is_faithful()
-  claim if bill.restatement.is_modest() { changes.always_fit(bill.steps, bill.inputs) }
-
-  prove every applied in 0..1 << bill.steps.size {
-    changes.have_26_digits(bill.inputs, chosen(bill.steps, applied))
-      == changes.have_26_digits(bill.inputs, bill.restatement.corrections_in(applied))
-  }
-}

@@ -40,8 +40,6 @@ pub proof fn sound_lines_are_well_named(restatement: Restatement) {
   require restatement.is_sound()
   claim restatement.formula.all_distinct(line => line.name)
   claim every line in restatement.formula { line.name.size > 0 }
-
-  prove pricing.is_priceable(restatement.formula, restatement.values_with(0))
 }
 
 pub proof fn ends_are_the_two_bills(restatement: Restatement) {
@@ -188,8 +186,6 @@ proof fn sorting_again_changes_nothing(sorted: [Correction]) {
   require changes.has_sound_names(sorted)
   require every at in 1..sorted.size { sorted[at - 1].name <= sorted[at].name }
   claim identical(by_name(sorted), sorted)
-
-  permutation_sorted(sorted, by_name(sorted), (x, y) => x.name < y.name)
 }
 
 spec fn Restatement.prices_as(self, full: Restatement, applied: Int) -> Bool {
