@@ -1,13 +1,96 @@
 # Why the Bill Changed
 
-A Stet library, with a small command, that explains why a restated invoice differs from the
-original. Give it a pricing formula, the original inputs and up to 12 corrections, or groups of them.
-It prices every combination of those, gives each its average added effect (its Shapley value), and
-returns the steps of a waterfall chart, broken down by invoice line and by each group's members.
+This is a Stet library, with a small command, that explains why a restated invoice differs from the
+one that a customer paid. You give it a pricing formula, the original inputs and the corrections that
+were made to them. It says how much of the difference each correction caused, as the steps of a
+waterfall chart, with a breakdown by invoice line.
+
+## A first example
+A customer paid for 10 seats at 15 each, but had 12 seats and a contract price of 12. Run this in the
+project's folder:
+
+```sh
+stet build
+tmp/main <<'END'
+{
+  "formula": [
+    { "name": "Seats", "charge": { "per_unit": { "quantity": "seats", "price": "price" } } }
+  ],
+  "inputs": { "seats": 10, "price": 15 },
+  "corrections": [
+    { "name": "Recount", "add": { "seats": 2 } },
+    { "name": "Contract price", "set": { "price": 12 } }
+  ]
+}
+END
+```
+
+```
+                Change   Total
+Original bill           150.00
+Recount         +27.00  177.00
+  Seats         +27.00
+Contract price  -33.00  144.00
+  Seats         -33.00
+Restated bill    -6.00  144.00
+```
+
+The two extra seats add 30.00 at the old price and 24.00 at the new one, so the recount gets 27.00.
+Every step is worked out like that, as its average added effect over all the orders in which the steps
+could be applied. This is called its Shapley value.
+
+A *step* is one correction, or a [group](#groups) of them, and a bill can have up to 12. The formula,
+inputs and corrections together are a *restatement*.
+
+## What's proved, and what's only tested
+The compiler proves these of the library, for every restatement:
+- Both bills are what the formula charges, by rules that are written apart from the code.
+- The steps add up to the exact difference in cents, and the breakdown adds up by step and by line.
+- Each step is less than a cent from its Shapley value, and one that changes nothing gets zero.
+- When a group is split, its members add up to its step, and each is within a cent of its fair share.
+- The order in which the corrections are listed makes no difference.
+- A restatement is refused if it has more than 12 steps, has a mistake, or can't be priced with some
+  combination of its steps. Any other is explained, unless its figures are very large.
+- Hiding the steps at 0.00 changes no figure, and names each step that it hides.
+
+These are only tested: that the written rules are the ones that this page describes, who gets an odd
+cent, what a refusal says, reading and writing JSON, the command, and speed.
+[The guarantees in full](#the-guarantees-in-full) has the exact terms.
+
+## The input
+A restatement has three parts. [examples/march.json](examples/march.json) is a fuller one, with tiers,
+a cap, minimums and a tax.
+
+**`inputs`** are named numbers, with up to 12 decimal places. Those that no line reads are checked
+once and then dropped, along with any changes to them, so you can pass a whole price list.
+
+**`formula`** lists the invoice's lines. Each has a `name` and a `charge`, and may have a `minimum`
+and a `cap`. Amounts are in dollars, and any number can be an input's name instead.
+
+| `charge` | Charges |
+|-|-|
+| `{"flat": 99}` | That amount |
+| `{"per_unit": {"quantity": "seats", "price": 15}}` | The quantity times the price |
+| `{"graduated": {"quantity": "calls", "tiers": [{"up_to": 100, "price": 2}, {"price": 1}]}}` | Each unit at the price of its own tier |
+| `{"volume": …}`, with the same fields | Every unit at the price of the tier that the quantity reaches |
+| `{"percent": {"of": ["Seats"], "rate": 8.25}}` | A percentage of lines above. A discount has a negative rate |
+| `{"minimum_spend": {"of": ["Seats"], "amount": 500}}` | Whatever those lines fall short by |
+| `{"spend_cap": {"of": ["Seats"], "amount": 500}}` | A credit for whatever they exceed it by |
+
+A `cap` is the highest that a line can be, and a `minimum` is the lowest, sign included. A discount is
+negative, so a `cap` of 20 doesn't limit it. Write "half off, up to 20" with a `minimum` of -20:
+
+```json
+{ "name": "Discount", "charge": { "percent": { "of": ["Seats"], "rate": -50 } }, "minimum": -20 }
+```
+
+**`corrections`** each have a `name`, can `set` inputs and `add` to them, and may have a `group`.
 
 ## The command
+The command is `tmp/main [--json] [--hide-zero] [FILE]`. With no file, it reads standard input. It exits
+with 1 if the restatement is refused, 2 if the input can't be read or has an unknown field, and 3 if
+the output was lost.
 
-    stet build
     tmp/main examples/march.json
 
 ```
@@ -40,46 +123,10 @@ The seat recount gets zero because the line's minimum hides it in every combinat
 | `lines` | Each invoice line: `line`, `original_cents` and `restated_cents` |
 | `hidden` | The names of the steps that `--hide-zero` left out, in the order of their names. It's empty without that option |
 
-With no file, it reads standard input. It exits with 1 if the restatement is refused, 2 if the input
-can't be read, and 3 if the output was lost. Time and memory grow in step with the number of lines,
-and double with each step. With 12 steps, 20 lines take about 30 ms, and each 1,000 lines take under
-a second and 33 to 65 MB. Splitting a group prices the bill up to 16,384 more times. At worst, with 12
-groups of three, 20 lines take about 0.3 s, and each 1,000 lines about 20 s. Inputs that no line reads
-cost only the time to read and check them, which is about 30 ms for 100,000.
-
-## The input
-[examples/march.json](examples/march.json) shows the three parts.
-
-**`inputs`** are named numbers, with up to 12 decimal places. Those that no line reads are checked
-once and then dropped, along with any changes to them, so you can pass a whole price list.
-
-**`formula`** lists the invoice's lines. Each has a `name` and a `charge`, and may have a `minimum`
-and a `cap`. Amounts are in dollars, and any number can be an input's name instead.
-
-| `charge` | Charges |
-|-|-|
-| `{"flat": 99}` | That amount |
-| `{"per_unit": {"quantity": "seats", "price": 15}}` | The quantity times the price |
-| `{"graduated": {"quantity": "calls", "tiers": [{"up_to": 100, "price": 2}, {"price": 1}]}}` | Each unit at the price of its own tier |
-| `{"volume": …}`, with the same fields | Every unit at the price of the tier that the quantity reaches |
-| `{"percent": {"of": ["Seats"], "rate": 8.25}}` | A percentage of lines above. A discount has a negative rate |
-| `{"minimum_spend": {"of": ["Seats"], "amount": 500}}` | Whatever those lines fall short by |
-| `{"spend_cap": {"of": ["Seats"], "amount": 500}}` | A credit for whatever they exceed it by |
-
-A `cap` is the highest that a line can be, and a `minimum` is the lowest, sign included. A discount is
-negative, so a `cap` of 20 doesn't limit it. Write "half off, up to 20" with a `minimum` of -20:
-
-```json
-{ "name": "Discount", "charge": { "percent": { "of": ["Seats"], "rate": -50 } }, "minimum": -20 }
-```
-
-**`corrections`** each have a `name`, can `set` inputs and `add` to them, and may have a `group`.
-
-A line, a correction or a group with an empty name is refused. A name of just spaces is accepted.
-
 ## Groups
 Corrections with the same `group` are one step, under that name, and count once toward the limit of
-12. [examples/march_grouped.json](examples/march_grouped.json) puts two of the above in a group:
+12. [examples/march_grouped.json](examples/march_grouped.json) puts two of March's corrections in
+a group:
 
 ```json
 { "name": "Duplicate events", "group": "Usage", "add": { "calls": -550000 } },
@@ -105,16 +152,7 @@ The steps are those that you'd get by merging each group by hand, so grouping ca
 steps too. A member's share is its average added effect on the total, over every order that keeps
 each group together (its Owen value).
 
-In a group, a member that sets an input goes before those that only add to it. In different steps,
-two such corrections are refused. Two that set an input and end at different values always are.
-
-If the formula can't be priced with only some of the steps, the refusal says what to group:
-
-    line "Calls", with only "Dup A" and "Dup B" applied: no tier covers the quantity -20; group one of the applied steps with "Late events"
-
-It names each other step that, added alone to those applied, gives a bill that can be priced. If none
-does, it names them all. Another combination may still be refused afterwards. The library's callers get
-the same names in the refusal's `:partial(applied, group_with)`.
+In a group, a member that sets an input goes before those that only add to it.
 
 A group can have any number of members, but they're listed with no amounts, and a row says why, if:
 - they and the other steps number more than 14 together (`too_many`), or else
@@ -149,6 +187,31 @@ A step at 0.00 stays if it moves money between lines, such as Seats +30.00 and C
 since those lines wouldn't add up without it. But if the moves of all the steps at 0.00 cancel on
 every line, they all go.
 
+## Refusals
+A restatement is refused, with a message that says why, in these cases:
+- It has more than 12 steps. The message asks you to group some.
+- A line, a correction or a group has an empty name. A name of just spaces is accepted.
+- Two lines have the same name, or two corrections do, or a group has the name of a correction.
+- A name refers to no input, or to no line above.
+- Two corrections set an input and end at different values, even if no line reads it. The message asks
+  you to remove one.
+- One correction sets an input, and one in a different step only adds to it. The message asks you to
+  group them.
+- A line can't be priced, because its tiers are out of order, no tier covers its quantity, or its
+  minimum is above its cap.
+- A figure is too large to work out exactly.
+
+Every combination of the steps is priced. If one with only some of them can't be, the refusal says what
+to group:
+
+    line "Calls", with only "Dup A" and "Dup B" applied: no tier covers the quantity -20; group one of the applied steps with "Late events"
+
+It names each other step that, added alone to those applied, gives a bill that can be priced. If none
+does, it names them all. Another combination may still be refused afterwards. The library's callers get
+the same names in the refusal's `:partial(applied, group_with)`.
+
+[NOTES.md](NOTES.md) has the finer rules, on rounding, ties, sizes and which mistake is reported first.
+
 ## The library
 Add this folder to your project with `stet add DIR acme/bill_change`. `explain` takes a
 `Restatement`, which you can build or read from the JSON above, and returns a `Waterfall` or fails
@@ -180,11 +243,22 @@ fn main() {
 }
 ```
 
-## What's proved, and what's tested
-Most of the proofs are about `explain`. They judge it by rules that are written apart from the code, in
-exact arithmetic: [src/formula_rules.stet](src/formula_rules.stet) for what a formula charges,
-[src/correction_rules.stet](src/correction_rules.stet) for what corrections and groups do, and
-[src/member_rules.stet](src/member_rules.stet) for what members get.
+## Time and memory
+Time and memory grow in proportion to the number of lines, and double with each step. With 12 steps,
+20 lines take about 30 ms, and each 1,000 lines take under a second and 33 to 65 MB.
+
+Splitting a group prices the bill up to 16,384 more times. At worst, with 12 groups of three, 20 lines
+take about 0.3 s, and each 1,000 lines take about 20 s.
+
+Inputs that no line reads cost only the time to read and check them, which is about 30 ms for 100,000.
+
+## The guarantees in full
+The proofs judge `explain` and `hide_zero` by written rules, in exact arithmetic. These say
+[what a formula charges](src/formula_rules.stet),
+[what corrections and groups do](src/correction_rules.stet),
+[which bills a restatement has](src/restatement_rules.stet),
+[what makes a waterfall right](src/waterfall_rules.stet) and
+[what members get](src/member_rules.stet).
 
 Below, a bill *can't be priced* if its formula has a mistake for those inputs, such as an unknown
 name, a quantity that no tier covers, or a minimum above its cap. A bill is *very large* if:
@@ -243,9 +317,10 @@ It's also proved that graduated tiers count each unit once, that a `minimum_spen
 credit, and that a `spend_cap` is never a charge, before any minimum or cap of their own line.
 
 These are only tested:
-- That the written rules are the ones described above. [tests/model.tests](tests/model.tests) compares
-  the library with a separate slow model, which applies up to five corrections in every order, on
-  random formulas with every kind of charge, with and without groups and hidden steps.
+- That the written rules are the ones described above.
+  [tests/against_model.tests](tests/against_model.tests) compares the library with a separate slow
+  model, which applies up to five corrections in every order, on random formulas with every kind of
+  charge, with and without groups and hidden steps.
 - That the steps and their lines match those of merging each group by hand, down to who gets an odd
   cent. The same file compares the two.
 - That inputs that no line reads don't even move an odd cent.

@@ -24,6 +24,23 @@ fn refused(exit_code: u8, message: Str) -> CommandResult {
   CommandResult { exit_code, stderr: "why-bill: {message}\n" }
 }
 
+const seats_table = """
+                  Change   Total
+  Original bill           150.00
+  Recount         +27.00  177.00
+    Seats         +27.00
+  Contract price  -33.00  144.00
+    Seats         -33.00
+  Restated bill    -6.00  144.00
+  """
+
+test "README.md's first example is printed as it's shown" with scenarios {
+  with_tool(() => {
+    bill = seat_bill([adds("Recount", "seats", 2), sets("Contract price", "price", 12)])
+    expect run_on(bill) == CommandResult { stdout: "{seats_table}\n" }
+  })
+}
+
 const march_table = """
                      Change     Total
   Original bill              1,244.88
